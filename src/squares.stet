@@ -1,0 +1,81 @@
+// Ranges of addresses, and the aligned squares that they break into on the curve.
+import addr
+import ./curve { Level }
+
+pub const address_count = 1 << 32
+
+// An address, or the position just after the last one.
+pub type Position = Int where 0 <= it <= address_count
+
+// The addresses from `start` up to but not including `end`.
+pub data Span { start: Position, end: Position } where start < end
+
+pub data Square { start: Position, level: Level }
+  where start % area(level) == 0 and start + area(level) <= address_count
+
+pub const everything = Square { start: 0, level: curve.order }
+
+// Cells or pixels, from the top left up to but not including `right` and `bottom`.
+pub data Rect { left: Int, top: Int, right: Int, bottom: Int }
+
+pub fn area(level: Level) -> Int { 1 << (2 * level) }
+
+pub fn Span.size(self) -> Int { @end - @start }
+
+pub fn Span.overlap(self, other: Span) -> Span? {
+  start = max(@start, other.start)
+  end = min(@end, other.end)
+  if start < end { Span { start, end } } else { none }
+}
+
+// Breaks the span into the fewest aligned squares, in the curve's order. There are at most 92.
+pub fn Span.squares(self) -> List<Square> {
+  // Each square begins where the one before it ends, and together they are exactly the span.
+  claim result.size > 0 and result[0].start == @start and result[result.size - 1].end() == @end
+  claim every i in 1..result.size { result[i].start == result[i - 1].end() }
+
+  var squares = List<Square>(), start = @start
+  while start < @end {
+    square = Span { start, end: @end }.first_square()
+    squares.push(square)
+    start = square.end()
+  }
+
+  squares
+}
+
+// Returns the largest aligned square that begins the span.
+fn Span.first_square(self) -> Square {
+  claim result.start == @start and result.end() <= @end
+
+  aligned_bits = u32(@start).trailing_zeros()
+  fitting_bits = u64(@size()).bit_width() - 1
+  Square { start: @start, level: min(aligned_bits, fitting_bits) / 2 }
+}
+
+// Returns the smallest aligned square that holds the whole span.
+pub fn Span.enclosing_square(self) -> Square {
+  claim result.start <= @start and @end <= result.end()
+
+  differing_bits = (u32(@start) ^ u32(@end - 1)).bit_width()
+  Square.around(u32(@start), (differing_bits + 1) / 2)
+}
+
+pub fn Square.around(address: u32, level: Level) -> Square {
+  Square { start: Int(address) >> (2 * level) << (2 * level), level }
+}
+
+pub fn Square.end(self) -> Position { @start + area(@level) }
+
+pub fn Square.span(self) -> Span { Span { start: @start, end: @end() } }
+
+pub fn Square.cells(self) -> Rect {
+  cell = curve.cell_of(u32(@start))
+  left = Int(cell.x) >> @level << @level
+  top = Int(cell.y) >> @level << @level
+  Rect { left, top, right: left + (1 << @level), bottom: top + (1 << @level) }
+}
+
+pub Square is Shown {
+  fn text(self) -> Text { "{addr.Addr.v4(u32(@start))}/{32 - 2 * @level}" }
+}
