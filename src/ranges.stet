@@ -1,0 +1,68 @@
+// The input: a line for each range, as in `allow 10.0.4.0/24 Guest wifi`.
+import addr
+import ./squares { Span }
+
+pub type Kind = zone | allow | deny | alert
+
+// `name` is the territory that the range belongs to, if it has one.
+pub data Range { kind: Kind, span: Span, name: Text? = none }
+
+pub table Problem | message: LogLine {
+  bad_kind        | "a line has to start with zone, allow, deny or alert"
+  bad_range       | "expected a range such as 10.0.0.7, 10.0.0.0/24 or 10.0.0.7-10.0.0.99"
+  host_bits       | "the address has bits set after its prefix"
+  backward        | "the range ends before it starts"
+  ipv6            | "only IPv4 addresses can be mapped"
+  not_utf8        | "the name isn't UTF-8"
+}
+
+const blank = ascii_set(" \t")
+
+// Returns none for a line that's blank or only a comment.
+pub fn parse_line(line: [u8]) -> Range? fails Problem {
+  (first_word, after_kind) = cut_word(line.cut('#').0.trim())
+  if first_word.is_empty() { return none }
+  kind = Kind.from_name(first_word.utf8() else fail :bad_kind) else fail :bad_kind
+  (range, rest) = cut_word(after_kind)
+  span = parse_span(range)
+
+  // An alert is a mark and not a territory, so whatever follows it is only a remark.
+  if kind is :alert or (rest.is_empty() and kind is not :zone) { return Range { kind, span } }
+  name = (if rest.is_empty() { range } else { rest }).utf8() else fail :not_utf8
+  Range { kind, span, name }
+}
+
+// Returns the first word, and what follows the blanks after it.
+fn cut_word(text: [u8]) -> ([u8], [u8]) {
+  end = text.find_in(blank) else text.size
+  (text[..end], text[text.skip(end, blank)..])
+}
+
+pub fn parse_span(text: [u8]) -> Span fails Problem {
+  if text.cut('-') is (first, some(last)) {
+    start = parse_address(first)
+    end = parse_address(last) + 1
+    if end <= start { fail :backward }
+    return Span { start, end }
+  }
+
+  (first, prefix) = text.cut('/')
+  start = parse_address(first)
+  size = if prefix is some(digits) { network_size(digits) } else { 1 }
+  if start % size != 0 { fail :host_bits }
+  Span { start, end: start + size }
+}
+
+fn network_size(prefix: [u8]) -> Int fails Problem {
+  length = prefix.parse_digits(10) else fail :bad_range
+  if length > 32 { fail :bad_range }
+  1 << (32 - Int(length))
+}
+
+fn parse_address(text: [u8]) -> Int fails Problem {
+  match addr.parse(text) {
+    some(:v4(address)) => Int(address)
+    some(:v6(_, _)) => fail :ipv6
+    none => fail :bad_range
+  }
+}

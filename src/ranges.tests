@@ -1,0 +1,39 @@
+const network = Span { start: 0x0a00_0400, end: 0x0a00_0500 }
+
+expect parse_span("10.0.4.0/24") == network
+expect parse_span("10.0.4.0-10.0.4.255") == network
+expect parse_span("0.0.0.0/0") == Span { start: 0, end: 1 << 32 }
+expect parse_span("255.255.255.255") == Span { start: (1 << 32) - 1, end: 1 << 32 }
+expect parse_span("10.0.4.1/24") fails :host_bits
+expect parse_span("10.0.4.1-10.0.4.0") fails :backward
+expect parse_span("2001:db8::/32") fails :ipv6
+
+test "malformed ranges are refused" {
+  text = each("", "10.0.4", "10.0.4.256", "010.0.4.0", "10.0.4.0/", "0.0.0.0/33", "10.0.4.0-")
+  expect parse_span(text) fails :bad_range
+}
+
+expect parse_line(" \t") is none
+expect parse_line("# zone 10.0.4.0/24") is none
+expect parse_line("deny 10.0.4.0/24 # old") == Range { kind: :deny, span: network }
+
+expect parse_line(" allow\t10.0.4.0/24  Guest wifi ")
+  == Range { kind: :allow, span: network, name: "Guest wifi" }
+
+expect parse_line("zone 10.0.4.0/24") == Range { kind: :zone, span: network, name: "10.0.4.0/24" }
+expect parse_line("alert 10.0.4.0/24 port scan") == Range { kind: :alert, span: network }
+expect parse_line("permit 10.0.4.0/24") fails :bad_kind
+expect parse_line("allow") fails :bad_range
+expect parse_line(concat(["zone 10.0.4.0/24 ", [0xff]])) fails :not_utf8
+
+test "any range reads back" (a: u32, b: u32) {
+  (first, last) = (min(a, b), max(a, b))
+  expect parse_span("{addr.Addr.v4(first)}-{addr.Addr.v4(last)}")
+    == Span { start: first, end: Int(last) + 1 }
+}
+
+test "a damaged line is read or refused, without a panic" (position: u8, byte: u8) {
+  var line = copy each("zone 255.255.255.0/24 Lab", "deny 1.2.3.4-255.255.255.255").bytes
+  line[Int(position) % line.size] = byte
+  _ = parse_line(line) catch _ { none }
+}
