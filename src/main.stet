@@ -2,18 +2,21 @@
 import cli
 import io
 import system
+import ./layers { Layers }
 import ./ranges { Range }
+import ./squares { Span, Square }
 
 // Paints IPv4 address ranges along a Hilbert curve. Each line of input is `KIND RANGE [NAME]`,
 // where KIND is zone, allow, deny or alert.
 data Options {
   files: List<cli.File>,  // the ranges to read (standard input if there are none)
+  view: Text?,            // map only the square that holds this range (by default, all the ranges)
 }
 
-Options is cli.Cli { files as "FILE" }
+Options is cli.Cli { files as "FILE", view as "--view RANGE" }
 
 // The ways that a run can fail. Each one holds the message for the user.
-type Failure = bad_input(Text) | read_failed(Text)
+type Failure = bad_input(Text) | bad_option(Text) | read_failed(Text)
 
 fn read_ranges(files: [cli.File]) -> List<Range> {
   var found = List<Range>()
@@ -35,9 +38,31 @@ fn add_ranges(path: Path?, source: Str, edit found: List<Range>) {
   }
 }
 
+fn parse_view(text: Str) -> Span {
+  ranges.parse_span(text) catch problem { fail Failure.bad_option("--view: {problem.message}") }
+}
+
+fn summary(view: Square, found: [Range], flattened: Layers) -> Text {
+  totals = flattened.totals()
+  hidden = found.count(range => range.span.overlap(view.span()) is none)
+  """
+    view         {view}
+    ranges       {found.size.with_commas()} ({hidden.with_commas()} outside the view)
+    territories  {flattened.names.size.with_commas()}
+    open         {totals.open.with_commas()}
+    blocked      {totals.blocked.with_commas()}
+    conflict     {totals.conflict.with_commas()}
+    no rule      {totals.unruled.with_commas()}
+    alerts       {totals.alerts.with_commas()}
+    """
+}
+
 fn run(options: Options) {
+  chosen = options.view.map(text => parse_view(text))
   found = read_ranges(options.files)
-  Console.print(found.size.with_noun("range", "ranges"))
+  span = chosen else ranges.extent(found) else fail Failure.bad_input("there are no ranges to map")
+  view = span.enclosing_square()
+  Console.print(summary(view, found, Layers(found, view.span())))
 }
 
 fn report_error(exit_code: u8, message: Str) -> u8 {
@@ -49,7 +74,7 @@ fn main() -> u8 {
   run(options) catch failure {
     return match failure {
       :bad_input(message) => report_error(1, message)
-      :read_failed(message) => report_error(2, message)
+      :bad_option(message) | :read_failed(message) => report_error(2, message)
     }
   }
 

@@ -14,10 +14,37 @@ fn refusal(exit_code: u8, message: Str) -> CommandResult {
   CommandResult { exit_code, stderr: "territories: {message}\n" }
 }
 
-test "ranges come from all the files, or from standard input" with scenarios {
+test "the summary adds up the ranges of all the files" with scenarios {
+  stdout = """
+    view         10.0.0.0/24
+    ranges       6 (0 outside the view)
+    territories  1
+    open         120
+    blocked      12
+    conflict     8
+    no rule      116
+    alerts       3
+
+    """
   with_tool(() => {
-    expect run_command("rules alerts") == CommandResult { stdout: "6 ranges\n" }
-    expect run_command("", input: "alert 1.2.3.4") == CommandResult { stdout: "1 range\n" }
+    expect run_command("rules alerts") == CommandResult { stdout }
+  })
+}
+
+test "a view is widened to a square, and leaves out the rest" with scenarios {
+  with_tool(() => {
+    lines = run_command("rules alerts --view 10.0.0.0/27").stdout.lines().map(line => "{line}")
+    expect lines[..2] == ["view         10.0.0.0/26", "ranges       6 (2 outside the view)"]
+    expect lines.has("open         64")
+    expect run_command("rules --view ::/0")
+      == refusal(2, "--view: only IPv4 addresses can be mapped")
+  })
+}
+
+test "with no files, the ranges come from standard input" with scenarios {
+  with_tool(() => {
+    expect run_command("", input: "alert 1.2.3.4").stdout.starts_with("view         1.2.3.4/32\n")
+    expect run_command("", input: "# nothing") == refusal(1, "there are no ranges to map")
   })
 }
 

@@ -16,6 +16,13 @@ pub table Problem | message: LogLine {
   not_utf8        | "the name isn't UTF-8"
 }
 
+// Returns the span from the lowest address to the highest, or none if there are no ranges.
+pub fn extent(all: [Range]) -> Span? {
+  lowest = try all.min_by(range => range.span.start)
+  highest = try all.max_by(range => range.span.end)
+  Span { start: lowest.span.start, end: highest.span.end }
+}
+
 const blank = ascii_set(" \t")
 
 // Returns none for a line that's blank or only a comment.

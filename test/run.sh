@@ -20,7 +20,7 @@ expect_text() {
 
 printf 'zone 10.0.0.0/24 Lab\n' > in
 expect_exit 0 "$PROGRAM" in
-expect_text out '1 range'
+expect_text out '10.0.0.0/24'
 
 expect_exit 2 "$PROGRAM" missing
 expect_text err 'no such file or folder'

@@ -1,0 +1,44 @@
+// Generated ranges for the tests, and a slow model that looks at one address at a time.
+import ./layers { Counts }
+import ./ranges { Kind, Range }
+import ./squares { Span, Square }
+
+// The samples fall in and around this square of 256 addresses, 10.0.1.0/24.
+pub const view = Square { start: 0x0a00_0100, level: 4 }
+
+type Offset = Int where -20 <= it < 276
+type Name = red | green | blue
+pub data Sample { kind: Kind, a: Offset, b: Offset?, name: Name? }
+
+pub fn ranges_of(samples: [Sample]) -> List<Range> {
+  samples.map(sample => {
+    (a, b) = (view.start + sample.a, view.start + (sample.b else sample.a))
+    name: Text? = if sample.kind is :alert { none } else { sample.name?.name }
+    Range { kind: sample.kind, span: Span { start: min(a, b), end: max(a, b) + 1 }, name }
+  })
+}
+
+fn covering(all: [Range], address: Int) -> List<Range> {
+  all.filter(range => range.span.start <= address < range.span.end)
+}
+
+pub fn counts_in(all: [Range], span: Span) -> Counts {
+  var counts = Counts {}
+  for address in span.start..span.end {
+    kinds = covering(all, address).map(range => range.kind)
+    counts.alerts += kinds.count(kind => kind is :alert)
+    match (kinds.has(:allow), kinds.has(:deny)) {
+      (true, true) => counts.conflict += 1
+      (true, false) => counts.open += 1
+      (false, true) => counts.blocked += 1
+      (false, false) => if kinds.has(:zone) { counts.unruled += 1 }
+    }
+  }
+
+  counts
+}
+
+pub fn owner_of(all: [Range], address: Int) -> Text? {
+  named = covering(all, address).filter(range => range.name is not none)
+  named.sorted_by(range => range.span.end - range.span.start).first()?.name
+}
