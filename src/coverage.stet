@@ -8,14 +8,11 @@ import ./squares { Span, address_count, area }
 // A span of whole pixels, each of which has these counts.
 pub data Patch { span: Span, counts: Counts }
 
-// Counts the part of a layer that's in `within`, for pixels that are squares of `level`. No two
-// patches share a pixel.
-pub fn patches(runs: [Run<Counts>], within: Span, level: Level) -> List<Patch> {
+// Counts runs that are in order, for pixels that are squares of `level`. No two patches share a
+// pixel.
+pub fn patches(runs: [Run<Counts>], level: Level) -> List<Patch> {
   var found = List<Patch>()
-  for run in runs {
-    if run.span.overlap(within) is some(span) { add_span(edit found, span, run.value, area(level)) }
-  }
-
+  for run in runs { add_span(edit found, run.span, run.value, area(level)) }
   found
 }
 

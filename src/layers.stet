@@ -28,7 +28,6 @@ pub fn Counts.plus(self, each: Counts, addresses: Int) -> Counts {
 // In `access` and `alerts`, a run's value is what each of its addresses counts for. In `owners`,
 // it's a position in `names`.
 pub data Layers {
-  view: Span,
   access: List<Run<Counts>>,
   alerts: List<Run<Counts>>,
   owners: List<Run<u32>>,
@@ -54,7 +53,6 @@ pub fn Layers.new(all: [Range], view: Span) -> Layers {
   }
 
   Layers {
-    view,
     access: flatten(access_edges),
     alerts: flatten(alert_edges),
     owners: settle_bids(bids),
@@ -142,7 +140,7 @@ fn settle_bids(take bids: List<Bid>) -> List<Run<u32>> {
 }
 
 // Joins the run to the one before it if they touch and have the same value.
-fn append_run<T: Equal + Plain>(edit runs: List<Run<T>>, span: Span, value: T) {
+pub fn append_run<T: Equal + Plain>(edit runs: List<Run<T>>, span: Span, value: T) {
   if edit runs.last() is some(last) and last.span.end == span.start and last.value == value {
     last.span = Span { start: last.span.start, end: span.end }
   } else {

@@ -1,6 +1,7 @@
 // Ranges of addresses, and the aligned squares that they break into on the curve.
 import addr
 import ./curve { Level }
+import ./grid { Rect }
 
 pub const address_count = 1 << 32
 
@@ -14,9 +15,6 @@ pub data Square { start: Position, level: Level }
   where start % area(level) == 0 and start + area(level) <= address_count
 
 pub const everything = Square { start: 0, level: curve.order }
-
-// Cells or pixels, from the top left up to but not including `right` and `bottom`.
-pub data Rect { left: Int, top: Int, right: Int, bottom: Int }
 
 pub fn area(level: Level) -> Int { 1 << (2 * level) }
 
@@ -73,7 +71,7 @@ pub fn Square.cells(self) -> Rect {
   cell = curve.cell_of(u32(@start))
   left = Int(cell.x) >> @level << @level
   top = Int(cell.y) >> @level << @level
-  Rect { left, top, right: left + (1 << @level), bottom: top + (1 << @level) }
+  Rect.at(left, top, 1 << @level, 1 << @level)
 }
 
 pub Square is Shown {

@@ -1,0 +1,69 @@
+// The map's colors. A pixel holds a position in `colors`.
+import ./layers { Counts }
+import ./png { Color }
+
+// The ground comes first. It has a shade for each share of a pixel that's open, for each share
+// that's blocked, and for whether a zone has the rest.
+const shares = 5
+const strengths = [0, 45, 62, 80, 100]  // in percent, so that even one address shows
+
+pub const nothing: u8 = 0
+pub const stripe: u8 = 2 * shares * shares
+pub const stripe_gap: u8 = stripe + 1
+
+pub const colors = ground_colors()
+
+// Returns the color of the pixels that have these counts, out of `capacity` addresses each. Pixels
+// with a conflict get `stripe`, and have to be hatched.
+pub fn ground(counts: Counts, capacity: Int) -> u8 {
+  // One address in conflict is enough, and nothing else is hatched.
+  claim (result == stripe) == (counts.conflict > 0)
+
+  // No range is too small to show.
+  claim (result == nothing)
+    == (counts.open <= 0 and counts.blocked <= 0 and counts.conflict <= 0 and counts.unruled <= 0)
+
+  if counts.conflict > 0 { return stripe }
+  in_zone = Int(counts.unruled > 0)
+  u8((in_zone * shares + share(counts.blocked, capacity)) * shares + share(counts.open, capacity))
+}
+
+// The first share is for none of a pixel, the last is for all of it, and the others are thirds.
+fn share(count: Int, capacity: Int) -> Int {
+  require 0 <= count <= capacity
+
+  if count == 0 { 0 } else { 1 + (shares - 2) * count / capacity }
+}
+
+pub fn hatch(x: Int, y: Int) -> u8 {
+  if ((x + y) & 7) < 3 { stripe } else { stripe_gap }
+}
+
+fn ground_colors() -> List<Color> {
+  var found = List<Color>()
+  for backdrop in [rgb(0x0e1117), rgb(0x2e3440)] {
+    for blocked in strengths {
+      for open in strengths {
+        found.push(mix(mix(backdrop, rgb(0x1f4e8c), blocked), rgb(0xc77c1e), open))
+      }
+    }
+  }
+
+  found + [rgb(0xf2c14e), rgb(0x4a2d73)]
+}
+
+fn rgb(hex: u32) -> Color {
+  Color { red: u8.wrap(hex >> 16), green: u8.wrap(hex >> 8), blue: u8.wrap(hex) }
+}
+
+fn mix(base: Color, added: Color, percent: Int) -> Color {
+  Color {
+    red: mix_channel(base.red, added.red, percent),
+    green: mix_channel(base.green, added.green, percent),
+    blue: mix_channel(base.blue, added.blue, percent),
+  }
+}
+
+fn mix_channel(base: u8, added: u8, percent: Int) -> u8 {
+  u8((Int(base) * (100 - percent) + Int(added) * percent) / 100)
+}

@@ -1,0 +1,19 @@
+test "shades that mean different things look different" {
+  var shades = Set.of([stripe, stripe_gap])
+  for open in 0..=16 {
+    for blocked in 0..=16 - open {
+      for unruled in 0..=16 - open - blocked {
+        shades.add(ground(Counts { open, blocked, unruled }, 16))
+      }
+    }
+  }
+
+  expect Set.of(shades.map(shade => colors[shade])).size == shades.size
+}
+
+test "one address in 65,536 changes a pixel's shade" {
+  all_blocked = ground(Counts { blocked: 65_536 }, 65_536)
+  nearly_blocked = ground(Counts { blocked: 65_535 }, 65_536)
+  with_hole = ground(Counts { blocked: 65_535, open: 1 }, 65_536)
+  expect Set.of([all_blocked, nearly_blocked, with_hole]).size == 3
+}
