@@ -1,8 +1,9 @@
-// The command itself. It reads the arguments and the files, and the other modules use no ports.
+// The command itself. It reads the arguments and the ranges, and reports how the run went.
 import cli
 import io
 import system
 import ./layers { Layers }
+import ./output
 import ./ranges { Range }
 import ./squares { Span, Square }
 
@@ -10,13 +11,16 @@ import ./squares { Span, Square }
 // where KIND is zone, allow, deny or alert.
 data Options {
   files: List<cli.File>,  // the ranges to read (standard input if there are none)
+  out: cli.File,          // the folder to write, which has to be new or empty
   view: Text?,            // map only the square that holds this range (by default, all the ranges)
 }
 
-Options is cli.Cli { files as "FILE", view as "--view RANGE" }
+Options is cli.Cli {
+  files as "FILE", out as "-o --out FOLDER", view as "--view RANGE"
+}
 
 // The ways that a run can fail. Each one holds the message for the user.
-type Failure = bad_input(Text) | bad_option(Text) | read_failed(Text)
+type Failure = bad_input(Text) | bad_option(Text) | read_failed(Text) | write_failed(Text)
 
 fn read_ranges(files: [cli.File]) -> List<Range> {
   var found = List<Range>()
@@ -62,7 +66,15 @@ fn run(options: Options) {
   found = read_ranges(options.files)
   span = chosen else ranges.extent(found) else fail Failure.bad_input("there are no ranges to map")
   view = span.enclosing_square()
-  Console.print(summary(view, found, Layers(found, view.span())))
+  flattened = Layers(found, view.span())
+  output.write_map(options.out.path(), flattened, view) catch e {
+    fail match e {
+      output.NotEmpty(_) => Failure.bad_option("{options.out} isn't empty")
+      io.Error(reason) => Failure.write_failed("the map is incomplete: {reason}")
+    }
+  }
+
+  Console.print(summary(view, found, flattened))
 }
 
 fn report_error(exit_code: u8, message: Str) -> u8 {
@@ -75,6 +87,7 @@ fn main() -> u8 {
     return match failure {
       :bad_input(message) => report_error(1, message)
       :bad_option(message) | :read_failed(message) => report_error(2, message)
+      :write_failed(message) => report_error(3, message)
     }
   }
 

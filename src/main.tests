@@ -1,5 +1,7 @@
 // These tests run the real main on a simulated machine.
-import server/scenarios { CommandResult, run_command }
+import server/scenarios {
+  CommandResult, check_concurrent, read_file, read_file_bytes, run_command, write_file,
+}
 
 fn with_tool(scene: fn()) {
   files: [(Str, [u8])] = [
@@ -27,31 +29,46 @@ test "the summary adds up the ranges of all the files" with scenarios {
 
     """
   with_tool(() => {
-    expect run_command("rules alerts") == CommandResult { stdout }
+    expect run_command("-o map rules alerts") == CommandResult { stdout }
   })
 }
 
 test "a view is widened to a square, and leaves out the rest" with scenarios {
   with_tool(() => {
-    lines = run_command("rules alerts --view 10.0.0.0/27").stdout.lines().map(line => "{line}")
+    lines =
+      run_command("-o map rules alerts --view 10.0.0.0/27").stdout.lines().map(line => "{line}")
     expect lines[..2] == ["view         10.0.0.0/26", "ranges       6 (2 outside the view)"]
     expect lines.has("open         64")
-    expect run_command("rules --view ::/0")
+    expect run_command("-o map rules --view ::/0")
       == refusal(2, "--view: only IPv4 addresses can be mapped")
   })
 }
 
 test "with no files, the ranges come from standard input" with scenarios {
   with_tool(() => {
-    expect run_command("", input: "alert 1.2.3.4").stdout.starts_with("view         1.2.3.4/32\n")
-    expect run_command("", input: "# nothing") == refusal(1, "there are no ranges to map")
+    expect run_command("-o map", input: "alert 1.2.3.4").stdout
+      .starts_with("view         1.2.3.4/32\n")
+    expect run_command("-o other", input: "# nothing") == refusal(1, "there are no ranges to map")
   })
 }
 
 test "input that can't be read stops the run" with scenarios {
   with_tool(() => {
-    expect run_command("rules bad")
+    expect run_command("-o map rules bad")
       == refusal(1, "bad:2: the address has bits set after its prefix")
-    expect run_command("rules x") == refusal(2, "\"x\": no such file or folder")
+    expect run_command("-o map rules x") == refusal(2, "\"x\": no such file or folder")
+    expect read_file_bytes("map/overview.png") is none
   })
+}
+
+test "a folder that's in use is left alone" with scenarios {
+  with_tool(() => {
+    write_file("map/overview.png", "mine")
+    expect run_command("-o map rules") == refusal(2, "map isn't empty")
+    expect read_file("map/overview.png") == "mine"
+  })
+}
+
+test "two runs at once never mix their maps" with scenarios {
+  with_tool(() => check_concurrent("-o map rules", "-o map alerts"))
 }

@@ -19,10 +19,11 @@ expect_text() {
 }
 
 printf 'zone 10.0.0.0/24 Lab\n' > in
-expect_exit 0 "$PROGRAM" in
+expect_exit 0 "$PROGRAM" in -o map
 expect_text out '10.0.0.0/24'
+test -s map/overview.png
 
-expect_exit 2 "$PROGRAM" missing
+expect_exit 2 "$PROGRAM" missing -o other
 expect_text err 'no such file or folder'
 
 expect_exit 0 "$PROGRAM" --help

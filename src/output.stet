@@ -1,0 +1,21 @@
+// Writes a map's folder.
+import io
+import ./layers { Layers }
+import ./picture
+import ./scale { Scale }
+import ./squares { Square }
+
+const overview_bits = 10
+
+pub data NotEmpty {}
+
+// Only writes to a folder that's new or empty, so nothing is overwritten, and no picture from
+// another run can pass for part of this map.
+pub fn write_map(folder: Path, flattened: Layers, view: Square) {
+  io.make_folders(folder)
+  _lock = io.lock("{folder}/")
+  if not io.list_names(folder).is_empty() { fail NotEmpty {} }
+
+  scale = Scale { view, bits: overview_bits }
+  io.save("{folder}/overview.png", picture.encode(picture.draw(flattened, scale, scale.bounds())))
+}
