@@ -11,6 +11,15 @@ pub fn Rect.width(self) -> Int { @right - @left }
 
 pub fn Rect.height(self) -> Int { @bottom - @top }
 
+pub fn Rect.grown(self, margin: Int) -> Rect {
+  Rect {
+    left: @left - margin,
+    top: @top - margin,
+    right: @right + margin,
+    bottom: @bottom + margin,
+  }
+}
+
 pub fn Rect.holds(self, inner: Rect) -> Bool {
   @left <= inner.left and inner.right <= @right and @top <= inner.top and inner.bottom <= @bottom
 }
@@ -41,6 +50,12 @@ pub fn Grid.at<T: Plain>(self, x: Int, y: Int) -> T {
   require @window.holds(Rect.at(x, y, 1, 1))
 
   @values[@offset(x, y)]
+}
+
+pub fn Grid.row<T: Plain>(self, left: Int, y: Int, width: Int) -> [T] {
+  require @window.holds(Rect.at(left, y, width, 1))
+
+  @values[@offset(left, y)..@offset(left, y) + width]
 }
 
 // Passes each row of the part of `rect` that's in the window, with the x and y of its left end.

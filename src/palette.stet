@@ -11,7 +11,12 @@ pub const nothing: u8 = 0
 pub const stripe: u8 = 2 * shares * shares
 pub const stripe_gap: u8 = stripe + 1
 
-pub const colors = ground_colors()
+const ground_count: u8 = stripe_gap + 1
+
+// A border is a lighter copy of the ground, so it doesn't hide what's under it.
+pub const border_offset: u8 = ground_count
+
+pub const colors = all_colors()
 
 // Returns the color of the pixels that have these counts, out of `capacity` addresses each. Pixels
 // with a conflict get `stripe`, and have to be hatched.
@@ -37,6 +42,11 @@ fn share(count: Int, capacity: Int) -> Int {
 
 pub fn hatch(x: Int, y: Int) -> u8 {
   if ((x + y) & 7) < 3 { stripe } else { stripe_gap }
+}
+
+fn all_colors() -> List<Color> {
+  grounds = ground_colors()
+  grounds + grounds.map(color => mix(color, rgb(0xffffff), 55))
 }
 
 fn ground_colors() -> List<Color> {

@@ -8,6 +8,7 @@ test "shades that mean different things look different" {
     }
   }
 
+  shades.extend(shades.map(shade => shade + border_offset))
   expect Set.of(shades.map(shade => colors[shade])).size == shades.size
 }
 

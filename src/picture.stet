@@ -10,9 +10,12 @@ import ./squares { area }
 
 pub type Canvas = Grid<u8>
 
+const nobody = u32.max_value()  // the owner of a pixel that isn't wholly in one territory
+
 pub fn draw(flattened: Layers, scale: Scale, window: Rect) -> Canvas {
   var canvas = Grid(window, palette.nothing)
   paint_ground(edit canvas, flattened, scale)
+  outline_territories(edit canvas, flattened, scale)
   canvas
 }
 
@@ -37,5 +40,41 @@ pub fn fill_ground(edit canvas: Canvas, rect: Rect, color: u8) {
     })
   } else {
     canvas.fill(rect, color)
+  }
+}
+
+// A pixel is on a border if it's wholly in one territory, and a pixel beside it isn't.
+fn outline_territories(edit canvas: Canvas, flattened: Layers, scale: Scale) {
+  surroundings = canvas.window.grown(1)
+  runs = scale.visible(flattened.owners, surroundings)
+  if runs.is_empty() { return }
+
+  var owners = Grid(surroundings, nobody)
+  for run in runs {
+    whole = run.span.whole_squares(scale.pixel_level()) else continue
+    for square in whole.squares() { owners.fill(scale.pixels(square.cells()), run.value) }
+  }
+
+  canvas.edit_rows(canvas.window, (left, y, edit row) => {
+    outline_row(
+      edit row,
+      owners.row(left - 1, y - 1, row.size + 2),
+      owners.row(left - 1, y, row.size + 2),
+      owners.row(left - 1, y + 1, row.size + 2),
+    )
+  })
+}
+
+// The rows of owners have one more pixel at each end.
+simd fn outline_row(edit row: [u8], above: [u32], owners: [u32], below: [u32]) {
+  require above.size == row.size + 2, owners.size == row.size + 2, below.size == row.size + 2
+
+  for x in 0..row.size {
+    owner = owners[x + 1]
+    differences = (owner ^ owners[x])
+      | (owner ^ owners[x + 2])
+      | (owner ^ above[x + 1])
+      | (owner ^ below[x + 1])
+    row[x] +%= if (owner != nobody) & (differences != 0) { palette.border_offset } else { 0 }
   }
 }

@@ -1,5 +1,6 @@
 import ./curve { Cell }
 import ./model { Sample, view }
+import ./ranges { Range }
 import ./squares { Span, Square }
 
 // From one pixel for the whole view, to 4 by 4 pixels for each address.
@@ -12,15 +13,36 @@ fn addresses_at(scale: Scale, x: Int, y: Int) -> Span {
   Square.around(curve.address_at(cell), scale.pixel_level()).span()
 }
 
+// Returns the territory that has all of a pixel's addresses.
+fn sole_owner(all: [Range], span: Span) -> Text? {
+  owner = model.owner_of(all, span.start)
+  for address in span.start + 1..span.end {
+    if model.owner_of(all, address) != owner { return none }
+  }
+
+  owner
+}
+
 // Works out each pixel by itself, from the ranges.
 fn plain_picture(samples: [Sample], scale: Scale) -> List<u8> {
   all = model.ranges_of(samples)
   side = 1 << scale.bits
+  spans = List.filled_by(side * side, i => addresses_at(scale, i % side, i / side))
+  counts = spans.map(span => model.counts_in(all, span))
+  owners = spans.map(span => sole_owner(all, span))
+
   List.filled_by(side * side, i => {
     (x, y) = (i % side, i / side)
-    span = addresses_at(scale, x, y)
-    counts = model.counts_in(all, span)
-    if counts.conflict > 0 { palette.hatch(x, y) } else { palette.ground(counts, span.size()) }
+    is_inland = 0 < x < side - 1
+      and 0 < y < side - 1
+      and [i - 1, i + 1, i - side, i + side].all(beside => owners[beside] == owners[i])
+    ground = if counts[i].conflict > 0 {
+      palette.hatch(x, y)
+    } else {
+      palette.ground(counts[i], spans[i].size())
+    }
+
+    if owners[i] is none or is_inland { ground } else { ground + palette.border_offset }
   })
 }
 

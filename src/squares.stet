@@ -26,6 +26,13 @@ pub fn Span.overlap(self, other: Span) -> Span? {
   if start < end { Span { start, end } } else { none }
 }
 
+// Returns the part of the span that's made of whole squares of this level.
+pub fn Span.whole_squares(self, level: Level) -> Span? {
+  start = @start.round_up(area(level))
+  end = @end - @end % area(level)
+  if start < end { Span { start, end } } else { none }
+}
+
 // Breaks the span into the fewest aligned squares, in the curve's order. There are at most 92.
 pub fn Span.squares(self) -> List<Square> {
   // Each square begins where the one before it ends, and together they are exactly the span.
