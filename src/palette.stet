@@ -16,6 +16,17 @@ const ground_count: u8 = stripe_gap + 1
 // A border is a lighter copy of the ground, so it doesn't hide what's under it.
 pub const border_offset: u8 = ground_count
 
+// The marks come last, from the weakest to the strongest. So where several meet, or one meets
+// anything else, the highest number wins.
+pub const mark_ring: u8 = border_offset + ground_count
+
+pub table Heat | least: Int | hex: u32 | title: Str {
+  single       | 1          | 0xff2d6f | "1"
+  few          | 2          | 0xff7ab8 | "2-9"
+  many         | 10         | 0xffc9f0 | "10-99"
+  swarm        | 100        | 0xffffff | "100+"
+}
+
 pub const colors = all_colors()
 
 // Returns the color of the pixels that have these counts, out of `capacity` addresses each. Pixels
@@ -44,9 +55,18 @@ pub fn hatch(x: Int, y: Int) -> u8 {
   if ((x + y) & 7) < 3 { stripe } else { stripe_gap }
 }
 
+// Returns the color of the mark for a pixel with this many alerts.
+pub fn mark(alerts: Int) -> u8 {
+  require alerts > 0
+  claim result > mark_ring
+
+  mark_ring + 1 + u8(Heat.all[1..].count(heat => heat.least <= alerts))
+}
+
 fn all_colors() -> List<Color> {
   grounds = ground_colors()
-  grounds + grounds.map(color => mix(color, rgb(0xffffff), 55))
+  borders = grounds.map(color => mix(color, rgb(0xffffff), 55))
+  grounds + borders + [rgb(0x000000)] + Heat.all.map(heat => rgb(heat.hex))
 }
 
 fn ground_colors() -> List<Color> {

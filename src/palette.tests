@@ -18,3 +18,13 @@ test "one address in 65,536 changes a pixel's shade" {
   with_hole = ground(Counts { blocked: 65_535, open: 1 }, 65_536)
   expect Set.of([all_blocked, nearly_blocked, with_hole]).size == 3
 }
+
+expect [1, 2, 9, 10, 99, 100, 1 << 40].map(alerts => mark(alerts) - mark_ring)
+  == [1, 2, 2, 3, 3, 4, 4]
+
+test "nothing else has a mark's color" {
+  for heat in Heat.all {
+    expect colors[mark(heat.least)] == rgb(heat.hex)
+    expect colors.count(color => color == rgb(heat.hex)) == 1
+  }
+}

@@ -10,12 +10,17 @@ import ./squares { area }
 
 pub type Canvas = Grid<u8>
 
+// How far a mark's dot, and the dark ring around that, spread beyond the flagged pixels.
+const dot_reach = 1
+pub const ring_reach = 2
+
 const nobody = u32.max_value()  // the owner of a pixel that isn't wholly in one territory
 
 pub fn draw(flattened: Layers, scale: Scale, window: Rect) -> Canvas {
   var canvas = Grid(window, palette.nothing)
   paint_ground(edit canvas, flattened, scale)
   outline_territories(edit canvas, flattened, scale)
+  mark_alerts(edit canvas, flattened, scale)  // This comes last, so that nothing covers a mark.
   canvas
 }
 
@@ -77,4 +82,23 @@ simd fn outline_row(edit row: [u8], above: [u32], owners: [u32], below: [u32]) {
       | (owner ^ below[x + 1])
     row[x] +%= if (owner != nobody) & (differences != 0) { palette.border_offset } else { 0 }
   }
+}
+
+fn mark_alerts(edit canvas: Canvas, flattened: Layers, scale: Scale) {
+  runs = scale.visible(flattened.alerts, canvas.window.grown(ring_reach))
+  for patch in coverage.patches(runs, scale.pixel_level()) {
+    color = palette.mark(patch.counts.alerts)
+    for square in patch.span.squares() { mark(edit canvas, scale.pixels(square.cells()), color) }
+  }
+}
+
+pub fn mark(edit canvas: Canvas, flagged: Rect, color: u8) {
+  raise(edit canvas, flagged.grown(ring_reach), palette.mark_ring)
+  raise(edit canvas, flagged.grown(dot_reach), color)
+}
+
+fn raise(edit canvas: Canvas, rect: Rect, color: u8) {
+  canvas.edit_rows(rect, (_, _, edit row) => {
+    for edit pixel in row { pixel = max(pixel, color) }
+  })
 }

@@ -1,7 +1,9 @@
 import ./curve { Cell }
+import ./layers { Counts }
 import ./model { Sample, view }
 import ./ranges { Range }
-import ./squares { Span, Square }
+import ./scale { Bits }
+import ./squares { Span, Square, everything }
 
 // From one pixel for the whole view, to 4 by 4 pixels for each address.
 type SmallBits = Int where 0 <= it <= 6
@@ -23,6 +25,17 @@ fn sole_owner(all: [Range], span: Span) -> Text? {
   owner
 }
 
+fn most_alerts_near(counts: [Counts], side: Int, x: Int, y: Int, reach: Int) -> Int {
+  var most = 0
+  for near_y in max(y - reach, 0)..min(y + reach + 1, side) {
+    for near_x in max(x - reach, 0)..min(x + reach + 1, side) {
+      most = max(most, counts[near_y * side + near_x].alerts)
+    }
+  }
+
+  most
+}
+
 // Works out each pixel by itself, from the ranges.
 fn plain_picture(samples: [Sample], scale: Scale) -> List<u8> {
   all = model.ranges_of(samples)
@@ -33,6 +46,10 @@ fn plain_picture(samples: [Sample], scale: Scale) -> List<u8> {
 
   List.filled_by(side * side, i => {
     (x, y) = (i % side, i / side)
+    alerts = most_alerts_near(counts, side, x, y, 1)
+    if alerts > 0 { return palette.mark(alerts) }
+    if most_alerts_near(counts, side, x, y, 2) > 0 { return palette.mark_ring }
+
     is_inland = 0 < x < side - 1
       and 0 < y < side - 1
       and [i - 1, i + 1, i - side, i + side].all(beside => owners[beside] == owners[i])
@@ -64,4 +81,17 @@ test "any window matches the whole picture" (samples: List<Sample>, bits: SmallB
   for y in window.top..window.bottom {
     for x in window.left..window.right { expect part.at(x, y) == whole.at(x, y) }
   }
+}
+
+test "one flagged address in all of IPv4 is marked at every zoom" (address: u32, bits: Bits) {
+  all = [
+    Range { kind: :allow, span: everything.span(), name: "Everything" },
+    Range { kind: :deny, span: everything.span() },
+    Range { kind: :alert, span: Square.around(address, 0).span() },
+  ]
+  cell = curve.cell_of(address)
+  (x, y) = ((Int(cell.x) << bits) >> 16, (Int(cell.y) << bits) >> 16)
+  canvas =
+    draw(Layers(all, everything.span()), Scale { view: everything, bits }, Rect.at(x, y, 1, 1))
+  expect canvas.values == [palette.mark(1)]
 }
