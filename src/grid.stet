@@ -35,6 +35,16 @@ pub fn Rect.overlap(self, other: Rect) -> Rect? {
   if common.left < common.right and common.top < common.bottom { common } else { none }
 }
 
+// Returns the smallest rectangle that holds both.
+pub fn Rect.joined(self, other: Rect) -> Rect {
+  Rect {
+    left: min(@left, other.left),
+    top: min(@top, other.top),
+    right: max(@right, other.right),
+    bottom: max(@bottom, other.bottom),
+  }
+}
+
 // A value for each pixel of `window`, row by row.
 pub type Grid<T> { pub readonly window: Rect, pub values: List<T> }
 
