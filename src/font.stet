@@ -4,7 +4,7 @@ import ./grid { Rect }
 
 const sheet: Str = embed "font.txt"
 const glyph_width = 5
-const glyph_height = 9
+pub const glyph_height = 9
 
 // The distances from one character to the next, and from one line to the next.
 const advance = glyph_width + 1

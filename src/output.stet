@@ -1,5 +1,6 @@
 // Writes a map's folder.
 import io
+import ./labels
 import ./layers { Layers }
 import ./picture
 import ./scale { Scale }
@@ -17,5 +18,7 @@ pub fn write_map(folder: Path, flattened: Layers, view: Square) {
   if not io.list_names(folder).is_empty() { fail NotEmpty {} }
 
   scale = Scale { view, bits: overview_bits }
-  io.save("{folder}/overview.png", picture.encode(picture.draw(flattened, scale, scale.bounds())))
+  placed = labels.place_all(labels.territories(flattened), scale)
+  canvas = picture.draw(flattened, placed, scale, scale.bounds())
+  io.save("{folder}/overview.png", picture.encode(canvas))
 }

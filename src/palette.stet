@@ -13,12 +13,16 @@ pub const stripe_gap: u8 = stripe + 1
 
 const ground_count: u8 = stripe_gap + 1
 
-// A border is a lighter copy of the ground, so it doesn't hide what's under it.
+// A border is a lighter copy of the ground, and the plate behind a label is a darker one, so
+// neither hides what's under it.
 pub const border_offset: u8 = ground_count
+pub const plate_offset: u8 = 2 * ground_count
+
+pub const ink: u8 = 3 * ground_count
 
 // The marks come last, from the weakest to the strongest. So where several meet, or one meets
 // anything else, the highest number wins.
-pub const mark_ring: u8 = border_offset + ground_count
+pub const mark_ring: u8 = ink + 1
 
 pub table Heat | least: Int | hex: u32 | title: Str {
   single       | 1          | 0xff2d6f | "1"
@@ -66,7 +70,8 @@ pub fn mark(alerts: Int) -> u8 {
 fn all_colors() -> List<Color> {
   grounds = ground_colors()
   borders = grounds.map(color => mix(color, rgb(0xffffff), 55))
-  grounds + borders + [rgb(0x000000)] + Heat.all.map(heat => rgb(heat.hex))
+  plates = grounds.map(color => mix(color, rgb(0x000000), 45))
+  grounds + borders + plates + [rgb(0xe8ecf2), rgb(0x000000)] + Heat.all.map(heat => rgb(heat.hex))
 }
 
 fn ground_colors() -> List<Color> {

@@ -8,7 +8,9 @@ test "shades that mean different things look different" {
     }
   }
 
-  shades.extend(shades.map(shade => shade + border_offset))
+  shades.extend(
+    shades.map(shade => shade + border_offset) + shades.map(shade => shade + plate_offset)
+  )
   expect Set.of(shades.map(shade => colors[shade])).size == shades.size
 }
 

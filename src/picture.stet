@@ -1,7 +1,9 @@
 // Draws any window of the map. A pixel's color never depends on which window it's drawn in, so
 // tiles join without a seam.
 import ./coverage
+import ./font { Lettering }
 import ./grid { Grid, Rect }
+import ./labels { Label }
 import ./layers { Layers }
 import ./palette
 import ./png
@@ -16,10 +18,11 @@ pub const ring_reach = 2
 
 const nobody = u32.max_value()  // the owner of a pixel that isn't wholly in one territory
 
-pub fn draw(flattened: Layers, scale: Scale, window: Rect) -> Canvas {
+pub fn draw(flattened: Layers, labels: [Label], scale: Scale, window: Rect) -> Canvas {
   var canvas = Grid(window, palette.nothing)
   paint_ground(edit canvas, flattened, scale)
   outline_territories(edit canvas, flattened, scale)
+  for label in labels { draw_label(edit canvas, label) }
   mark_alerts(edit canvas, flattened, scale)  // This comes last, so that nothing covers a mark.
   canvas
 }
@@ -82,6 +85,19 @@ simd fn outline_row(edit row: [u8], above: [u32], owners: [u32], below: [u32]) {
       | (owner ^ below[x + 1])
     row[x] +%= if (owner != nobody) & (differences != 0) { palette.border_offset } else { 0 }
   }
+}
+
+// A label is never on a border or another label, so its plate only ever darkens plain ground.
+fn draw_label(edit canvas: Canvas, label: Label) {
+  canvas.edit_rows(label.plate, (_, _, edit row) => {
+    for edit pixel in row { pixel += palette.plate_offset }
+  })
+
+  write(edit canvas, label.lettering, label.plate.left + 1, label.plate.top + 1)
+}
+
+pub fn write(edit canvas: Canvas, lettering: Lettering, left: Int, top: Int) {
+  for dot in lettering.dots(left, top) { canvas.fill(dot, palette.ink) }
 }
 
 fn mark_alerts(edit canvas: Canvas, flattened: Layers, scale: Scale) {

@@ -1,4 +1,5 @@
 import ./curve { Cell }
+import ./labels
 import ./layers { Counts }
 import ./model { Sample, view }
 import ./ranges { Range }
@@ -66,7 +67,7 @@ fn plain_picture(samples: [Sample], scale: Scale) -> List<u8> {
 test "the picture is the plain one" (samples: List<Sample>, bits: SmallBits) {
   scale = Scale { view, bits }
   flattened = Layers(model.ranges_of(samples), view.span())
-  expect draw(flattened, scale, scale.bounds()).values == plain_picture(samples, scale)
+  expect draw(flattened, [], scale, scale.bounds()).values == plain_picture(samples, scale)
 }
 
 test "any window matches the whole picture" (samples: List<Sample>, bits: SmallBits, at: [u8; 4]) {
@@ -76,8 +77,9 @@ test "any window matches the whole picture" (samples: List<Sample>, bits: SmallB
   (left, top) = (Int(at[0]) % side, Int(at[1]) % side)
   window = Rect.at(left, top, 1 + Int(at[2]) % (side - left), 1 + Int(at[3]) % (side - top))
 
-  whole = draw(flattened, scale, scale.bounds())
-  part = draw(flattened, scale, window)
+  placed = labels.place_all(labels.territories(flattened), scale)
+  whole = draw(flattened, placed, scale, scale.bounds())
+  part = draw(flattened, placed, scale, window)
   for y in window.top..window.bottom {
     for x in window.left..window.right { expect part.at(x, y) == whole.at(x, y) }
   }
@@ -92,6 +94,6 @@ test "one flagged address in all of IPv4 is marked at every zoom" (address: u32,
   cell = curve.cell_of(address)
   (x, y) = ((Int(cell.x) << bits) >> 16, (Int(cell.y) << bits) >> 16)
   canvas =
-    draw(Layers(all, everything.span()), Scale { view: everything, bits }, Rect.at(x, y, 1, 1))
+    draw(Layers(all, everything.span()), [], Scale { view: everything, bits }, Rect.at(x, y, 1, 1))
   expect canvas.values == [palette.mark(1)]
 }
