@@ -3,6 +3,7 @@ import parallel
 import ./font { Lettering }
 import ./grid { Rect }
 import ./layers { Layers }
+import ./palette
 import ./rooms
 import ./scale { Scale }
 import ./squares { Span }
@@ -10,7 +11,7 @@ import ./squares { Span }
 // `rooms` are in cells, so they serve for every zoom.
 pub data Territory { name: Text, rooms: List<Rect> }
 
-// All that a label draws is inside `plate`, which is a pixel larger than its lettering all round.
+// All that a label draws is inside `plate`, which is a dot larger than its lettering all round.
 pub data Label { lettering: Lettering, plate: Rect }
 
 const largest_size = 3
@@ -24,35 +25,55 @@ pub fn territories(flattened: Layers) -> List<Territory> {
   })
 }
 
-pub fn place_all(all: [Territory], scale: Scale) -> List<Label> {
-  all.filter_map(territory => place(territory, scale))
+pub fn place_all(all: [Territory], flattened: Layers, scale: Scale) -> List<Label> {
+  parallel.map(all, territory => place(territory, flattened, scale)).filter_map(label => label)
 }
 
 // Returns the largest label that fits, or none if the whole name doesn't fit anywhere.
-fn place(territory: Territory, scale: Scale) -> Label? {
+fn place(territory: Territory, flattened: Layers, scale: Scale) -> Label? {
   for size in reverse 1..=largest_size {
     for room in territory.rooms {
-      if fit(territory.name, size, scale.pixels(room)) is some(label) { return label }
+      // The outermost pixels are left for the border. Large lettering also needs space around it.
+      space = scale.pixels(room).grown(if size == 1 { -1 } else { -4 * size })
+      lettering = fit(territory.name, size, space) else continue
+      plate = clearest_plate(plates(lettering, space), flattened, scale)
+      return Label { lettering, plate }
     }
   }
 
   none
 }
 
-// Centers the name in a room of pixels.
-fn fit(name: Str, size: Int, room: Rect) -> Label? {
-  // The room's outermost pixels are left for the border.
-  claim if result is some(label) { room.grown(-1).holds(label.plate) }
+// Returns the name's lettering, if that fits in the space with its plate.
+fn fit(name: Str, size: Int, space: Rect) -> Lettering? {
+  inside = space.grown(-size)
+  if inside.height() < font.glyph_height * size { return none }
+  lettering = font.wrap(name, size, inside.width())
+  if lettering.width() > inside.width() or lettering.height() > inside.height() { return none }
+  lettering
+}
 
-  // Small lettering may fill its room, but large lettering is only used where it has space.
-  margin = if size == 1 { 2 } else { 8 * size }
-  space = room.grown(-margin)
-  if space.height() < font.glyph_height * size { return none }
-  lettering = font.wrap(name, size, space.width())
-  (width, height) = (lettering.width(), lettering.height())
-  if width > space.width() or height > space.height() { return none }
-
+// Returns the places to try, from the middle of the space to its top and bottom.
+fn plates(lettering: Lettering, space: Rect) -> List<Rect> {
+  width = lettering.width() + 2 * lettering.size
+  height = lettering.height() + 2 * lettering.size
   left = space.left + (space.width() - width) / 2
-  top = space.top + (space.height() - height) / 2
-  Label { lettering, plate: Rect.at(left, top, width, height).grown(1) }
+  [2, 1, 3, 0, 4].map(quarters => {
+    Rect.at(left, space.top + (space.height() - height) * quarters / 4, width, height)
+  })
+}
+
+// Marks would cover a label, and a label would cover a small gap in the firewall. So this prefers
+// a place with no alerts, and then one where the ground is all the same.
+fn clearest_plate(choices: [Rect], flattened: Layers, scale: Scale) -> Rect {
+  var best = choices[0], least_clutter = Int.max_value()
+  for plate in choices {
+    has_alerts = not scale.visible(flattened.alerts, plate.grown(palette.ring_reach)).is_empty()
+    ground = scale.visible(flattened.access, plate)
+    clutter = 2 * Int(has_alerts) + Int(ground.any(run => run.value != ground[0].value))
+    if clutter == 0 { return plate }
+    if clutter < least_clutter { (best, least_clutter) = (plate, clutter) }
+  }
+
+  best
 }

@@ -1,18 +1,28 @@
 import ./curve { Cell }
 import ./model { Sample, view }
-import ./palette
 import ./picture
+import ./ranges { Range }
+import ./scale { Bits }
 
-// "Lab" is 17 by 9 pixels, and needs two more on each side.
-expect fit("Lab", 1, Rect.at(0, 0, 21, 13))?.plate == Rect.at(1, 1, 19, 11)
-expect fit("Lab", 1, Rect.at(0, 0, 20, 13)) is none
-expect fit("Lab", 1, Rect.at(0, 0, 21, 12)) is none
-expect fit("Lab two", 1, Rect.at(0, 0, 21, 23))?.lettering.lines == ["Lab", "two"]
+// "Lab" is 17 by 9 pixels, and its plate has one more on each side.
+expect fit("Lab", 1, Rect.at(0, 0, 19, 11))?.lines == ["Lab"]
+expect fit("Lab", 1, Rect.at(0, 0, 18, 11)) is none
+expect fit("Lab", 1, Rect.at(0, 0, 19, 10)) is none
+expect fit("Lab two", 1, Rect.at(0, 0, 19, 21))?.lines == ["Lab", "two"]
 
-test "a label grows with the zoom" {
-  territory = Territory { name: "Lab", rooms: [view.cells()] }
-  sizes = [4, 5, 6, 7, 8].map(bits => place(territory, Scale { view, bits })?.lettering.size)
-  expect sizes == [none, 1, 1, 3, 3]
+// The label of a territory that fills the view, with some other ranges.
+fn lab_label(others: [Range], bits: Bits) -> Label? {
+  flattened = Layers([Range { kind: :zone, span: view.span(), name: "Lab" }] + others, view.span())
+  place(territories(flattened)[0], flattened, Scale { view, bits })
+}
+
+expect [4, 5, 6, 7, 8].map(bits => lab_label([], bits)?.lettering.size) == [none, 1, 2, 3, 3]
+
+test "a label moves off an alert or a gap in the firewall" {
+  middle = Span { start: view.start + 128, end: view.start + 129 }
+  expect lab_label([], 8)?.plate == Rect.at(99, 111, 57, 33)
+  expect lab_label([Range { kind: each(:alert, :allow), span: middle }], 8)?.plate
+    == Rect.at(99, 61, 57, 33)
 }
 
 // From labels that barely fit, to the largest.
@@ -26,7 +36,7 @@ test "a label only changes pixels of its own territory" (samples: List<Sample>, 
   corner = view.cells()
 
   for territory in territories(flattened) {
-    label = place(territory, scale) else continue
+    label = place(territory, flattened, scale) else continue
     labeled = picture.draw(flattened, [label], scale, scale.bounds())
     var changed = Set<Cell>()
     for i, pixel in labeled.values {

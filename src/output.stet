@@ -18,7 +18,7 @@ pub fn write_map(folder: Path, flattened: Layers, view: Square) {
   if not io.list_names(folder).is_empty() { fail NotEmpty {} }
 
   scale = Scale { view, bits: overview_bits }
-  placed = labels.place_all(labels.territories(flattened), scale)
+  placed = labels.place_all(labels.territories(flattened), flattened, scale)
   canvas = picture.draw(flattened, placed, scale, scale.bounds())
   io.save("{folder}/overview.png", picture.encode(canvas))
 }

@@ -24,6 +24,10 @@ pub const ink: u8 = 3 * ground_count
 // anything else, the highest number wins.
 pub const mark_ring: u8 = ink + 1
 
+// How far a mark's dot, and the dark ring around that, spread beyond the flagged pixels.
+pub const dot_reach = 1
+pub const ring_reach = 2
+
 pub table Heat | least: Int | hex: u32 | title: Str {
   single       | 1          | 0xff2d6f | "1"
   few          | 2          | 0xff7ab8 | "2-9"

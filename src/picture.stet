@@ -12,10 +12,6 @@ import ./squares { area }
 
 pub type Canvas = Grid<u8>
 
-// How far a mark's dot, and the dark ring around that, spread beyond the flagged pixels.
-const dot_reach = 1
-pub const ring_reach = 2
-
 const nobody = u32.max_value()  // the owner of a pixel that isn't wholly in one territory
 
 pub fn draw(flattened: Layers, labels: [Label], scale: Scale, window: Rect) -> Canvas {
@@ -93,7 +89,8 @@ fn draw_label(edit canvas: Canvas, label: Label) {
     for edit pixel in row { pixel += palette.plate_offset }
   })
 
-  write(edit canvas, label.lettering, label.plate.left + 1, label.plate.top + 1)
+  inside = label.plate.grown(-label.lettering.size)
+  write(edit canvas, label.lettering, inside.left, inside.top)
 }
 
 pub fn write(edit canvas: Canvas, lettering: Lettering, left: Int, top: Int) {
@@ -101,7 +98,7 @@ pub fn write(edit canvas: Canvas, lettering: Lettering, left: Int, top: Int) {
 }
 
 fn mark_alerts(edit canvas: Canvas, flattened: Layers, scale: Scale) {
-  runs = scale.visible(flattened.alerts, canvas.window.grown(ring_reach))
+  runs = scale.visible(flattened.alerts, canvas.window.grown(palette.ring_reach))
   for patch in coverage.patches(runs, scale.pixel_level()) {
     color = palette.mark(patch.counts.alerts)
     for square in patch.span.squares() { mark(edit canvas, scale.pixels(square.cells()), color) }
@@ -109,8 +106,8 @@ fn mark_alerts(edit canvas: Canvas, flattened: Layers, scale: Scale) {
 }
 
 pub fn mark(edit canvas: Canvas, flagged: Rect, color: u8) {
-  raise(edit canvas, flagged.grown(ring_reach), palette.mark_ring)
-  raise(edit canvas, flagged.grown(dot_reach), color)
+  raise(edit canvas, flagged.grown(palette.ring_reach), palette.mark_ring)
+  raise(edit canvas, flagged.grown(palette.dot_reach), color)
 }
 
 fn raise(edit canvas: Canvas, rect: Rect, color: u8) {

@@ -77,7 +77,7 @@ test "any window matches the whole picture" (samples: List<Sample>, bits: SmallB
   (left, top) = (Int(at[0]) % side, Int(at[1]) % side)
   window = Rect.at(left, top, 1 + Int(at[2]) % (side - left), 1 + Int(at[3]) % (side - top))
 
-  placed = labels.place_all(labels.territories(flattened), scale)
+  placed = labels.place_all(labels.territories(flattened), flattened, scale)
   whole = draw(flattened, placed, scale, scale.bounds())
   part = draw(flattened, placed, scale, window)
   for y in window.top..window.bottom {
