@@ -2,7 +2,10 @@
 import io
 import ./labels
 import ./layers { Layers }
+import ./legend
+import ./palette
 import ./picture
+import ./png
 import ./scale { Scale }
 import ./squares { Square }
 
@@ -20,5 +23,7 @@ pub fn write_map(folder: Path, flattened: Layers, view: Square) {
   scale = Scale { view, bits: overview_bits }
   placed = labels.place_all(labels.territories(flattened), flattened, scale)
   canvas = picture.draw(flattened, placed, scale, scale.bounds())
-  io.save("{folder}/overview.png", picture.encode(canvas))
+  width = canvas.window.width()
+  key = legend.draw(view, width)
+  io.save("{folder}/overview.png", png.encode(canvas.values + key.values, width, palette.colors))
 }
