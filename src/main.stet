@@ -6,13 +6,15 @@ import ./layers { Layers }
 import ./output
 import ./ranges { Range }
 import ./squares { Span, Square }
+import ./tiles { Zoom }
 
 // Paints IPv4 address ranges along a Hilbert curve. Each line of input is `KIND RANGE [NAME]`,
 // where KIND is zone, allow, deny or alert.
 data Options {
   files: List<cli.File>,  // the ranges to read (standard input if there are none)
-  out: cli.File,          // the folder to write, which has to be new or empty
-  view: Text?,            // map only the square that holds this range (by default, all the ranges)
+  out: cli.File,  // the folder to write, which has to be new or empty
+  view: Text?,  // map only the square that holds this range (by default, all the ranges)
+  zoom: Size?,  // the deepest zoom to draw (by default, the last with at most 1,024 tiles)
 }
 
 Options is cli.Cli {
@@ -46,7 +48,7 @@ fn parse_view(text: Str) -> Span {
   ranges.parse_span(text) catch problem { fail Failure.bad_option("--view: {problem.message}") }
 }
 
-fn summary(view: Square, found: [Range], flattened: Layers) -> Text {
+fn summary(view: Square, found: [Range], flattened: Layers, zooms: [Zoom]) -> Text {
   totals = flattened.totals()
   hidden = found.count(range => range.span.overlap(view.span()) is none)
   """
@@ -58,6 +60,7 @@ fn summary(view: Square, found: [Range], flattened: Layers) -> Text {
     conflict     {totals.conflict.with_commas()}
     no rule      {totals.unruled.with_commas()}
     alerts       {totals.alerts.with_commas()}
+    tiles        {zooms.sum(zoom => zoom.tiles.size).with_commas()} (zoom 0 to {zooms.size - 1})
     """
 }
 
@@ -66,15 +69,21 @@ fn run(options: Options) {
   found = read_ranges(options.files)
   span = chosen else ranges.extent(found) else fail Failure.bad_input("there are no ranges to map")
   view = span.enclosing_square()
+  deepest = tiles.deepest_zoom(view)
+  if options.zoom is some(zoom) and zoom > deepest {
+    fail Failure.bad_option("--zoom: the deepest zoom for {view} is {deepest}")
+  }
+
   flattened = Layers(found, view.span())
-  output.write_map(options.out.path(), flattened, view) catch e {
+  zooms = tiles.plan(flattened, view, options.zoom)
+  output.write_map(options.out.path(), flattened, view, zooms) catch e {
     fail match e {
       output.NotEmpty(_) => Failure.bad_option("{options.out} isn't empty")
       io.Error(reason) => Failure.write_failed("the map is incomplete: {reason}")
     }
   }
 
-  Console.print(summary(view, found, flattened))
+  Console.print(summary(view, found, flattened, zooms))
 }
 
 fn report_error(exit_code: u8, message: Str) -> u8 {

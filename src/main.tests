@@ -26,6 +26,7 @@ test "the summary adds up the ranges of all the files" with scenarios {
     conflict     8
     no rule      116
     alerts       3
+    tiles        21 (zoom 0 to 2)
 
     """
   with_tool(() => {
@@ -70,5 +71,16 @@ test "a folder that's in use is left alone" with scenarios {
 }
 
 test "two runs at once never mix their maps" with scenarios {
-  with_tool(() => check_concurrent("-o map rules", "-o map alerts"))
+  with_tool(() => check_concurrent("-o map --zoom 0 rules", "-o map --zoom 0 alerts"))
+}
+
+test "tiles are written down to the chosen zoom, except for blank ones" with scenarios {
+  with_tool(() => {
+    expect run_command("-o map alerts --zoom 3")
+      == refusal(2, "--zoom: the deepest zoom for 10.0.0.0/24 is 2")
+    expect run_command("-o map alerts --zoom 1").stdout.ends_with("3 (zoom 0 to 1)\n")
+    names = ["0/0/0", "1/0/0", "1/0/1", "1/1/0", "1/1/1", "2/0/0"]
+    expect names.filter(name => read_file_bytes("map/tiles/{name}.png") is not none)
+      == ["0/0/0", "1/0/0", "1/1/0"]
+  })
 }

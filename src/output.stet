@@ -1,6 +1,7 @@
 // Writes a map's folder.
+import cores
 import io
-import ./labels
+import ./labels { Territory }
 import ./layers { Layers }
 import ./legend
 import ./palette
@@ -8,6 +9,7 @@ import ./picture
 import ./png
 import ./scale { Scale }
 import ./squares { Square }
+import ./tiles { Zoom }
 
 const overview_bits = 10
 
@@ -15,15 +17,34 @@ pub data NotEmpty {}
 
 // Only writes to a folder that's new or empty, so nothing is overwritten, and no picture from
 // another run can pass for part of this map.
-pub fn write_map(folder: Path, flattened: Layers, view: Square) {
+pub fn write_map(folder: Path, flattened: Layers, view: Square, zooms: [Zoom]) {
   io.make_folders(folder)
   _lock = io.lock("{folder}/")
   if not io.list_names(folder).is_empty() { fail NotEmpty {} }
 
-  scale = Scale { view, bits: overview_bits }
-  placed = labels.place_all(labels.territories(flattened), flattened, scale)
+  territories = labels.territories(flattened)
+  write_overview(folder, flattened, territories, Scale { view, bits: overview_bits })
+  for number, zoom in zooms {
+    write_zoom("{folder}/tiles/{number}", flattened, territories, zoom)
+  }
+}
+
+fn write_overview(folder: Path, flattened: Layers, territories: [Territory], scale: Scale) {
+  placed = labels.place_all(territories, flattened, scale)
   canvas = picture.draw(flattened, placed, scale, scale.bounds())
   width = canvas.window.width()
-  key = legend.draw(view, width)
+  key = legend.draw(scale.view, width)
   io.save("{folder}/overview.png", png.encode(canvas.values + key.values, width, palette.colors))
+}
+
+fn write_zoom(folder: Path, flattened: Layers, territories: [Territory], zoom: Zoom) {
+  by_tile = tiles.sort_labels(labels.place_all(territories, flattened, zoom.scale))
+  for x in Set.of(zoom.tiles.map(tile => tile.x)) {
+    io.make_folders("{folder}/{x}", durable: false)
+  }
+
+  _ = cores.map(zoom.tiles, tile => {
+    canvas = picture.draw(flattened, by_tile.get(tile) else [], zoom.scale, tile.window())
+    io.save("{folder}/{tile.x}/{tile.y}.png", picture.encode(canvas), durable: false)
+  })
 }

@@ -1,0 +1,42 @@
+import ./curve { Cell }
+import ./grid { Grid }
+import ./model { Sample, view }
+import ./picture
+import ./ranges { Range }
+import ./squares { everything }
+
+fn tile_counts(range: Range, chosen_zoom: Int?) -> List<Int> {
+  plan(Layers([range], everything.span()), everything, chosen_zoom).map(zoom => zoom.tiles.size)
+}
+
+test "a full map stops at the budget, unless a zoom is chosen" {
+  range = Range { kind: :deny, span: everything.span() }
+  expect tile_counts(range, none) == [1, 4, 16, 64, 256, 1024]
+  expect tile_counts(range, 6) == [1, 4, 16, 64, 256, 1024, 4096]
+  expect tile_counts(range, 0) == [1]
+}
+
+test "a mark at a tile's corner is in all four tiles, down to the deepest zoom" {
+  middle = Square.around(curve.address_at(Cell { x: 32_768, y: 32_768 }), 0).span()
+  expect tile_counts(Range { kind: :alert, span: middle }, none) == [1] + List.filled(12, 4)
+  expect tile_counts(Range { kind: :allow, span: middle }, none) == List.filled(13, 1)
+}
+
+test "the tiles join up to make the whole picture" (samples: List<Sample>) {
+  flattened = Layers(model.ranges_of(samples), view.span())
+  zoom = plan(flattened, view, 1)[1]
+  placed = labels.place_all(labels.territories(flattened), flattened, zoom.scale)
+  by_tile = sort_labels(placed)
+
+  var joined = Grid(zoom.scale.bounds(), palette.nothing)
+  for tile in zoom.tiles {
+    part = picture.draw(flattened, by_tile.get(tile) else [], zoom.scale, tile.window())
+    joined.edit_rows(
+      tile.window(),
+      (left, y, edit row) => row.copy_from(part.row(left, y, row.size)),
+    )
+  }
+
+  is_same = joined.values == picture.draw(flattened, placed, zoom.scale, zoom.scale.bounds()).values
+  expect is_same
+}
