@@ -10,6 +10,7 @@ import ./png
 import ./scale { Scale }
 import ./squares { Square }
 import ./tiles { Zoom }
+import ./viewer
 
 const overview_bits = 10
 
@@ -27,6 +28,10 @@ pub fn write_map(folder: Path, flattened: Layers, view: Square, zooms: [Zoom]) {
   for number, zoom in zooms {
     write_zoom("{folder}/tiles/{number}", flattened, territories, zoom)
   }
+
+  // The page comes last, so a folder that has one has the whole map, even after a power cut.
+  io.sync_tree(folder)
+  io.save("{folder}/index.html", viewer.page(flattened, view, zooms).text())
 }
 
 fn write_overview(folder: Path, flattened: Layers, territories: [Territory], scale: Scale) {
@@ -34,6 +39,7 @@ fn write_overview(folder: Path, flattened: Layers, territories: [Territory], sca
   canvas = picture.draw(flattened, placed, scale, scale.bounds())
   width = canvas.window.width()
   key = legend.draw(scale.view, width)
+  io.save("{folder}/legend.png", picture.encode(key))
   io.save("{folder}/overview.png", png.encode(canvas.values + key.values, width, palette.colors))
 }
 

@@ -22,6 +22,7 @@ printf 'zone 10.0.0.0/24 Lab\n' > in
 expect_exit 0 "$PROGRAM" in -o map
 expect_text out '10.0.0.0/24'
 test -s map/overview.png
+test -s map/index.html
 
 expect_exit 2 "$PROGRAM" missing -o other
 expect_text err 'no such file or folder'
