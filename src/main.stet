@@ -15,6 +15,7 @@ data Options {
   out: cli.File,  // the folder to write, which has to be new or empty
   view: Text?,  // map only the square that holds this range (by default, all the ranges)
   zoom: Size?,  // the deepest zoom to draw (by default, the last with at most 1,024 tiles)
+  counts: Bool,  // also write counts.csv, with the numbers for each pixel of the overview
 }
 
 Options is cli.Cli {
@@ -76,7 +77,7 @@ fn run(options: Options) {
 
   flattened = Layers(found, view.span())
   zooms = tiles.plan(flattened, view, options.zoom)
-  output.write_map(options.out.path(), flattened, view, zooms) catch e {
+  output.write_map(options.out.path(), flattened, view, zooms, options.counts) catch e {
     fail match e {
       output.NotEmpty(_) => Failure.bad_option("{options.out} isn't empty")
       io.Error(reason) => Failure.write_failed("the map is incomplete: {reason}")

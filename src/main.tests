@@ -84,3 +84,17 @@ test "tiles are written down to the chosen zoom, except for blank ones" with sce
       == ["0/0/0", "1/0/0", "1/1/0"]
   })
 }
+
+test "--counts lists a range's whole and partial pixels" with scenarios {
+  with_tool(() => {
+    input = "allow 10.0.0.14-10.0.0.32\nalert 10.0.0.15"
+    expect run_command("-o map --view 10.0.0.0/8 --zoom 0 --counts", input: input).exit_code == 0
+    expect read_file("map/counts.csv") == """
+      x,y,addresses,open,blocked,conflict,no_rule,alerts
+      0,0,10.0.0.0/28,2,0,0,0,1
+      1,0,10.0.0.16/28,16,0,0,0,0
+      1,1,10.0.0.32/28,1,0,0,0,0
+
+      """
+  })
+}

@@ -1,6 +1,7 @@
 // Writes a map's folder.
 import cores
 import io
+import ./counts_table
 import ./labels { Territory }
 import ./layers { Layers }
 import ./legend
@@ -18,13 +19,24 @@ pub data NotEmpty {}
 
 // Only writes to a folder that's new or empty, so nothing is overwritten, and no picture from
 // another run can pass for part of this map.
-pub fn write_map(folder: Path, flattened: Layers, view: Square, zooms: [Zoom]) {
+pub fn write_map(
+  folder: Path,
+  flattened: Layers,
+  view: Square,
+  zooms: [Zoom],
+  with_counts: Bool = false,
+) {
   io.make_folders(folder)
   _lock = io.lock("{folder}/")
   if not io.list_names(folder).is_empty() { fail NotEmpty {} }
 
   territories = labels.territories(flattened)
-  write_overview(folder, flattened, territories, Scale { view, bits: overview_bits })
+  overview = Scale { view, bits: overview_bits }
+  write_overview(folder, flattened, territories, overview)
+  if with_counts {
+    io.save("{folder}/counts.csv", counts_table.csv(flattened, overview))
+  }
+
   for number, zoom in zooms {
     write_zoom("{folder}/tiles/{number}", flattened, territories, zoom)
   }
