@@ -26,7 +26,8 @@ pub fn Scale.pixels(self, cells: Rect) -> Rect {
   }
 }
 
-// Returns the parts of a layer's runs that show in a window of pixels, in order.
+// Returns the parts of a layer's runs that show in a window of pixels, in order. A part may reach
+// beyond the window.
 pub fn Scale.visible<T: Equal + Plain>(self, runs: [Run<T>], window: Rect) -> List<Run<T>> {
   var found = List<Run<T>>()
   @add_visible(@view, runs, window, edit found)
@@ -45,7 +46,10 @@ fn Scale.add_visible<T: Equal + Plain>(
   inside = touching(runs, square.span())
   if inside.is_empty() { return }
 
-  if window.holds(pixels) or square.level == @pixel_level() {
+  // Stopping at a square that one run covers saves tracing the window's edge a pixel at a time.
+  is_uniform = inside[0].span.start <= square.start and square.end() <= inside[0].span.end
+  if is_uniform or window.holds(pixels) or square.level == @pixel_level() {
+    found.reserve(inside.size)
     for run in inside {
       span = run.span.overlap(square.span()) else panic("the run touches the square")
       append_run(edit found, span, run.value)
