@@ -20,6 +20,8 @@ pub fn Rect.grown(self, margin: Int) -> Rect {
   }
 }
 
+pub fn Rect.has(self, x: Int, y: Int) -> Bool { @left <= x < @right and @top <= y < @bottom }
+
 pub fn Rect.holds(self, inner: Rect) -> Bool {
   @left <= inner.left and inner.right <= @right and @top <= inner.top and inner.bottom <= @bottom
 }
@@ -57,7 +59,7 @@ pub fn Grid.offset(self, x: Int, y: Int) -> Int {
 }
 
 pub fn Grid.at<T: Plain>(self, x: Int, y: Int) -> T {
-  require @window.holds(Rect.at(x, y, 1, 1))
+  require @window.has(x, y)
 
   @values[@offset(x, y)]
 }

@@ -9,15 +9,25 @@ const seed_count = 6
 // `territory` is the spans of one territory, in order. Each room starts as one of its largest
 // squares, and grows sideways first, since labels are wide.
 pub fn find(territory: [Span]) -> List<Rect> {
+  claim every room in result { is_inside(territory, room) }
+
   var seeds = territory.flat_map(span => span.squares())
   seeds.sort_by_int(square => -square.level)
 
   var rooms = List<Rect>()
   for seed in seeds.first_items(seed_count) {
+    invariant every room in rooms { is_inside(territory, room) }
+
     var room = seed.cells()
+    if not owns(territory, room, seed.level) { panic("a territory has its own squares") }
     if rooms.any(found => found.holds(room)) { continue }
     level = max(seed.level - 2, 0)
-    for side in Side.all { room = push_wall(territory, room, side, level) }
+    for side in Side.all {
+      invariant is_inside(territory, room)
+
+      room = push_wall(territory, room, side, level)
+    }
+
     rooms.push(room)
   }
 
@@ -28,9 +38,13 @@ type Side = left | right | top | bottom
 
 // Moves one wall outward, by the width of a square of `level` at a time, for as far as it can go.
 fn push_wall(territory: [Span], start: Rect, side: Side, level: Level) -> Rect {
+  claim if is_inside(territory, start) { is_inside(territory, result) }
+
   step = 1 << level
   var room = start
   loop {
+    invariant if is_inside(territory, start) { is_inside(territory, room) }
+
     strip = match side {
       :left => Rect { ..room, left: room.left - step, right: room.left }
       :right => Rect { ..room, left: room.right, right: room.right + step }
@@ -45,19 +59,80 @@ fn push_wall(territory: [Span], start: Rect, side: Side, level: Level) -> Rect {
 
 // Whether the territory has all of every square of `level` that the rectangle touches.
 fn owns(territory: [Span], rect: Rect, level: Level) -> Bool {
+  claim if result { is_inside(territory, rect) }
+
   if not everything.cells().holds(rect) { return false }
-  for row in rect.top >> level..=(rect.bottom - 1) >> level {
-    for column in rect.left >> level..=(rect.right - 1) >> level {
-      corner = Cell { x: u16(column << level), y: u16(row << level) }
-      if not has_square(territory, Square.around(curve.address_at(corner), level)) { return false }
+  for row in rect.top >> level..((rect.bottom - 1) >> level) + 1 {
+    invariant every cell: Cell {
+      if rect.has(cell.x, cell.y) and Int(cell.y) >> level < row { has_cell(territory, cell) }
+    }
+
+    for column in rect.left >> level..((rect.right - 1) >> level) + 1 {
+      invariant every cell: Cell {
+        if rect.has(cell.x, cell.y)
+            and Int(cell.y) >> level == row
+            and Int(cell.x) >> level < column {
+          has_cell(territory, cell)
+        }
+      }
+
+      if not owns_square(territory, column, row, level) { return false }
     }
   }
 
   true
 }
 
+fn owns_square(territory: [Span], column: Int, row: Int, level: Level) -> Bool {
+  claim if result {
+    every cell: Cell {
+      if Int(cell.x) >> level == column and Int(cell.y) >> level == row {
+        has_cell(territory, cell)
+      }
+    }
+  }
+
+  corner = Cell { x: u16(column << level), y: u16(row << level) }
+  square = Square.around(curve.address_at(corner), level)
+  prove every cell: Cell {
+    if Int(cell.x) >> level == column and Int(cell.y) >> level == row {
+      square.start <= curve.address_at(cell) < square.end()
+    }
+  } by {
+    neighbors_share_a_square(corner, cell, level)
+  }
+
+  has_square(territory, square)
+}
+
+proof fn neighbors_share_a_square(a: Cell, b: Cell, level: Level) {
+  claim if Int(a.x) >> level == Int(b.x) >> level and Int(a.y) >> level == Int(b.y) >> level {
+    Square.around(curve.address_at(a), level).start
+      <= curve.address_at(b)
+      < Square.around(curve.address_at(a), level).end()
+  } by bits
+}
+
 fn has_square(territory: [Span], square: Square) -> Bool {
+  claim if result {
+    every address in square.start..square.end() { has_address(territory, address) }
+  }
+
   span =
     territory.get(territory.partition_point(span => span.end <= square.start)) else return false
   span.start <= square.start and square.end() <= span.end
+}
+
+spec fn has_address(territory: [Span], address: Int) -> Bool {
+  any span in territory { span.start <= address < span.end }
+}
+
+spec fn has_cell(territory: [Span], cell: Cell) -> Bool {
+  has_address(territory, curve.address_at(cell))
+}
+
+spec fn is_inside(territory: [Span], rect: Rect) -> Bool {
+  every cell: Cell {
+    if rect.has(cell.x, cell.y) { has_cell(territory, cell) }
+  }
 }

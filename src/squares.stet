@@ -1,6 +1,6 @@
 // Ranges of addresses, and the aligned squares that they break into on the curve.
 import addr
-import ./curve { Level }
+import ./curve { Cell, Level }
 import ./grid { Rect }
 
 pub const address_count = 1 << 32
@@ -79,6 +79,27 @@ pub fn Square.cells(self) -> Rect {
   left = Int(cell.x) >> @level << @level
   top = Int(cell.y) >> @level << @level
   Rect.at(left, top, 1 << @level, 1 << @level)
+}
+
+// Filling a square's cells paints all of its addresses, and no others.
+pub proof fn cells_hold_the_addresses(square: Square, cell: Cell) {
+  claim square.cells().has(cell.x, cell.y)
+    == (square.start <= curve.address_at(cell) < square.end())
+
+  address = curve.address_at(cell)
+  first = curve.cell_of(u32(square.start))
+  curve.every_address_has_its_own_cell(address, cell)
+  curve.aligned_blocks_are_squares(u32(square.start), address, square.level)
+  prove (u64(square.start) >> (2 * square.level) == u64(address) >> (2 * square.level))
+      == (square.start <= address < square.end()) by {
+    cases square.level
+  }
+
+  prove square.cells().has(cell.x, cell.y)
+      == (u32(first.x) >> square.level == u32(cell.x) >> square.level
+        and u32(first.y) >> square.level == u32(cell.y) >> square.level) by {
+    cases square.level
+  }
 }
 
 pub Square is Shown {
