@@ -24,6 +24,19 @@ expect_text out '10.0.0.0/24'
 test -s map/overview.png
 test -s map/index.html
 
+expect_exit 2 "$PROGRAM" in -o map
+expect_text err "isn't empty"
+
+# The smallest views, in which one address is larger than a tile.
+for prefix in 32 31 30 28; do
+  printf 'allow 255.255.255.255 Last\n' > last
+  expect_exit 0 "$PROGRAM" last -o "tiny$prefix" --counts --view "255.255.255.$((256 - (1 << (32 - prefix))))/$prefix"
+  expect_text "tiny$prefix/counts.csv" '255.255.255.255/32,1,0,0,0,0'
+done
+
+expect_exit 3 "$PROGRAM" in -o in/map
+expect_text err "it isn't a folder"
+
 expect_exit 2 "$PROGRAM" missing -o other
 expect_text err 'no such file or folder'
 
