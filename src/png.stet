@@ -1,6 +1,5 @@
 // Writes PNG files with a palette. The compressor is made for these maps, whose pixels mostly
 // repeat the one to the left, the one above, or the next one along a diagonal stripe.
-import arrays
 import crc
 
 pub data Color { red: u8, green: u8, blue: u8 }
@@ -49,7 +48,7 @@ const end_of_block = 256
 // Returns a zlib stream of one block with the fixed Huffman codes. It only looks for repeats at
 // the given distances.
 fn compress(input: [u8], distances: [Int; 3]) -> List<u8> {
-  distance_codes = arrays.map(distances, distance => distance_code(distance))
+  distance_codes = distances.map(distance => distance_code(distance))
   var output = BitWriter { bytes: [0x78, 0x01] }, at = 0
   output.add(Code { bits: 0b011, size: 3 })  // the last block, with fixed codes
   while at < input.size {
