@@ -12,6 +12,7 @@ pub table Problem | message: LogLine {
   bad_range       | "expected a range such as 10.0.0.7, 10.0.0.0/24 or 10.0.0.7-10.0.0.99"
   host_bits       | "the address has bits set after its prefix"
   backward        | "the range ends before it starts"
+  split_range     | "write the range with no spaces, as FIRST-LAST or ADDRESS/PREFIX"
   ipv6            | "only IPv4 addresses can be mapped"
   not_utf8        | "the name isn't UTF-8"
 }
@@ -32,11 +33,18 @@ pub fn parse_line(line: [u8]) -> Range? fails Problem {
   kind = Kind.from_name(first_word.utf8() else fail :bad_kind) else fail :bad_kind
   (range, rest) = cut_word(after_kind)
   span = parse_span(range)
+  if addr.parse(range) is not none and continues_range(rest) { fail :split_range }
 
   // An alert is a mark and not a territory, so whatever follows it is only a remark.
   if kind is :alert or (rest.is_empty() and kind is not :zone) { return Range { kind, span } }
   name = (if rest.is_empty() { range } else { rest }).utf8() else fail :not_utf8
   Range { kind, span, name }
+}
+
+// Whether the text after a lone address looks like the rest of a range, as in "- 10.0.0.9", "/24"
+// or "255.255.255.0". Taking that for a name would quietly map just one address.
+fn continues_range(rest: [u8]) -> Bool {
+  rest.starts_with("/") or addr.parse(cut_word(rest.trim_chars("-").trim()).0) is not none
 }
 
 // Returns the first word, and what follows the blanks after it.

@@ -26,6 +26,13 @@ expect parse_line("permit 10.0.4.0/24") fails :bad_kind
 expect parse_line("allow") fails :bad_range
 expect parse_line(concat(["zone 10.0.4.0/24 ", [0xff]])) fails :not_utf8
 
+test "a range with a space in it isn't taken for one address and a name" {
+  rest = each("- 10.0.4.9", "-10.0.4.9 Lab", "/24", "255.255.255.0")
+  expect parse_line("allow 10.0.4.0 {rest}") fails :split_range
+}
+
+expect parse_line("allow 10.0.4.0 - printer")?.name == "- printer"
+
 test "any range reads back" (a: u32, b: u32) {
   (first, last) = (min(a, b), max(a, b))
   expect parse_span("{addr.Addr.v4(first)}-{addr.Addr.v4(last)}")
