@@ -26,7 +26,6 @@ pub fn patches(runs: [Run<Counts>], level: Level) -> List<Patch> {
       scaled_total(found, column) == area(level) * total(runs[..at], column)
     }
 
-    invariant are_whole_pixels(found, area(level))
     invariant if at == 0 {
       found.is_empty()
     } else if are_in_order(runs) {

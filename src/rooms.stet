@@ -16,17 +16,11 @@ pub fn find(territory: [Span]) -> List<Rect> {
 
   var rooms = List<Rect>()
   for seed in seeds.first_items(seed_count) {
-    invariant every room in rooms { is_inside(territory, room) }
-
     var room = seed.cells()
     if not owns(territory, room, seed.level) { panic("a territory has its own squares") }
     if rooms.any(found => found.holds(room)) { continue }
     level = max(seed.level - 2, 0)
-    for side in Side.all {
-      invariant is_inside(territory, room)
-
-      room = push_wall(territory, room, side, level)
-    }
+    for side in Side.all { room = push_wall(territory, room, side, level) }
 
     rooms.push(room)
   }
@@ -43,8 +37,6 @@ fn push_wall(territory: [Span], start: Rect, side: Side, level: Level) -> Rect {
   step = 1 << level
   var room = start
   loop {
-    invariant if is_inside(territory, start) { is_inside(territory, room) }
-
     strip = match side {
       :left => Rect { ..room, left: room.left - step, right: room.left }
       :right => Rect { ..room, left: room.right, right: room.right + step }

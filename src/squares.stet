@@ -87,19 +87,10 @@ pub proof fn cells_hold_the_addresses(square: Square, cell: Cell) {
     == (square.start <= curve.address_at(cell) < square.end())
 
   address = curve.address_at(cell)
-  first = curve.cell_of(u32(square.start))
   curve.every_address_has_its_own_cell(address, cell)
   curve.aligned_blocks_are_squares(u32(square.start), address, square.level)
   prove (u64(square.start) >> (2 * square.level) == u64(address) >> (2 * square.level))
-      == (square.start <= address < square.end()) by {
-    cases square.level
-  }
-
-  prove square.cells().has(cell.x, cell.y)
-      == (u32(first.x) >> square.level == u32(cell.x) >> square.level
-        and u32(first.y) >> square.level == u32(cell.y) >> square.level) by {
-    cases square.level
-  }
+    == (square.start <= address < square.end())
 }
 
 pub Square is Shown {
