@@ -16,3 +16,20 @@
 5. An address that is both allowed and denied is hatched, and is never shown as simply blocked.
 6. A map never misleads by being partial: a bad line stops the run, and a run never overwrites my
    files or mixes its pictures with another's.
+
+## Other rules
+- A `zone` with no name is named after its range. An `allow` or `deny` with no name only adds color,
+  and belongs to whichever territory it's in.
+- A prefix with host bits set, such as 10.0.0.1/24, is refused. So is a lone address followed by a
+  netmask or another address, which would otherwise pass for a name.
+- Overlapping ranges of one kind count an address once, except that each alert counts.
+- A pixel is hatched if even one of its addresses is in conflict.
+- A mark spreads two pixels past its flagged addresses. Marks and a label's letters hide the ground
+  under them, so a large flagged range hides its firewall state. Labels avoid marks and mixed ground
+  where they can.
+- Only pixels that are wholly in a territory are outlined, so one smaller than a pixel has no border
+  of its own until a deeper zoom.
+- A territory has at most one label at each zoom. Names wrap between words and are never shortened.
+  The search for room starts from its six largest squares, so it can miss a place that would fit.
+- Labels draw a box for each character that isn't printable ASCII. The page shows the real name.
+- A run that fails or is killed while writing leaves its partial folder, with no index.html.
