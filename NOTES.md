@@ -13,7 +13,8 @@
    counted twice, at any zoom.
 3. Even a single flagged address leaves a visible mark, at every zoom, and nothing covers it.
 4. A label is drawn only if it fits wholly inside its own territory.
-5. An address that is both allowed and denied is hatched, and is never shown as simply blocked.
+5. An address that is both allowed and denied is hatched, and is never shown as simply blocked. Even
+   one pixel of conflict can be seen, and no label or border hides it.
 6. A map never misleads by being partial: a bad line stops the run, and a run never overwrites my
    files or mixes its pictures with another's.
 
@@ -23,7 +24,9 @@
 - A prefix with host bits set, such as 10.0.0.1/24, is refused. So is a lone address followed by a
   netmask or another address, which would otherwise pass for a name.
 - Overlapping ranges of one kind count an address once, except that each alert counts.
-- A pixel is hatched if even one of its addresses is in conflict.
+- A pixel is hatched if even one of its addresses is in conflict. The outermost pixels of a hatched
+  area are its bright outline, so one that's under three pixels wide is all outline. Labels and
+  borders leave a pixel of bare ground around that outline, which can cut into a letter.
 - A mark spreads two pixels past its flagged addresses. Marks and a label's letters hide the ground
   under them, so a large flagged range hides its firewall state. Labels avoid marks and mixed ground
   where they can.

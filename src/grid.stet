@@ -70,6 +70,13 @@ pub fn Grid.row<T: Plain>(self, left: Int, y: Int, width: Int) -> [T] {
   @values[@offset(left, y)..@offset(left, y) + width]
 }
 
+pub fn Grid.cropped<T: Plain>(self, window: Rect) -> Grid<T> {
+  var values = List<T>()
+  values.reserve(window.width() * window.height())
+  for y in window.top..window.bottom { values.extend(@row(window.left, y, window.width())) }
+  Grid { window, values }
+}
+
 // Passes each row of the part of `rect` that's in the window, with the x and y of its left end.
 pub inline fn Grid.edit_rows<T: Plain>(edit self, rect: Rect, change: fn(Int, Int, edit [T])) {
   shown = rect.overlap(@window) else return

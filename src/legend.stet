@@ -21,7 +21,7 @@ pub fn draw(view: Square, width: Int) -> Canvas {
     ("no rule", Counts { unruled: 1 }),
   ] {
     swatch = Rect.at(left, margin, swatch_side, swatch_side)
-    picture.fill_ground(edit canvas, swatch, palette.ground(counts, 1))
+    draw_swatch(edit canvas, swatch, palette.ground(counts, 1))
     left = caption(edit canvas, title, swatch.right + 8, margin)
   }
 
@@ -37,6 +37,13 @@ pub fn draw(view: Square, width: Int) -> Canvas {
   canvas
 }
 
+fn draw_swatch(edit canvas: Canvas, swatch: Rect, color: u8) {
+  var ground = Grid(canvas.window.grown(1), palette.nothing)
+  picture.fill_ground(edit ground, swatch, color)
+  picture.fill_ground(edit canvas, swatch, color)
+  picture.outline_conflicts(edit canvas, ground)
+}
+
 // Returns where the next item starts.
 fn caption(edit canvas: Canvas, text: Str, left: Int, top: Int) -> Int {
   lettering = Lettering { lines: [text], size: 2 }
@@ -48,6 +55,6 @@ test "the legend shows every kind of ground and mark" {
   shown = Set.of(draw(Square { start: 0, level: 4 }, 1024).values)
   grounds = [Counts { open: 1 }, Counts { blocked: 1 }, Counts { unruled: 1 }]
   expect grounds.all(counts => shown.has(palette.ground(counts, 1)))
-  expect shown.has(palette.stripe) and shown.has(palette.stripe_gap)
+  expect [palette.stripe, palette.stripe_gap, palette.conflict_edge].all(color => shown.has(color))
   expect Heat.all.all(heat => shown.has(palette.mark(heat.least)))
 }

@@ -1,5 +1,6 @@
 // Generated ranges for the tests, and a slow model that looks at one address at a time.
 import ./layers { Counts }
+import ./png { Color }
 import ./ranges { Kind, Range }
 import ./squares { Span, Square }
 
@@ -41,4 +42,19 @@ pub fn counts_in(all: [Range], span: Span) -> Counts {
 pub fn owner_of(all: [Range], address: Int) -> Text? {
   named = covering(all, address).filter(range => range.name is not none)
   named.sorted_by(range => range.span.end - range.span.start).first()?.name
+}
+
+// The contrast ratio of WCAG 2, from 1 to 21. It asks for 3 in a graphic that has to be seen.
+pub fn contrast(a: Color, b: Color) -> F64 {
+  (one, other) = (luminance(a) + 0.05, luminance(b) + 0.05)
+  max(one, other) / min(one, other)
+}
+
+fn luminance(color: Color) -> F64 {
+  0.2126 * light(color.red) + 0.7152 * light(color.green) + 0.0722 * light(color.blue)
+}
+
+fn light(channel: u8) -> F64 {
+  part = F64(channel) / 255.0
+  if part <= 0.04045 { part / 12.92 } else { ((part + 0.055) / 1.055).pow(2.4) }
 }

@@ -20,9 +20,13 @@ pub const plate_offset: u8 = 2 * ground_count
 
 pub const ink: u8 = 3 * ground_count
 
+// The outline of a conflict. It's far brighter than any ground, since it's all that a conflict of
+// one pixel has.
+pub const conflict_edge: u8 = ink + 1
+
 // The marks come last, from the weakest to the strongest. So where several meet, or one meets
 // anything else, the highest number wins.
-pub const mark_ring: u8 = ink + 1
+pub const mark_ring: u8 = conflict_edge + 1
 
 // How far a mark's dot, and the dark ring around that, spread beyond the flagged pixels.
 pub const dot_reach = 1
@@ -75,7 +79,8 @@ fn all_colors() -> List<Color> {
   grounds = ground_colors()
   borders = grounds.map(color => mix(color, rgb(0xffffff), 55))
   plates = grounds.map(color => mix(color, rgb(0x000000), 45))
-  grounds + borders + plates + [rgb(0xe8ecf2), rgb(0x000000)] + Heat.all.map(heat => rgb(heat.hex))
+  lines = [rgb(0xe8ecf2), rgb(0xfffb66), rgb(0x000000)]  // ink, conflict_edge and mark_ring
+  grounds + borders + plates + lines + Heat.all.map(heat => rgb(heat.hex))
 }
 
 fn ground_colors() -> List<Color> {

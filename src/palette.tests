@@ -1,3 +1,5 @@
+import ./model
+
 test "shades that mean different things look different" {
   var shades = Set.of([stripe, stripe_gap])
   for open in 0..=16 {
@@ -29,4 +31,18 @@ test "nothing else has a mark's color" {
     expect colors[mark(heat.least)] == rgb(heat.hex)
     expect colors.count(color => color == rgb(heat.hex)) == 1
   }
+}
+
+test "a conflict's outline can be seen on any other ground, and only it has that color" {
+  for color in colors[..stripe] { expect model.contrast(colors[conflict_edge], color) >= 3.0 }
+  expect colors.count(color => color == colors[conflict_edge]) == 1
+}
+
+test "the hatch's stripes can be seen, even on a label's plate" {
+  offset = each(0, plate_offset)
+  expect model.contrast(colors[stripe + offset], colors[stripe_gap + offset]) >= 3.0
+}
+
+test "a mark's dot can be seen in its ring" {
+  expect model.contrast(colors[mark(each(Heat.all).least)], colors[mark_ring]) >= 3.0
 }

@@ -4,7 +4,7 @@ import ./coverage
 import ./font { Lettering }
 import ./grid { Grid, Rect }
 import ./labels { Label }
-import ./layers { Layers }
+import ./layers { Counts, Layers, Run }
 import ./palette
 import ./png
 import ./scale { Scale }
@@ -14,11 +14,18 @@ pub type Canvas = Grid<u8>
 
 const nobody = u32.max_value()  // the owner of a pixel that isn't wholly in one territory
 
+// How far around a window to look for runs. Marks and outlines need only two pixels, but a tile's
+// edge is much quicker to trace in squares of four.
+const margin = 4
+
 pub fn draw(flattened: Layers, labels: [Label], scale: Scale, window: Rect) -> Canvas {
-  var canvas = Grid(window, palette.nothing)
-  paint_ground(edit canvas, flattened, scale)
+  var ground = Grid(window.grown(1), palette.nothing)
+  paint_ground(edit ground, scale.visible(flattened.access, window.grown(margin)), scale)
+
+  var canvas = ground.cropped(window)
   outline_territories(edit canvas, flattened, scale)
   for label in labels { draw_label(edit canvas, label) }
+  outline_conflicts(edit canvas, ground)
   mark_alerts(edit canvas, flattened, scale)  // This comes last, so that nothing covers a mark.
   canvas
 }
@@ -27,9 +34,9 @@ pub fn encode(canvas: Canvas) -> List<u8> {
   png.encode(canvas.values, canvas.window.width(), palette.colors)
 }
 
-fn paint_ground(edit canvas: Canvas, flattened: Layers, scale: Scale) {
+fn paint_ground(edit canvas: Canvas, runs: [Run<Counts>], scale: Scale) {
   level = scale.pixel_level()
-  for patch in coverage.patches(scale.visible(flattened.access, canvas.window), level) {
+  for patch in coverage.patches(runs, level) {
     color = palette.ground(patch.counts, area(level))
     for square in patch.span.squares() {
       fill_ground(edit canvas, scale.pixels(square.cells()), color)
@@ -49,11 +56,10 @@ pub fn fill_ground(edit canvas: Canvas, rect: Rect, color: u8) {
 
 // A pixel is on a border if it's wholly in one territory, and a pixel beside it isn't.
 fn outline_territories(edit canvas: Canvas, flattened: Layers, scale: Scale) {
-  surroundings = canvas.window.grown(1)
-  runs = scale.visible(flattened.owners, surroundings)
+  runs = scale.visible(flattened.owners, canvas.window.grown(margin))
   if runs.is_empty() { return }
 
-  var owners = Grid(surroundings, nobody)
+  var owners = Grid(canvas.window.grown(1), nobody)
   for run in runs {
     whole = run.span.whole_squares(scale.pixel_level()) else continue
     for square in whole.squares() { owners.fill(scale.pixels(square.cells()), run.value) }
@@ -97,8 +103,39 @@ pub fn write(edit canvas: Canvas, lettering: Lettering, left: Int, top: Int) {
   for dot in lettering.dots(left, top) { canvas.fill(dot, palette.ink) }
 }
 
+// A small conflict can fall between the hatch's stripes, or under a letter or a border. So every
+// conflict gets a bright outline, with a pixel of bare ground around that. `ground` has to reach a
+// pixel beyond the canvas.
+pub fn outline_conflicts(edit canvas: Canvas, ground: Canvas) {
+  canvas.edit_rows(canvas.window, (left, y, edit row) => {
+    outline_conflicts_in_row(
+      edit row,
+      ground.row(left - 1, y - 1, row.size + 2),
+      ground.row(left - 1, y, row.size + 2),
+      ground.row(left - 1, y + 1, row.size + 2),
+    )
+  })
+}
+
+// The hatch's two colors are the highest of the ground's.
+simd fn outline_conflicts_in_row(edit row: [u8], above: [u8], ground: [u8], below: [u8]) {
+  require above.size == row.size + 2, ground.size == row.size + 2, below.size == row.size + 2
+
+  for x in 0..row.size {
+    var lowest = u8.max_value(), highest = u8(0)
+    for near in 0..3 {
+      lowest = min(lowest, min(ground[x + near], min(above[x + near], below[x + near])))
+      highest = max(highest, max(ground[x + near], max(above[x + near], below[x + near])))
+    }
+
+    is_at_the_edge = (lowest < palette.stripe) & (highest >= palette.stripe)
+    edge = if ground[x + 1] >= palette.stripe { palette.conflict_edge } else { ground[x + 1] }
+    row[x] = if is_at_the_edge { edge } else { row[x] }
+  }
+}
+
 fn mark_alerts(edit canvas: Canvas, flattened: Layers, scale: Scale) {
-  runs = scale.visible(flattened.alerts, canvas.window.grown(palette.ring_reach))
+  runs = scale.visible(flattened.alerts, canvas.window.grown(margin))
   for patch in coverage.patches(runs, scale.pixel_level()) {
     color = palette.mark(patch.counts.alerts)
     for square in patch.span.squares() { mark(edit canvas, scale.pixels(square.cells()), color) }

@@ -2,7 +2,7 @@ import ./curve { Cell }
 import ./labels
 import ./layers { Counts }
 import ./model { Sample, view }
-import ./ranges { Range }
+import ./ranges { Kind, Range }
 import ./scale { Bits }
 import ./squares { Span, Square, everything }
 
@@ -37,6 +37,18 @@ fn most_alerts_near(counts: [Counts], side: Int, x: Int, y: Int, reach: Int) -> 
   most
 }
 
+// How many of a pixel and the eight around it have a conflict.
+fn conflicts_near(counts: [Counts], side: Int, x: Int, y: Int) -> Int {
+  var found = 0
+  for near_y in max(y - 1, 0)..min(y + 2, side) {
+    for near_x in max(x - 1, 0)..min(x + 2, side) {
+      if counts[near_y * side + near_x].conflict > 0 { found += 1 }
+    }
+  }
+
+  found
+}
+
 // Works out each pixel by itself, from the ranges.
 fn plain_picture(samples: [Sample], scale: Scale) -> List<u8> {
   all = model.ranges_of(samples)
@@ -58,6 +70,10 @@ fn plain_picture(samples: [Sample], scale: Scale) -> List<u8> {
       palette.hatch(x, y)
     } else {
       palette.ground(counts[i], spans[i].size())
+    }
+
+    if 0 < conflicts_near(counts, side, x, y) < 9 {
+      return if counts[i].conflict > 0 { palette.conflict_edge } else { ground }
     }
 
     if owners[i] is none or is_inland { ground } else { ground + palette.border_offset }
@@ -96,4 +112,37 @@ test "one flagged address in all of IPv4 is marked at every zoom" (address: u32,
   canvas =
     draw(Layers(all, everything.span()), [], Scale { view: everything, bits }, Rect.at(x, y, 1, 1))
   expect canvas.values == [palette.mark(1)]
+}
+
+// Whether a pixel can be told from each of the eight around it.
+fn stands_out(canvas: Canvas, x: Int, y: Int) -> Bool {
+  color = palette.colors[canvas.at(x, y)]
+  for near_y in y - 1..=y + 1 {
+    for near_x in x - 1..=x + 1 {
+      if (near_x, near_y) == (x, y) { continue }
+      if model.contrast(color, palette.colors[canvas.at(near_x, near_y)]) < 3.0 { return false }
+    }
+  }
+
+  true
+}
+
+// The hatch repeats every 8 pixels, and this tries every place under a label and along a border.
+test "a lone conflict stands out, even on a label or a border" {
+  (around, lone) = each((Kind.deny, Kind.allow), (Kind.allow, Kind.deny))
+  scale = Scale { view: Square { start: 0x0a00_0000, level: 12 }, bits: 5 }
+  network = Range { kind: around, span: scale.view.span(), name: "Lab" }
+  flattened = Layers([network], network.span)
+  placed = labels.place_all(labels.territories(flattened), flattened, scale)
+  expect placed.size == 1
+
+  corner = scale.view.cells()
+  for y in 0..32 {
+    for x in 0..32 {
+      cell = Cell { x: u16(corner.left + 128 * x + y), y: u16(corner.top + 128 * y + x) }
+      hole = Range { kind: lone, span: Square.around(curve.address_at(cell), 0).span() }
+      window = Rect.at(x, y, 1, 1).grown(1)
+      expect stands_out(draw(Layers([network, hole], network.span), placed, scale, window), x, y)
+    }
+  }
 }

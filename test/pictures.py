@@ -9,7 +9,7 @@ import struct
 import subprocess
 import zlib
 
-OPEN, BLOCKED, STRIPE, STRIPE_GAP = "c77c1e", "1f4e8c", "f2c14e", "4a2d73"
+OPEN, BLOCKED, STRIPE, STRIPE_GAP, CONFLICT_EDGE = "c77c1e", "1f4e8c", "f2c14e", "4a2d73", "fffb66"
 MARKS = {"ff2d6f", "ff7ab8", "ffc9f0", "ffffff"}
 LAST = 2**32 - 1
 
@@ -42,6 +42,19 @@ def color(path, x, y):
     width, rows, palette = read_png(path)
     index = rows[y * (width + 1) + 1 + x]
     return palette[3 * index:3 * index + 3].hex()
+
+
+def contrast(one, other):
+    """The contrast ratio of WCAG 2, which asks for 3 in a graphic that has to be seen."""
+    def luminance(rgb):
+        parts = [channel / 255 for channel in bytes.fromhex(rgb)]
+        red, green, blue = [p / 12.92 if p <= 0.04045 else ((p + 0.055) / 1.055) ** 2.4 for p in parts]
+        return 0.2126 * red + 0.7152 * green + 0.0722 * blue + 0.05
+    return max(luminance(one), luminance(other)) / min(luminance(one), luminance(other))
+
+
+def around(x, y):
+    return {(x + dx, y + dy) for dx in (-1, 0, 1) for dy in (-1, 0, 1)}
 
 
 def pixel_of(address, level, bits):
@@ -82,8 +95,25 @@ def every_address_has_its_color():
     allowed, denied = range(base + 1000, base + 40_001), range(base + 30_003, base + 65_536)
     run("rules", [("allow", allowed[0], allowed[-1], ""), ("deny", denied[0], denied[-1], "")])
     colors = {(1, 0): {OPEN}, (0, 1): {BLOCKED}, (1, 1): {STRIPE, STRIPE_GAP}}
+    conflicts = {tuple(pixel_of(address, 8, 8)) for address in range(denied[0], allowed[-1] + 1)}
     for address in range(allowed[0], denied[-1] + 1):
-        assert tile_color("rules", 0, address, 8) in colors[address in allowed, address in denied]
+        expected = colors[address in allowed, address in denied]
+        x, y = pixel_of(address, 8, 8)
+        if (x, y) in conflicts and not conflicts.issuperset(around(x, y)):
+            expected = {CONFLICT_EDGE}
+        assert tile_color("rules", 0, address, 8) in expected
+
+
+def lone_conflicts_can_be_seen():
+    holes = random.sample(range(10 << 24, 11 << 24), 200)
+    network = ("deny", 10 << 24, (11 << 24) - 1, "Everything that the company has, all blocked")
+    run("holes", [network] + [("allow", hole, hole, "") for hole in holes], "--zoom", "0")
+    for path, bits in [("holes/overview.png", 10), ("holes/tiles/0/0/0.png", 8)]:
+        conflicts = {tuple(pixel_of(hole, 12, bits)) for hole in holes}
+        for x, y in conflicts:
+            for near in around(x, y) - conflicts:
+                if min(near) >= 0 and max(near) < 1 << bits:
+                    assert contrast(color(path, x, y), color(path, *near)) >= 3, (path, x, y)
 
 
 def a_million_ranges_add_up():
@@ -102,4 +132,5 @@ def a_million_ranges_add_up():
 random.seed(1)
 lone_alerts_show_at_every_zoom()
 every_address_has_its_color()
+lone_conflicts_can_be_seen()
 a_million_ranges_add_up()
