@@ -26,29 +26,40 @@ pub fn Scale.pixels(self, cells: Rect) -> Rect {
   }
 }
 
+// Returns the cells that these pixels show any part of.
+fn Scale.cells(self, pixels: Rect) -> Rect {
+  corner = @view.cells()
+  round_up = (1 << @bits) - 1
+  Rect {
+    left: corner.left + ((pixels.left << @view.level) >> @bits),
+    top: corner.top + ((pixels.top << @view.level) >> @bits),
+    right: corner.left + (((pixels.right << @view.level) + round_up) >> @bits),
+    bottom: corner.top + (((pixels.bottom << @view.level) + round_up) >> @bits),
+  }
+}
+
 // Returns the parts of a layer's runs that show in a window of pixels, in order. A part may reach
 // beyond the window.
 pub fn Scale.visible<T: Equal + Plain>(self, runs: [Run<T>], window: Rect) -> List<Run<T>> {
   var found = List<Run<T>>()
-  @add_visible(@view, runs, window, edit found)
+  add_visible(@view, runs, @cells(window), edit found)
   found
 }
 
-fn Scale.add_visible<T: Equal + Plain>(
-  self,
+fn add_visible<T: Equal + Plain>(
   square: Square,
   runs: [Run<T>],
-  window: Rect,
+  wanted: Rect,
   edit found: List<Run<T>>,
 ) {
-  pixels = @pixels(square.cells())
-  if pixels.overlap(window) is none { return }
+  cells = square.cells()
+  if cells.overlap(wanted) is none { return }
   inside = touching(runs, square.span())
   if inside.is_empty() { return }
 
   // Stopping at a square that one run covers saves tracing the window's edge a pixel at a time.
   is_uniform = inside[0].span.start <= square.start and square.end() <= inside[0].span.end
-  if is_uniform or window.holds(pixels) or square.level == @pixel_level() {
+  if is_uniform or wanted.holds(cells) {
     found.reserve(inside.size)
     for run in inside {
       span = run.span.overlap(square.span()) else panic("the run touches the square")
@@ -58,7 +69,7 @@ fn Scale.add_visible<T: Equal + Plain>(
     level = square.level - 1
     for quadrant in 0..4 {
       part = Square { start: square.start + quadrant * area(level), level }
-      @add_visible(part, inside, window, edit found)
+      add_visible(part, inside, wanted, edit found)
     }
   }
 }
