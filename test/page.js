@@ -1,0 +1,172 @@
+// Runs the script of the built program's index.html on a stand-in for the DOM, and drives it only
+// through its events. What it names is checked against counts.csv, the tiles and the input.
+"use strict";
+const assert = require("assert/strict");
+const { execFileSync } = require("child_process");
+const fs = require("fs");
+const vm = require("vm");
+const zlib = require("zlib");
+
+const WIDTH = 1200, HEIGHT = 900;
+const MARKS = ["ff2d6f", "ff7ab8", "ffc9f0", "ffffff"];
+
+let seed = 1;
+const below = limit => Math.floor((seed = seed * 48271 % 2147483647) / 2147483647 * limit);
+const dotted = address => [24, 16, 8, 0].map(shift => Math.floor(address / 2 ** shift) % 256).join(".");
+const parsed = text => text.split(".").reduce((sum, part) => 256 * sum + Number(part), 0);
+
+function run(folder, lines, ...options) {
+  execFileSync(process.env.PROGRAM, ["-o", folder, ...options], { input: lines.join("\n") });
+}
+
+// The textbook construction, which shares nothing with the page's.
+function cellOf(address) {
+  let x = 0, y = 0;
+  for (let side = 1; side < 65536; side *= 2, address = Math.floor(address / 4)) {
+    [x, y] = [[y, x], [x, y + side], [x + side, y + side], [2 * side - 1 - y, side - 1 - x]][address % 4];
+  }
+  return [x, y];
+}
+
+function tileColor(path, x, y) {
+  const file = fs.readFileSync(path), chunks = {};
+  for (let at = 8; at < file.length; at += 12 + file.readUInt32BE(at)) {
+    chunks[file.toString("latin1", at + 4, at + 8)] = file.subarray(at + 8, at + 8 + file.readUInt32BE(at));
+  }
+  const index = zlib.inflateSync(chunks.IDAT)[257 * y + 1 + x];
+  return chunks.PLTE.toString("hex", 3 * index, 3 * index + 3);
+}
+
+function open(folder) {
+  const html = fs.readFileSync(`${folder}/index.html`, "utf8");
+  const images = new Set(), elements = {};
+  for (const [, id] of html.matchAll(/<\w+ id="(\w+)"/g)) {
+    elements[id] = {
+      style: {}, clientWidth: WIDTH, clientHeight: HEIGHT,
+      setPointerCapture() {},
+      addEventListener(name, listener) { this[`on${name}`] = listener; },
+      appendChild(image) { images.add(image); return image; },
+    };
+  }
+  const entities = { quot: '"', amp: "&", lt: "<", gt: ">", "#39": "'" };
+  const json = html.match(/data-json="([^"]*)"/)[1].replace(/&(#?\w+);/g, (_, name) => entities[name]);
+  elements.map.dataset = { json };
+  vm.runInNewContext(html.match(/<script>(.*)<\/script>/s)[1], {
+    document: { getElementById: id => elements[id] },
+    Image: class { style = {}; remove() { images.delete(this); } },
+    ResizeObserver: class { constructor(resized) { this.observe = resized; } },
+  });
+
+  const { screen, sheet, readout } = elements;
+  const box = ({ style }) => [style.left, style.top, style.width].map(parseFloat);
+  const event = ([clientX, clientY], more) => ({ clientX, clientY, preventDefault() {}, ...more });
+  return {
+    side: () => box(sheet)[2],
+    onScreen: (x, y) => [box(sheet)[0] + x, box(sheet)[1] + y],
+    click: id => elements[id].onclick(),
+    doubleClick: at => screen.ondblclick(event(at)),
+    scroll: (at, deltaY) => screen.onwheel(event(at, { deltaY })),
+    drag(from, to) {
+      screen.onpointerdown(event(from));
+      screen.onpointermove(event(to));
+      screen.onpointerup(event(to));
+    },
+    point(at) {
+      screen.onpointermove(event(at));
+      return readout.textContent;
+    },
+    colorAt([screenX, screenY]) {
+      const x = screenX - box(sheet)[0], y = screenY - box(sheet)[1];
+      const under = [...images].filter(image => {
+        const [left, top, size] = box(image);
+        return left <= x && x < left + size && top <= y && y < top + size;
+      });
+      assert.equal(under.length, 1);
+      const [left, top, size] = box(under[0]), scaled = offset => Math.floor(offset * 256 / size);
+      return tileColor(`${folder}/${under[0].src}`, scaled(x - left), scaled(y - top));
+    },
+  };
+}
+
+// What the page should say of a network: the owners of its addresses, in order of address.
+function description(zones, network) {
+  const [text, prefix] = network.split("/"), start = parsed(text), end = start + 2 ** (32 - prefix);
+  const cuts = [start, ...zones.flatMap(zone => [zone.start, zone.end])].filter(at => start <= at && at < end);
+  const smallestFirst = [...zones].sort((a, b) => (a.end - a.start) - (b.end - b.start));
+  const owners = cuts.sort((a, b) => a - b).flatMap(at => smallestFirst.find(zone => zone.start <= at && at < zone.end)?.name ?? []);
+  const names = [...new Set(owners)];
+  return `${network} ${(names.length > 5 ? [...names.slice(0, 5), "…"] : names).join(", ")}`;
+}
+
+function checkView(start, level) {
+  const folder = `map-${start}-${level}`, size = 4 ** level;
+  const zones = Array.from({ length: 20 }, (_, i) => {
+    const first = start + below(size), length = 1 + below((start + size - first) / 2 ** below(2 * level));
+    return { start: first, end: first + length, name: `"Zürich" <b>&amp; '${i % 15}'` };
+  });
+  const alerts = [...new Set([start, start + size - 1, ...zones.flatMap(zone => [zone.start, zone.end - 1])])];
+  run(folder, [
+    ...zones.map(zone => `zone ${dotted(zone.start)}-${dotted(zone.end - 1)} ${zone.name}`),
+    ...alerts.map(address => `alert ${dotted(address)}`),
+  ], "--counts", "--zoom", "2");
+
+  // The page opens as wide as the overview, so counts.csv says what's at each pixel.
+  const page = open(folder);
+  assert.equal(page.side(), 1024);
+  const rows = fs.readFileSync(`${folder}/counts.csv`, "utf8").trim().split("\n").slice(1);
+  for (let i = 0; i < 1000; i++) {
+    const [x, y, network] = rows[below(rows.length)].split(",");
+    assert.equal(page.point(page.onScreen(Number(x), Number(y))), description(zones, network));
+  }
+
+  // At every zoom, an alert's mark is under the pointer when the page names its address.
+  for (let i = 0; i < 3; i++) page.click("out");
+  for (let bits = 8; bits <= 12; bits++, page.click("in")) {
+    assert.equal(page.side(), 2 ** bits);
+    const hostBits = 2 * Math.max(level - bits, 0);
+    for (const address of alerts) {
+      const [x, y] = cellOf(address).map(n => Math.floor((n % 2 ** level + below(16) / 16) * 2 ** (bits - level)));
+      const pointer = [below(WIDTH), below(HEIGHT)];
+      page.drag(page.onScreen(x, y), pointer);
+      const network = `${dotted(address - address % 2 ** hostBits)}/${32 - hostBits}`;
+      assert.equal(page.point(pointer), description(zones, network));
+      assert.ok(MARKS.includes(page.colorAt(pointer)), `${network} has no mark at ${bits} bits`);
+    }
+
+    const side = page.side();
+    for (const outside of [[-1, 0], [0, -1], [side, 0], [0, side]]) assert.equal(page.point(page.onScreen(...outside)), "");
+  }
+  assert.equal(page.side(), 4096);
+}
+
+function zoomingKeepsTheAddressUnderThePointer() {
+  run("still", ["zone 192.168.7.0/24 Lab"]);
+  const page = open("still"), pointer = page.onScreen(352, 736), named = page.point(pointer);
+  const steps = [
+    [() => page.scroll(pointer, -60), 1024],
+    [() => page.scroll(pointer, -60), 2048],
+    [() => page.doubleClick(pointer), 4096],
+    [() => page.scroll(pointer, 120), 2048],
+  ];
+  for (const [step, side] of steps) {
+    step();
+    assert.deepEqual([page.side(), page.point(pointer)], [side, named]);
+  }
+}
+
+function aCrowdedPixelNamesFiveTerritories() {
+  const zones = [..."ABCDEF"].map((name, i) => `zone 0.0.0.${i} ${name}`);
+  const named = count => {
+    run(`crowded${count}`, zones.slice(0, count), "--view", "0.0.0.0/0", "--zoom", "2");
+    const page = open(`crowded${count}`);
+    return page.point(page.onScreen(0, 0));
+  };
+  assert.equal(named(5), "0.0.0.0/20 A, B, C, D, E");
+  assert.equal(named(6), "0.0.0.0/20 A, B, C, D, E, …");
+}
+
+// The views are of every size, and the curve runs through them in all of its directions.
+for (let level = 0; level <= 16; level++) checkView(below(4 ** (16 - level)) * 4 ** level, level);
+checkView(2 ** 32 - 256, 4);
+zoomingKeepsTheAddressUnderThePointer();
+aCrowdedPixelNamesFiveTerritories();
