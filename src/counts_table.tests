@@ -1,4 +1,7 @@
-import ./model { Sample, view }
+import addr
+import ./model { Sample, Scene, view }
+import ./ranges { Range }
+import ./squares { Span }
 
 test "the columns add up to the model's totals" (samples: List<Sample>) {
   all = model.ranges_of(samples)
@@ -12,4 +15,36 @@ test "the columns add up to the model's totals" (samples: List<Sample>) {
 
   totals = model.counts_in(all, view.span())
   expect sums == [totals.open, totals.blocked, totals.conflict, totals.unruled, totals.alerts]
+}
+
+// Visits the pixels in rows, and works out each one's line from the ranges.
+fn plain_rows(all: [Range], scale: Scale) -> List<Text> {
+  var rows = List<(Int, Text)>()
+  step = 1 << max(scale.bits - scale.view.level, 0)
+  for y in 0..1 << scale.bits by step {
+    for x in 0..1 << scale.bits by step {
+      shown = model.addresses_at(scale, x, y)
+      var sums = [0; 5]
+      for piece in model.pieces(all, shown) {
+        one = model.counts_in(all, Span { start: piece.start, end: piece.start + 1 })
+        for i, count in [one.open, one.blocked, one.conflict, one.unruled, one.alerts] {
+          sums[i] += count * piece.size()
+        }
+      }
+
+      if sums == [0; 5] { continue }
+      network = "{addr.Addr.v4(u32(shown.start))}/{32 - u64(shown.size()).trailing_zeros()}"
+      rows.push((shown.start, "{x},{y},{network},{sums.map(sum => "{sum}").join(",")}"))
+    }
+  }
+
+  rows.sorted().map(row => row.1)
+}
+
+type SmallBits = Int where 0 <= it <= 5
+
+test "every row has the model's place, addresses and counts" (scene: Scene, bits: SmallBits) {
+  scale = Scale { view: scene.view(), bits }
+  text = csv(Layers(scene.ranges(), scale.view.span()), scale)
+  expect text.lines()[1..].map(row => "{row}") == plain_rows(scene.ranges(), scale)
 }

@@ -1,8 +1,9 @@
 import ./curve { Cell }
-import ./model { Sample, view }
+import ./model { Sample, Scene, view }
 import ./picture
 import ./ranges { Range }
 import ./scale { Bits }
+import ./squares { Square, everything }
 
 // "Lab" is 17 by 9 pixels, and its plate has one more on each side.
 expect fit("Lab", 1, Rect.at(0, 0, 19, 11))?.lines == ["Lab"]
@@ -53,4 +54,59 @@ test "a label only changes pixels of its own territory" (samples: List<Sample>, 
       expect model.owner_of(all, curve.address_at(cell)) == territory.name
     }
   }
+}
+
+// Draws each label, expects all of it inside its own territory, and returns its lines by name.
+fn checked_labels(all: [Range], scale: Scale) -> Map<Text, List<Text>> {
+  // Marks and conflicts may cover letters, so the labels are drawn on an empty map.
+  empty = Layers([], scale.view.span())
+  flattened = Layers(all, scale.view.span())
+  var found = Map<Text, List<Text>>()
+  for territory in territories(flattened) {
+    label = place(territory, flattened, scale) else continue
+    canvas = picture.draw(empty, [label], scale, scale.bounds())
+    for i, pixel in canvas.values {
+      if pixel == palette.nothing { continue }
+      shown = model.addresses_at(scale, i % (1 << scale.bits), i >> scale.bits)
+      for piece in model.pieces(all, shown) {
+        expect model.owner_of(all, piece.start) == territory.name
+      }
+    }
+
+    // No word and no dot is left out.
+    dots = territory.name.words().list().sum(word => font.wrap(word, 1, 0).dots(0, 0).size)
+    expect canvas.values.count(pixel => pixel == palette.ink) == dots * label.lettering.size.pow(2)
+    expect label.lettering.lines.join(" ") == territory.name.words().list().join(" ")
+    found[territory.name] = label.lettering.lines
+  }
+
+  found
+}
+
+type WideBits = Int where 6 <= it <= 7
+
+test "a label is whole and in its territory, on a map of any size" (scene: Scene, bits: WideBits) {
+  _ = checked_labels(scene.ranges(), Scale { view: scene.view(), bits })
+}
+
+test "a name wraps to fit a territory whose pixels hold many addresses" {
+  span = Span { start: 1, end: (1 << 30) - 1 }
+  all = [Range { kind: :zone, span, name: "Public web servers" }]
+  expect checked_labels(all, Scale { view: everything, bits: 7 }).values()
+    == [["Public", "web", "servers"]]
+}
+
+test "a label never covers a pixel in which one address is someone else's" {
+  scale = Scale { view: Square { start: 0x0a00_0000, level: 12 }, bits: 6 }
+  network = Range { kind: :zone, span: scale.view.span(), name: "A b C d E" }
+  flattened = Layers([network], network.span)
+  plate = place(territories(flattened)[0], flattened, scale)?.plate else panic("the name fits")
+
+  // Try the first and the last address of each of the plate's corners.
+  pixel =
+    model.addresses_at(scale, each(plate.left, plate.right - 1), each(plate.top, plate.bottom - 1))
+  hole = Square.around(u32(each(pixel.start, pixel.end - 1)), 0).span()
+  expect checked_labels([network, Range { kind: :allow, span: hole, name: "Printer" }], scale)
+      .keys()
+    == ["A b C d E"]
 }

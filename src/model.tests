@@ -1,8 +1,10 @@
 // Generated ranges for the tests, and a slow model that looks at one address at a time.
+import ./curve { Cell }
 import ./layers { Counts }
 import ./png { Color }
 import ./ranges { Kind, Range }
-import ./squares { Span, Square }
+import ./scale { Scale }
+import ./squares { Span, Square, address_count, area }
 
 // The samples fall in and around this square of 256 addresses, 10.0.1.0/24.
 pub const view = Square { start: 0x0a00_0100, level: 4 }
@@ -17,6 +19,58 @@ pub fn ranges_of(samples: [Sample]) -> List<Range> {
     name: Text? = if sample.kind is :alert { none } else { sample.name?.name }
     Range { kind: sample.kind, span: Span { start: min(a, b), end: max(a, b) + 1 }, name }
   })
+}
+
+// The same samples, stretched over a view of any size up to all of IPv4. Each end is then nudged,
+// so that a pixel of many addresses often has just one or two that differ from the rest.
+type WideLevel = Int where 4 <= it <= 16
+type Nudge = Int where -2 <= it <= 2
+type Phrase = short | long | narrow | accented
+pub data WideSample { kind: Kind, a: Offset, b: Offset?, nudges: (Nudge, Nudge), name: Phrase? }
+pub data Scene { around: u32, level: WideLevel, samples: List<WideSample> }
+
+table words(phrase: Phrase) -> Str {
+  :short    => "Lab"
+  :long     => "Public web servers"
+  :narrow   => "A b C d E"
+  :accented => "Zürich  east"
+}
+
+pub fn Scene.view(self) -> Square { Square.around(@around, @level) }
+
+pub fn Scene.ranges(self) -> List<Range> {
+  @samples.map(sample => {
+    a = @address(sample.a, sample.nudges.0)
+    b = @address(sample.b else sample.a, sample.nudges.1)
+    name: Text? = if sample.kind is :alert { none } else { sample.name.map(name => words(name)) }
+    Range { kind: sample.kind, span: Span { start: min(a, b), end: max(a, b) + 1 }, name }
+  })
+}
+
+fn Scene.address(self, offset: Int, nudge: Int) -> Int {
+  (@view().start + offset * area(@level - 4) + nudge).clamp(0, address_count - 1)
+}
+
+// The addresses that a pixel shows. It uses none of Scale's own arithmetic.
+pub fn addresses_at(scale: Scale, x: Int, y: Int) -> Span {
+  (cells, pixels) = (1 << scale.view.level, 1 << scale.bits)
+  first = curve.cell_of(u32(scale.view.start))
+  cell = Cell {
+    x: u16(Int(first.x) / cells * cells + x * cells / pixels),
+    y: u16(Int(first.y) / cells * cells + y * cells / pixels),
+  }
+
+  size = max(cells / pixels, 1).pow(2)
+  start = Int(curve.address_at(cell)) / size * size
+  Span { start, end: start + size }
+}
+
+// Cuts a span wherever a range starts or ends, so that each piece's addresses are all alike.
+pub fn pieces(all: [Range], span: Span) -> List<Span> {
+  ends = all.flat_map(range => [range.span.start, range.span.end])
+  var cuts = (ends.filter(at => span.start < at < span.end) + [span.start, span.end]).sorted()
+  cuts.dedup()
+  List.filled_by(cuts.size - 1, i => Span { start: cuts[i], end: cuts[i + 1] })
 }
 
 fn covering(all: [Range], address: Int) -> List<Range> {

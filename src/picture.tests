@@ -9,13 +9,6 @@ import ./squares { Span, Square, everything }
 // From one pixel for the whole view, to 4 by 4 pixels for each address.
 type SmallBits = Int where 0 <= it <= 6
 
-fn addresses_at(scale: Scale, x: Int, y: Int) -> Span {
-  corner = view.cells()
-  side = 1 << scale.bits
-  cell = Cell { x: u16(corner.left + 16 * x / side), y: u16(corner.top + 16 * y / side) }
-  Square.around(curve.address_at(cell), scale.pixel_level()).span()
-}
-
 // Returns the territory that has all of a pixel's addresses.
 fn sole_owner(all: [Range], span: Span) -> Text? {
   owner = model.owner_of(all, span.start)
@@ -53,7 +46,7 @@ fn conflicts_near(counts: [Counts], side: Int, x: Int, y: Int) -> Int {
 fn plain_picture(samples: [Sample], scale: Scale) -> List<u8> {
   all = model.ranges_of(samples)
   side = 1 << scale.bits
-  spans = List.filled_by(side * side, i => addresses_at(scale, i % side, i / side))
+  spans = List.filled_by(side * side, i => model.addresses_at(scale, i % side, i / side))
   counts = spans.map(span => model.counts_in(all, span))
   owners = spans.map(span => sole_owner(all, span))
 
