@@ -2,7 +2,7 @@
 // That lets a run be counted in three parts, however long it is: the end of one pixel, many whole
 // pixels, and the start of another.
 import ./curve { Level }
-import ./layers { Counts, Run }
+import ./layers { Column, Counts, Run, number }
 import ./squares { Span, address_count, area }
 
 // A span of whole pixels, each of which has these counts.
@@ -87,18 +87,6 @@ fn add_part(edit found: List<Patch>, pixel: Span, each: Counts, addresses: Int) 
     last.counts = last.counts.plus(each, addresses)
   } else {
     found.push(Patch { span: pixel, counts: Counts {}.plus(each, addresses) })
-  }
-}
-
-type Column = open | blocked | conflict | unruled | alerts
-
-spec fn number(counts: Counts, column: Column) -> Int {
-  match column {
-    :open => counts.open
-    :blocked => counts.blocked
-    :conflict => counts.conflict
-    :unruled => counts.unruled
-    :alerts => counts.alerts
   }
 }
 

@@ -1,10 +1,31 @@
 // Flattens ranges that overlap into layers. A layer is a sorted list of runs that don't overlap,
 // so the part that a picture needs can be found by binary search.
 import ./ranges { Kind, Range }
-import ./squares { Span, address_count }
+import ./squares { Position, Span, address_count }
 
 // A stretch of addresses that all have the same value.
 pub data Run<T> { span: Span, value: T }
+
+pub spec fn is_layer<T: Plain>(runs: [Run<T>]) -> Bool {
+  every j in 0..runs.size {
+    every i in 0..j { runs[i].span.end <= runs[j].span.start }
+  }
+}
+
+pub spec fn ends_by<T: Plain>(runs: [Run<T>], position: Int) -> Bool {
+  every run in runs { run.span.end <= position }
+}
+
+// The value that a layer gives an address.
+pub spec fn value_at<T: Plain>(runs: [Run<T>], address: Int) -> T? {
+  claim (result is none) == every run in runs { not run.span.has(address) }
+  claim if result is some(value) {
+    any run in runs { run.span.has(address) and identical(run.value, value) }
+  }
+
+  last = runs.last() else return none
+  if last.span.has(address) { last.value } else { value_at(runs[..runs.size - 1], address) }
+}
 
 // Numbers of addresses, by what the firewall does with them, and the alerts against them.
 pub data Counts {
@@ -25,6 +46,39 @@ pub fn Counts.plus(self, each: Counts, addresses: Int) -> Counts {
   }
 }
 
+pub type Column = open | blocked | conflict | unruled | alerts
+
+pub spec fn number(counts: Counts, column: Column) -> Int {
+  match column {
+    :open => counts.open
+    :blocked => counts.blocked
+    :conflict => counts.conflict
+    :unruled => counts.unruled
+    :alerts => counts.alerts
+  }
+}
+
+pub spec fn count_at(runs: [Run<Counts>], address: Int, column: Column) -> Int {
+  if value_at(runs, address) is some(counts) { number(counts, column) } else { 0 }
+}
+
+// What an address counts for, straight from the lines of input.
+pub spec fn true_count(all: [Range], address: Int, column: Column) -> Int {
+  is_allowed = covering(all, :allow, address) > 0
+  is_denied = covering(all, :deny, address) > 0
+  match column {
+    :open => Int(is_allowed and not is_denied)
+    :blocked => Int(is_denied and not is_allowed)
+    :conflict => Int(is_allowed and is_denied)
+    :unruled => Int(covering(all, :zone, address) > 0 and not is_allowed and not is_denied)
+    :alerts => covering(all, :alert, address)
+  }
+}
+
+spec fn covering(all: [Range], kind: Kind, address: Int) -> Int {
+  all.count(range => range.kind == kind and range.span.has(address))
+}
+
 // In `access` and `alerts`, a run's value is what each of its addresses counts for. In `owners`,
 // it's a position in `names`.
 pub data Layers {
@@ -36,9 +90,28 @@ pub data Layers {
 
 // Leaves out the addresses that aren't in the view.
 pub fn Layers.new(all: [Range], view: Span) -> Layers {
+  // However the ranges overlap, no address is lost or counted twice, and none is made up.
+  claim is_layer(result.access) and is_layer(result.alerts)
+  claim every address: Int {
+    every column: Column {
+      expected = if view.has(address) { true_count(all, address, column) } else { 0 }
+      count_at(result.access, address, column) == (if column is :alerts { 0 } else { expected })
+        and count_at(result.alerts, address, column)
+          == (if column is :alerts { expected } else { 0 })
+    }
+  }
+
   var access_edges = List<Edge>(), alert_edges = List<Edge>()
   var bids = List<Bid>(), ids = Map<Text, u32>()
   for position, range in all {
+    invariant every address: Int {
+      every kind: Kind {
+        expected = if view.has(address) { covering(all[..position], kind, address) } else { 0 }
+        depth(access_edges, kind, address) == (if kind is :alert { 0 } else { expected })
+          and depth(alert_edges, kind, address) == (if kind is :alert { expected } else { 0 })
+      }
+    }
+
     span = range.span.overlap(view) else continue
     edit edges = if range.kind is :alert { alert_edges } else { access_edges }
     edges.push(Edge { at: span.start, kind: range.kind, step: 1 })
@@ -74,15 +147,46 @@ pub fn touching<T>(runs: [Run<T>], span: Span) -> [Run<T>] {
 }
 
 // Where a range begins, with a step of 1, or ends, with a step of -1.
-data Edge { at: Int, kind: Kind, step: i8 }
+data Edge { at: Position, kind: Kind, step: i8 }
 
 // How many ranges of each kind cover an address.
 data Depths { zone: Int = 0, allow: Int = 0, deny: Int = 0, alert: Int = 0 }
 
 fn flatten(take edges: List<Edge>) -> List<Run<Counts>> {
+  proved require every kind: Kind { depth(edges, kind, address_count) == 0 }
+  claim is_layer(result)
+  claim every address: Int {
+    every column: Column {
+      count_at(result, address, column) == swept(old edges, address, column)
+    }
+  }
+
   edges.sort_by_int(edge => edge.at)
+  prove every address: Int {
+    every kind: Kind {
+      depth(edges, kind, address) == depth(old edges, kind, address)
+    }
+  }
+
   var runs = List<Run<Counts>>(), depths = Depths {}, start = 0
-  for edge in edges {
+  for passed, edge in edges {
+    invariant start == if passed == 0 { 0 } else { edges[passed - 1].at }
+    invariant is_layer(runs) and ends_by(runs, start)
+    invariant every kind: Kind { depths.of(kind) == steps(edges[..passed], kind) }
+    invariant every address: Int {
+      every column: Column {
+        if address < start {
+          count_at(runs, address, column) == swept(edges, address, column)
+        }
+      }
+    }
+
+    prove every address in start..edge.at {
+      every kind: Kind { depth(edges, kind, address) == depths.of(kind) }
+    } by {
+      depth_between_edges(edges, passed, address)
+    }
+
     if edge.at > start and depths != Depths {} {
       append_run(edit runs, Span { start, end: edge.at }, depths.counts())
     }
@@ -96,7 +200,52 @@ fn flatten(take edges: List<Edge>) -> List<Run<Counts>> {
     }
   }
 
+  prove every address: Int {
+    if address >= start {
+      every kind: Kind { depth(edges, kind, address) == 0 }
+    }
+  } by {
+    depth_between_edges(edges, edges.size, address)
+    depth_between_edges(edges, edges.size, address_count)
+  }
+
   runs
+}
+
+spec fn Depths.of(self, kind: Kind) -> Int {
+  match kind {
+    :zone => @zone
+    :allow => @allow
+    :deny => @deny
+    :alert => @alert
+  }
+}
+
+spec fn steps(edges: [Edge], kind: Kind) -> Int {
+  edges.sum(edge => if edge.kind == kind { Int(edge.step) } else { 0 })
+}
+
+// How many ranges of a kind have begun by this address, and haven't ended.
+spec fn depth(edges: [Edge], kind: Kind, address: Int) -> Int {
+  edges.sum(edge => if edge.kind == kind and edge.at <= address { Int(edge.step) } else { 0 })
+}
+
+spec fn swept(edges: [Edge], address: Int, column: Column) -> Int {
+  is_allowed = depth(edges, :allow, address) > 0
+  is_denied = depth(edges, :deny, address) > 0
+  match column {
+    :open => Int(is_allowed and not is_denied)
+    :blocked => Int(is_denied and not is_allowed)
+    :conflict => Int(is_allowed and is_denied)
+    :unruled => Int(depth(edges, :zone, address) > 0 and not is_allowed and not is_denied)
+    :alerts => depth(edges, :alert, address)
+  }
+}
+
+proof fn depth_between_edges(edges: [Edge], passed: Int, address: Int) {
+  require 0 <= passed <= edges.size
+  require every i in 0..edges.size { (edges[i].at <= address) == (i < passed) }
+  claim every kind: Kind { depth(edges, kind, address) == steps(edges[..passed], kind) }
 }
 
 fn Depths.counts(self) -> Counts {
@@ -141,6 +290,14 @@ fn settle_bids(take bids: List<Bid>) -> List<Run<u32>> {
 
 // Joins the run to the one before it if they touch and have the same value.
 pub fn append_run<T: Equal + Plain>(edit runs: List<Run<T>>, span: Span, value: T) {
+  claim every address: Int {
+    value_at(runs, address) == if span.has(address) { value } else { value_at(old runs, address) }
+  }
+
+  claim if is_layer(old runs) and ends_by(old runs, span.start) {
+    is_layer(runs) and ends_by(runs, span.end)
+  }
+
   if edit runs.last() is some(last) and last.span.end == span.start and last.value == value {
     last.span = Span { start: last.span.start, end: span.end }
   } else {

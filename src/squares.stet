@@ -20,6 +20,8 @@ pub fn area(level: Level) -> Int { 1 << (2 * level) }
 
 pub fn Span.size(self) -> Int { @end - @start }
 
+pub spec fn Span.has(self, address: Int) -> Bool { @start <= address < @end }
+
 pub fn Span.overlap(self, other: Span) -> Span? {
   start = max(@start, other.start)
   end = min(@end, other.end)
