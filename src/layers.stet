@@ -79,25 +79,50 @@ spec fn covering(all: [Range], kind: Kind, address: Int) -> Int {
   all.count(range => range.kind == kind and range.span.has(address))
 }
 
+// Whether this line is the smallest of the named ranges that cover the address, and then the first.
+spec fn is_owner(all: [Range], line: Int, address: Int) -> Bool {
+  require 0 <= line < all.size
+
+  all[line].span.has(address) and every other_line, other in all {
+    if other.name is not none and other.span.has(address) {
+      all[line].span.size() < other.span.size()
+        or (all[line].span.size() == other.span.size() and line <= other_line)
+    }
+  }
+}
+
 // In `access` and `alerts`, a run's value is what each of its addresses counts for. In `owners`,
 // it's a position in `names`.
-pub data Layers {
-  access: List<Run<Counts>>,
-  alerts: List<Run<Counts>>,
-  owners: List<Run<u32>>,
-  names: List<Text>,
+pub type Layers {
+  pub readonly access: List<Run<Counts>>,
+  pub readonly alerts: List<Run<Counts>>,
+  pub readonly owners: List<Run<u32>>,
+  pub readonly names: List<Text>,
 }
+  claim is_layer(@access) and is_layer(@alerts) and is_layer(@owners)
 
 // Leaves out the addresses that aren't in the view.
 pub fn Layers.new(all: [Range], view: Span) -> Layers {
   // However the ranges overlap, no address is lost or counted twice, and none is made up.
-  claim is_layer(result.access) and is_layer(result.alerts)
   claim every address: Int {
     every column: Column {
       expected = if view.has(address) { true_count(all, address, column) } else { 0 }
       count_at(result.access, address, column) == (if column is :alerts { 0 } else { expected })
         and count_at(result.alerts, address, column)
           == (if column is :alerts { expected } else { 0 })
+    }
+  }
+
+  // An address belongs to the territory that the input gives it, if there is one.
+  claim every address in view.start..view.end {
+    if value_at(result.owners, address) is some(owner) {
+      any line, range in all {
+        range.name is some(name)
+          and result.names.get(owner) == name
+          and is_owner(all, line, address)
+      }
+    } else {
+      every range in all { range.name is none or not range.span.has(address) }
     }
   }
 
@@ -109,6 +134,14 @@ pub fn Layers.new(all: [Range], view: Span) -> Layers {
         expected = if view.has(address) { covering(all[..position], kind, address) } else { 0 }
         depth(access_edges, kind, address) == (if kind is :alert { 0 } else { expected })
           and depth(alert_edges, kind, address) == (if kind is :alert { expected } else { 0 })
+      }
+    }
+
+    invariant every name, id in ids { ids.keys().get(id) == name }
+    invariant every bid in bids { is_bid_for(bid, all, view, ids.keys()) }
+    invariant every line in 0..position {
+      if all[line].name is not none and all[line].span.overlap(view) is not none {
+        any bid in bids { bid.rank.1 == line }
       }
     }
 
@@ -265,14 +298,62 @@ data Bid { span: Span, rank: (Int, Int), owner: u32 }
 
 fn outranks(a: Bid, b: Bid) -> Bool { a.rank < b.rank }
 
+spec fn is_bid_for(bid: Bid, all: [Range], view: Span, names: [Text]) -> Bool {
+  range = all.get(bid.rank.1) else return false
+  bid.rank.0 == range.span.size()
+    and range.span.overlap(view) == bid.span
+    and range.name is some(name)
+    and names.get(bid.owner) == name
+}
+
+// Whether the address went to the best of the bids that cover it, or to nobody if there are none.
+spec fn is_settled(bids: [Bid], address: Int, owner: u32?) -> Bool {
+  if owner is none {
+    return every bid in bids { not bid.span.has(address) }
+  }
+
+  any best in bids {
+    best.span.has(address)
+      and owner == best.owner
+      and every bid in bids { not (bid.span.has(address) and outranks(bid, best)) }
+  }
+}
+
+// Whether the heap has just bids that have begun, and all of those that haven't ended by `start`.
+spec fn is_current(heap: [Bid], begun: [Bid], start: Int) -> Bool {
+  (every bid in heap { begun.has(bid) })
+    and every bid in begun { bid.span.end <= start or heap.has(bid) }
+}
+
 fn settle_bids(take bids: List<Bid>) -> List<Run<u32>> {
+  claim is_layer(result)
+  claim every address: Int { is_settled(old bids, address, value_at(result, address)) }
+
   bids.sort_by_int(bid => bid.span.start)
   var runs = List<Run<u32>>(), begun = Heap<Bid>(), start = 0
   for position, bid in bids {
+    invariant is_heap(begun.items(), outranks)
+    invariant is_layer(runs) and ends_by(runs, start)
+    invariant start <= (bids.get(position)?.span.start else address_count)
+    invariant is_current(begun.items(), bids[..position], start)
+    invariant every address: Int {
+      if address < (bids.get(position)?.span.start else address_count) {
+        is_settled(bids, address, value_at(runs, address))
+      }
+    }
+
     begun.push(bid, outranks)
     start = bid.span.start
     next_start = bids.get(position + 1)?.span.start else address_count
     while start < next_start {
+      invariant is_heap(begun.items(), outranks)
+      invariant is_layer(runs) and ends_by(runs, start)
+      invariant bid.span.start <= start <= next_start
+      invariant is_current(begun.items(), bids[..position + 1], start)
+      invariant every address: Int {
+        if address < start { is_settled(bids, address, value_at(runs, address)) }
+      }
+
       best = copy (begun.peek() else break)
       if best.span.end <= start {
         begun.pop(outranks)
@@ -280,6 +361,7 @@ fn settle_bids(take bids: List<Bid>) -> List<Run<u32>> {
       }
 
       end = min(best.span.end, next_start)
+      prove every address in start..end { is_settled(bids, address, best.owner) }
       append_run(edit runs, Span { start, end }, best.owner)
       start = end
     }
