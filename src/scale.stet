@@ -1,7 +1,9 @@
 // Where addresses fall in a picture of the whole view.
+part proofs/scale
+
 import ./curve { Level }
 import ./grid { Rect }
-import ./layers { Run, append_run, touching }
+import ./layers { Run, append_run, ends_by, is_layer, touching, value_at }
 import ./squares { Square, area }
 
 // The picture is 2^bits pixels wide. The widest gives each IPv4 address 16 by 16 pixels.
@@ -14,8 +16,91 @@ pub fn Scale.bounds(self) -> Rect { Rect.at(0, 0, 1 << @bits, 1 << @bits) }
 // The level of the square that a pixel shows. It's also 0 if an address has many pixels.
 pub fn Scale.pixel_level(self) -> Level { max(@view.level - @bits, 0) }
 
+// Whether a pixel shows any part of an address. The claims about pictures all rest on this, so it
+// uses none of the arithmetic that they judge.
+pub spec fn Scale.shows(self, x: Int, y: Int, address: u32) -> Bool {
+  cell = curve.cell_of(address)
+  @view.start <= address < @view.end() and @meets(x, cell.x) and @meets(y, cell.y)
+}
+
+// Whether a column of pixels overlaps a column of cells, when both are measured as fractions of the
+// view's width. It's the same for rows.
+spec fn Scale.meets(self, pixel: Int, cell: u16) -> Bool {
+  opaque
+  offset = Int(cell) % (1 << @view.level)
+  pixel << @view.level < (offset + 1) << @bits and offset << @bits < (pixel + 1) << @view.level
+}
+
+pub spec fn has_address(cells: Rect, address: u32) -> Bool {
+  cells.has(curve.cell_of(address).x, curve.cell_of(address).y)
+}
+
+// Every address of the view is in the picture, and nowhere outside it.
+pub proof fn every_address_is_shown(scale: Scale, address: u32) {
+  require scale.view.start <= address < scale.view.end()
+  claim any x in 0..1 << scale.bits {
+    any y in 0..1 << scale.bits { scale.shows(x, y, address) }
+  }
+
+  claim every x: Int {
+    every y: Int {
+      if scale.shows(x, y, address) { scale.bounds().has(x, y) }
+    }
+  }
+
+  cell = curve.cell_of(address)
+  x = ((Int(cell.x) % (1 << scale.view.level)) << scale.bits) >> scale.view.level
+  y = ((Int(cell.y) % (1 << scale.view.level)) << scale.bits) >> scale.view.level
+  prove scale.shows(x, y, address)
+}
+
+// A pixel shows one aligned square of addresses, and all of that square.
+pub proof fn a_pixel_shows_a_square(scale: Scale, x: Int, y: Int, a: u32, b: u32) {
+  require scale.shows(x, y, a)
+  claim scale.shows(x, y, b)
+    == (Square.around(a, scale.pixel_level()) == Square.around(b, scale.pixel_level()))
+
+  around_is_a_square(a, b, scale.pixel_level())
+  around_is_a_square(a, b, scale.view.level)
+  a_square_is_around_its_addresses(scale.view, a)
+  a_square_is_around_its_addresses(scale.view, b)
+  meeting_cells_share_a_pixel(scale, x, curve.cell_of(a).x, curve.cell_of(b).x)
+  meeting_cells_share_a_pixel(scale, y, curve.cell_of(a).y, curve.cell_of(b).y)
+}
+
+// Filling the pixels of a square, if it's no smaller than a pixel, paints all of its addresses.
+pub proof fn pixels_hold_the_addresses(scale: Scale, square: Square, x: Int, y: Int, address: u32) {
+  require square.level >= scale.pixel_level() and scale.shows(x, y, address)
+  claim scale.pixels(square.cells()).has(x, y) == (square.start <= address < square.end())
+
+  curve.every_address_has_its_own_cell(address, curve.cell_of(address))
+  squares.cells_hold_the_addresses(square, curve.cell_of(address))
+  corners_are_on_pixels(square, scale.view, scale.pixel_level())
+  to_pixels(scale, x, y, address, square.cells())
+}
+
 // Returns the pixels that lie wholly inside these cells of the view.
 pub fn Scale.pixels(self, cells: Rect) -> Rect {
+  claim every x in result.left..result.right {
+    every y in result.top..result.bottom {
+      every address: u32 {
+        if @shows(x, y, address) { has_address(cells, address) }
+      }
+    }
+  }
+
+  claim if @view.cells().holds(cells) { @bounds().holds(result) }
+
+  prove every x: Int {
+    every y: Int {
+      every address: u32 {
+        if @shows(x, y, address) and @whole_pixels_have(cells, x, y) { has_address(cells, address) }
+      }
+    }
+  } by {
+    to_pixels(self, x, y, address, cells)
+  }
+
   corner = @view.cells()
   round_up = (1 << @view.level) - 1
   Rect {
@@ -28,6 +113,24 @@ pub fn Scale.pixels(self, cells: Rect) -> Rect {
 
 // Returns the cells that these pixels show any part of.
 fn Scale.cells(self, pixels: Rect) -> Rect {
+  claim every x in pixels.left..pixels.right {
+    every y in pixels.top..pixels.bottom {
+      every address: u32 {
+        if @shows(x, y, address) { has_address(result, address) }
+      }
+    }
+  }
+
+  prove every x in pixels.left..pixels.right {
+    every y in pixels.top..pixels.bottom {
+      every address: u32 {
+        if @shows(x, y, address) { @shown_cells_have(pixels, address) }
+      }
+    }
+  } by {
+    to_cells(self, x, y, address, pixels)
+  }
+
   corner = @view.cells()
   round_up = (1 << @bits) - 1
   Rect {
