@@ -1,9 +1,11 @@
 // Counts the addresses in each pixel. A pixel is an aligned square, and so a stretch of the curve.
 // That lets a run be counted in three parts, however long it is: the end of one pixel, many whole
 // pixels, and the start of another.
+part proofs/coverage
+
 import ./curve { Level }
-import ./layers { Column, Counts, Run, number }
-import ./squares { Span, address_count, area }
+import ./layers { Column, Counts, Run, count_at, ends_by, is_layer, number, value_at }
+import ./squares { Span, Square, address_count, area, is_aligned }
 
 // A span of whole pixels, each of which has these counts.
 pub data Patch { span: Span, counts: Counts }
@@ -15,6 +17,21 @@ pub fn patches(runs: [Run<Counts>], level: Level) -> List<Patch> {
   // the size of a pixel, so that nothing is rounded.
   claim every column: Column {
     scaled_total(result, column) == area(level) * total(runs, column)
+  }
+
+  // Each pixel gets the counts of its own addresses, and of no others.
+  claim if is_layer(runs) {
+    every pixel: Square {
+      if pixel.level == level {
+        every column: Column {
+          counted(result, pixel.start, column) == count_in(runs, pixel.start, pixel.end(), column)
+        }
+      }
+    }
+  }
+
+  claim every address: Int {
+    if value_at(runs, address) is not none { covers(result, address) }
   }
 
   claim are_whole_pixels(result, area(level))
@@ -32,6 +49,33 @@ pub fn patches(runs: [Run<Counts>], level: Level) -> List<Patch> {
       is_ready(found, runs[at - 1].span.end, area(level))
     }
 
+    invariant every address: Int {
+      if value_at(runs[..at], address) is not none { covers(found, address) }
+    }
+
+    invariant if is_layer(runs) {
+      every pixel: Square {
+        if pixel.level == level {
+          every column: Column {
+            counted(found, pixel.start, column)
+              == count_in(runs[..at], pixel.start, pixel.end(), column)
+          }
+        }
+      }
+    }
+
+    prove every pixel: Square {
+      every column: Column {
+        if is_layer(runs) {
+          count_in(runs[..at + 1], pixel.start, pixel.end(), column)
+            == count_in(runs[..at], pixel.start, pixel.end(), column)
+              + number(run.value, column) * shared(run.span, pixel.start, pixel.end())
+        }
+      }
+    } by {
+      one_more_run(runs, at, pixel.start, pixel.end(), column)
+    }
+
     add_span(edit found, run.span, run.value, area(level))
   }
 
@@ -45,6 +89,20 @@ fn add_span(edit found: List<Patch>, span: Span, each: Counts, pixel_size: Int) 
       == scaled_total(old found, column) + pixel_size * (number(each, column) * span.size())
   }
 
+  claim every start: Int {
+    if is_aligned(start, pixel_size) {
+      every column: Column {
+        counted(found, start, column)
+          == counted(old found, start, column)
+            + number(each, column) * shared(span, start, start + pixel_size)
+      }
+    }
+  }
+
+  claim every address: Int {
+    if span.has(address) or covers(old found, address) { covers(found, address) }
+  }
+
   claim if are_whole_pixels(old found, pixel_size) { are_whole_pixels(found, pixel_size) }
   claim if are_whole_pixels(old found, pixel_size) and is_ready(old found, span.start, pixel_size) {
     is_ready(found, span.end, pixel_size)
@@ -52,6 +110,19 @@ fn add_span(edit found: List<Patch>, span: Span, each: Counts, pixel_size: Int) 
 
   whole_start = (span.start + pixel_size - 1) & ~(pixel_size - 1)
   whole_end = span.end & ~(pixel_size - 1)
+  proof rounding(span, pixel_size)
+  proof pixels_are_apart(whole_start, whole_end, pixel_size)
+  prove every start: Int {
+    every column: Column {
+      if is_aligned(start, pixel_size) {
+        number(each, column) * shared(span, start, start + pixel_size)
+          == in_three_parts(span, whole_start, whole_end, pixel_size, start, number(each, column))
+      }
+    }
+  } by {
+    three_parts(span, whole_start, whole_end, pixel_size, start, number(each, column))
+  }
+
   if span.start < whole_start {
     pixel = Span { start: whole_start - pixel_size, end: whole_start }
     add_part(edit found, pixel, each, min(span.end, whole_start) - span.start)
@@ -73,6 +144,17 @@ fn add_whole(edit found: List<Patch>, pixels: Span, each: Counts, pixel_size: In
       == scaled_total(old found, column) + pixel_size * (number(each, column) * pixels.size())
   }
 
+  claim every address: Int {
+    if pixels.has(address) or covers(old found, address) { covers(found, address) }
+  }
+
+  claim every address: Int {
+    every column: Column {
+      added = if pixels.has(address) { number(each, column) * pixel_size } else { 0 }
+      counted(found, address, column) == counted(old found, address, column) + added
+    }
+  }
+
   found.push(Patch { span: pixels, counts: Counts {}.plus(each, pixel_size) })
 }
 
@@ -83,11 +165,36 @@ fn add_part(edit found: List<Patch>, pixel: Span, each: Counts, addresses: Int) 
       == scaled_total(old found, column) + pixel.size() * (number(each, column) * addresses)
   }
 
+  claim every address: Int {
+    if pixel.has(address) or covers(old found, address) { covers(found, address) }
+  }
+
+  claim every address: Int {
+    every column: Column {
+      added = if pixel.has(address) { number(each, column) * addresses } else { 0 }
+      counted(found, address, column) == counted(old found, address, column) + added
+    }
+  }
+
   if edit found.last() is some(last) and last.span == pixel {
     last.counts = last.counts.plus(each, addresses)
   } else {
     found.push(Patch { span: pixel, counts: Counts {}.plus(each, addresses) })
   }
+}
+
+// What the patches say of the pixel that holds this address.
+pub spec fn counted(found: [Patch], address: Int, column: Column) -> Int {
+  found.sum(patch => if patch.span.has(address) { number(patch.counts, column) } else { 0 })
+}
+
+pub spec fn covers(found: [Patch], address: Int) -> Bool {
+  any patch in found { patch.span.has(address) }
+}
+
+// Adds up a layer one address at a time.
+pub spec fn count_in(runs: [Run<Counts>], start: Int, end: Int, column: Column) -> Int {
+  range_list(start, end).sum(address => count_at(runs, address, column))
 }
 
 spec fn total(runs: [Run<Counts>], column: Column) -> Int {
@@ -100,7 +207,7 @@ spec fn scaled_total(found: [Patch], column: Column) -> Int {
 
 spec fn are_whole_pixels(found: [Patch], pixel_size: Int) -> Bool {
   pixel_size > 0 and every patch in found {
-    patch.span.start % pixel_size == 0 and patch.span.end % pixel_size == 0
+    is_aligned(patch.span.start, pixel_size) and is_aligned(patch.span.end, pixel_size)
   }
 }
 
@@ -110,12 +217,4 @@ spec fn are_in_order(runs: [Run<Counts>]) -> Bool {
 
 spec fn are_apart(found: [Patch]) -> Bool {
   every i in 1..found.size { found[i - 1].span.end <= found[i].span.start }
-}
-
-// Whether the patches end by `position`, unless the last is the one pixel that it falls in.
-spec fn is_ready(found: [Patch], position: Int, pixel_size: Int) -> Bool {
-  last = found.last() else return true
-  are_apart(found)
-    and (last.span.end <= position
-      or (last.span.start < position and last.span.end == last.span.start + pixel_size))
 }

@@ -27,6 +27,11 @@ pub spec fn value_at<T: Plain>(runs: [Run<T>], address: Int) -> T? {
   if last.span.has(address) { last.value } else { value_at(runs[..runs.size - 1], address) }
 }
 
+pub proof fn a_run_gives_its_value<T: Plain>(runs: [Run<T>], at: Int, address: Int) {
+  require is_layer(runs) and 0 <= at < runs.size and runs[at].span.has(address)
+  claim identical(value_at(runs, address), runs[at].value)
+}
+
 // Numbers of addresses, by what the firewall does with them, and the alerts against them.
 pub data Counts {
   open: Int = 0,
@@ -174,7 +179,13 @@ pub fn Layers.totals(self) -> Counts {
 }
 
 // Returns the runs that have an address in the span. The first and last may reach beyond it.
-pub fn touching<T>(runs: [Run<T>], span: Span) -> [Run<T>] {
+pub fn touching<T: Plain>(runs: [Run<T>], span: Span) -> [Run<T>] {
+  claim if is_layer(runs) {
+    is_layer(result) and every address in span.start..span.end {
+      identical(value_at(result, address), value_at(runs, address))
+    }
+  }
+
   rest = runs[runs.partition_point(run => run.span.end <= span.start)..]
   rest[..rest.partition_point(run => run.span.start < span.end)]
 }

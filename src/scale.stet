@@ -31,6 +31,12 @@ spec fn Scale.meets(self, pixel: Int, cell: u16) -> Bool {
   pixel << @view.level < (offset + 1) << @bits and offset << @bits < (pixel + 1) << @view.level
 }
 
+pub spec fn Scale.is_in_window(self, window: Rect, address: u32) -> Bool {
+  any x in window.left..window.right {
+    any y in window.top..window.bottom { @shows(x, y, address) }
+  }
+}
+
 pub spec fn has_address(cells: Rect, address: u32) -> Bool {
   cells.has(curve.cell_of(address).x, curve.cell_of(address).y)
 }
@@ -144,6 +150,14 @@ fn Scale.cells(self, pixels: Rect) -> Rect {
 // Returns the parts of a layer's runs that show in a window of pixels, in order. A part may reach
 // beyond the window.
 pub fn Scale.visible<T: Equal + Plain>(self, runs: [Run<T>], window: Rect) -> List<Run<T>> {
+  // Every address that the window shows keeps its value, and no address gets a different one.
+  claim if is_layer(runs) {
+    is_layer(result) and every address: u32 {
+      value_at(result, address) == value_at(runs, address)
+        or (value_at(result, address) is none and not @is_in_window(window, address))
+    }
+  }
+
   var found = List<Run<T>>()
   add_visible(@view, runs, @cells(window), edit found)
   found
@@ -155,7 +169,26 @@ fn add_visible<T: Equal + Plain>(
   wanted: Rect,
   edit found: List<Run<T>>,
 ) {
+  claim if is_layer(runs) and is_layer(old found) and ends_by(old found, square.start) {
+    is_layer(found) and ends_by(found, square.end()) and every address: u32 {
+      if square.start <= address < square.end() {
+        is_kept(found, runs, wanted, address)
+      } else {
+        value_at(found, address) == value_at(old found, address)
+      }
+    }
+  }
+
+  spec before = found
+  spec is_ready = is_layer(runs) and is_layer(found) and ends_by(found, square.start)
   cells = square.cells()
+  prove every address: u32 {
+    if square.start <= address < square.end() { has_address(cells, address) }
+  } by {
+    curve.every_address_has_its_own_cell(address, curve.cell_of(address))
+    squares.cells_hold_the_addresses(square, curve.cell_of(address))
+  }
+
   if cells.overlap(wanted) is none { return }
   inside = touching(runs, square.span())
   if inside.is_empty() { return }
@@ -164,15 +197,53 @@ fn add_visible<T: Equal + Plain>(
   is_uniform = inside[0].span.start <= square.start and square.end() <= inside[0].span.end
   if is_uniform or wanted.holds(cells) {
     found.reserve(inside.size)
-    for run in inside {
+    for at, run in inside {
+      invariant if is_ready {
+        is_layer(found)
+          and ends_by(found, square.end())
+          and ends_by(
+            found,
+            if at == 0 { square.start } else { max(inside[at - 1].span.end, square.start) },
+          )
+          and every address: u32 {
+            value_at(found, address)
+              == if square.start <= address < square.end() {
+                value_at(inside[..at], address)
+              } else {
+                value_at(before, address)
+              }
+          }
+      }
+
       span = run.span.overlap(square.span()) else panic("the run touches the square")
       append_run(edit found, span, run.value)
     }
   } else {
     level = square.level - 1
     for quadrant in 0..4 {
+      invariant if is_ready {
+        done = square.start + quadrant * area(level)
+        is_layer(found) and ends_by(found, done) and every address: u32 {
+          if square.start <= address < done {
+            is_kept(found, inside, wanted, address)
+          } else {
+            value_at(found, address) == value_at(before, address)
+          }
+        }
+      }
+
       part = Square { start: square.start + quadrant * area(level), level }
       add_visible(part, inside, wanted, edit found)
     }
   }
+}
+
+spec fn is_kept<T: Equal + Plain>(
+  found: [Run<T>],
+  runs: [Run<T>],
+  wanted: Rect,
+  address: u32,
+) -> Bool {
+  value_at(found, address) == value_at(runs, address)
+    or (value_at(found, address) is none and not has_address(wanted, address))
 }

@@ -18,6 +18,11 @@ pub const everything = Square { start: 0, level: curve.order }
 
 pub fn area(level: Level) -> Int { 1 << (2 * level) }
 
+pub spec fn is_aligned(position: Int, size: Int) -> Bool {
+  opaque
+  size > 0 and position % size == 0
+}
+
 pub fn Span.size(self) -> Int { @end - @start }
 
 pub spec fn Span.has(self, address: Int) -> Bool { @start <= address < @end }
@@ -41,8 +46,29 @@ pub fn Span.squares(self) -> List<Square> {
   claim result.size > 0 and result[0].start == @start and result[result.size - 1].end() == @end
   claim every i in 1..result.size { result[i].start == result[i - 1].end() }
 
+  claim every address in @start..@end {
+    any square in result { square.start <= address < square.end() }
+  }
+
+  // A span of whole pixels breaks into squares of whole pixels.
+  claim every level: Level {
+    if is_aligned(@start, area(level)) and is_aligned(@end, area(level)) {
+      every square in result { square.level >= level }
+    }
+  }
+
   var squares = List<Square>(), start = @start
   while start < @end {
+    invariant every address in @start..start {
+      any square in squares { square.start <= address < square.end() }
+    }
+
+    invariant every level: Level {
+      if is_aligned(@start, area(level)) and is_aligned(@end, area(level)) {
+        is_aligned(start, area(level)) and every square in squares { square.level >= level }
+      }
+    }
+
     square = Span { start, end: @end }.first_square()
     squares.push(square)
     start = square.end()
@@ -54,10 +80,28 @@ pub fn Span.squares(self) -> List<Square> {
 // Returns the largest aligned square that begins the span.
 fn Span.first_square(self) -> Square {
   claim result.start == @start and result.end() <= @end
+  claim every level: Level {
+    if is_aligned(@start, area(level)) and is_aligned(@end, area(level)) {
+      result.level >= level and is_aligned(result.end(), area(level))
+    }
+  } by {
+    aligned_spans_have_large_squares(self, level)
+    larger_squares_are_aligned(result, level)
+  }
 
   aligned_bits = u32(@start).trailing_zeros()
   fitting_bits = u64(@size()).bit_width() - 1
   Square { start: @start, level: min(aligned_bits, fitting_bits) / 2 }
+}
+
+proof fn aligned_spans_have_large_squares(span: Span, level: Level) {
+  claim if is_aligned(span.start, area(level)) and is_aligned(span.end, area(level)) {
+    u32(span.start).trailing_zeros() >= 2 * level and u64(span.size()).bit_width() > 2 * level
+  } by bits
+}
+
+proof fn larger_squares_are_aligned(square: Square, level: Level) {
+  claim if square.level >= level { is_aligned(square.end(), area(level)) } by bits
 }
 
 // Returns the smallest aligned square that holds the whole span.
