@@ -4,11 +4,51 @@
 part proofs/coverage
 
 import ./curve { Level }
+import ./grid { Rect }
 import ./layers { Column, Counts, Run, count_at, ends_by, is_layer, number, value_at }
+import ./scale { Scale, a_pixel_shows_a_square }
 import ./squares { Span, Square, address_count, area, is_aligned }
 
 // A span of whole pixels, each of which has these counts.
 pub data Patch { span: Span, counts: Counts }
+
+// Counts the part of a layer that a window shows. The counts of other pixels may be left out.
+pub fn in_window(layer: [Run<Counts>], scale: Scale, window: Rect) -> List<Patch> {
+  proved require is_layer(layer)
+
+  // Each pixel of the window has just the counts that the whole layer gives its addresses.
+  claim every address: u32 {
+    every column: Column {
+      if scale.is_in_window(window, address) {
+        pixel = Square.around(address, scale.pixel_level())
+        counted(result, pixel.start, column) == count_in(layer, pixel.start, pixel.end(), column)
+      }
+    }
+  }
+
+  claim every address: u32 {
+    if scale.is_in_window(window, address) and value_at(layer, address) is not none {
+      covers(result, address)
+    }
+  }
+
+  claim are_whole_pixels(result, area(scale.pixel_level()))
+
+  runs = scale.visible(layer, window)
+  prove every address: u32 {
+    every column: Column {
+      if scale.is_in_window(window, address) {
+        pixel = Square.around(address, scale.pixel_level())
+        count_in(runs, pixel.start, pixel.end(), column)
+          == count_in(layer, pixel.start, pixel.end(), column)
+      }
+    }
+  } by {
+    whole_pixels_are_visible(runs, layer, scale, window, address, column)
+  }
+
+  patches(runs, scale.pixel_level())
+}
 
 // Counts runs that are in order, for pixels that are squares of `level`. No two patches share a
 // pixel.
@@ -205,7 +245,7 @@ spec fn scaled_total(found: [Patch], column: Column) -> Int {
   found.sum(patch => number(patch.counts, column) * (patch.span.end - patch.span.start))
 }
 
-spec fn are_whole_pixels(found: [Patch], pixel_size: Int) -> Bool {
+pub spec fn are_whole_pixels(found: [Patch], pixel_size: Int) -> Bool {
   pixel_size > 0 and every patch in found {
     is_aligned(patch.span.start, pixel_size) and is_aligned(patch.span.end, pixel_size)
   }

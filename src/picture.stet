@@ -1,10 +1,10 @@
 // Draws any window of the map. A pixel's color never depends on which window it's drawn in, so
 // tiles join without a seam.
-import ./coverage
+import ./coverage { Patch }
 import ./font { Lettering }
 import ./grid { Grid, Rect }
 import ./labels { Label }
-import ./layers { Counts, Layers, Run }
+import ./layers { Layers }
 import ./palette
 import ./png
 import ./scale { Scale }
@@ -20,7 +20,11 @@ const margin = 4
 
 pub fn draw(flattened: Layers, labels: [Label], scale: Scale, window: Rect) -> Canvas {
   var ground = Grid(window.grown(1), palette.nothing)
-  paint_ground(edit ground, scale.visible(flattened.access, window.grown(margin)), scale)
+  paint_ground(
+    edit ground,
+    coverage.in_window(flattened.access, scale, window.grown(margin)),
+    scale,
+  )
 
   var canvas = ground.cropped(window)
   outline_territories(edit canvas, flattened, scale)
@@ -34,10 +38,9 @@ pub fn encode(canvas: Canvas) -> List<u8> {
   png.encode(canvas.values, canvas.window.width(), palette.colors)
 }
 
-fn paint_ground(edit canvas: Canvas, runs: [Run<Counts>], scale: Scale) {
-  level = scale.pixel_level()
-  for patch in coverage.patches(runs, level) {
-    color = palette.ground(patch.counts, area(level))
+fn paint_ground(edit canvas: Canvas, patches: [Patch], scale: Scale) {
+  for patch in patches {
+    color = palette.ground(patch.counts, area(scale.pixel_level()))
     for square in patch.span.squares() {
       fill_ground(edit canvas, scale.pixels(square.cells()), color)
     }
@@ -135,8 +138,7 @@ simd fn outline_conflicts_in_row(edit row: [u8], above: [u8], ground: [u8], belo
 }
 
 fn mark_alerts(edit canvas: Canvas, flattened: Layers, scale: Scale) {
-  runs = scale.visible(flattened.alerts, canvas.window.grown(margin))
-  for patch in coverage.patches(runs, scale.pixel_level()) {
+  for patch in coverage.in_window(flattened.alerts, scale, canvas.window.grown(margin)) {
     color = palette.mark(patch.counts.alerts)
     for square in patch.span.squares() { mark(edit canvas, scale.pixels(square.cells()), color) }
   }

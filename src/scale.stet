@@ -68,8 +68,8 @@ pub proof fn a_pixel_shows_a_square(scale: Scale, x: Int, y: Int, a: u32, b: u32
 
   around_is_a_square(a, b, scale.pixel_level())
   around_is_a_square(a, b, scale.view.level)
-  a_square_is_around_its_addresses(scale.view, a)
-  a_square_is_around_its_addresses(scale.view, b)
+  squares.a_square_is_around_its_addresses(scale.view, a)
+  squares.a_square_is_around_its_addresses(scale.view, b)
   meeting_cells_share_a_pixel(scale, x, curve.cell_of(a).x, curve.cell_of(b).x)
   meeting_cells_share_a_pixel(scale, y, curve.cell_of(a).y, curve.cell_of(b).y)
 }

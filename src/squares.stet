@@ -116,6 +116,11 @@ pub fn Square.around(address: u32, level: Level) -> Square {
   Square { start: Int(address) >> (2 * level) << (2 * level), level }
 }
 
+pub proof fn a_square_is_around_its_addresses(square: Square, address: u32) {
+  claim (square.start <= address < square.end())
+    == (Square.around(address, square.level) == square) by bits
+}
+
 pub fn Square.end(self) -> Position { @start + area(@level) }
 
 pub fn Square.span(self) -> Span { Span { start: @start, end: @end() } }

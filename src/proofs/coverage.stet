@@ -77,3 +77,36 @@ spec fn is_ready(found: [Patch], position: Int, pixel_size: Int) -> Bool {
     and (last.span.end <= position
       or (last.span.start < position and last.span.end == last.span.start + pixel_size))
 }
+
+proof fn whole_pixels_are_visible(
+  runs: [Run<Counts>],
+  layer: [Run<Counts>],
+  scale: Scale,
+  window: Rect,
+  address: u32,
+  column: Column,
+) {
+  require scale.is_in_window(window, address)
+  require every other: u32 {
+    if scale.is_in_window(window, other) { value_at(runs, other) == value_at(layer, other) }
+  }
+
+  spec pixel = Square.around(address, scale.pixel_level())
+  claim count_in(runs, pixel.start, pixel.end(), column)
+    == count_in(layer, pixel.start, pixel.end(), column)
+
+  prove every other: u32 {
+    every x: Int {
+      every y: Int {
+        if pixel.start <= other < pixel.end() and scale.shows(x, y, address) {
+          scale.shows(x, y, other)
+        }
+      }
+    }
+  } by {
+    a_pixel_shows_a_square(scale, x, y, address, other)
+    squares.a_square_is_around_its_addresses(pixel, other)
+  }
+
+  prove every other in pixel.start..pixel.end() { scale.is_in_window(window, u32(other)) }
+}

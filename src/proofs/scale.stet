@@ -111,11 +111,6 @@ proof fn around_is_a_square(a: u32, b: u32, level: Level) {
       and u32(one.y) >> level == u32(other.y) >> level) by bits
 }
 
-proof fn a_square_is_around_its_addresses(square: Square, address: u32) {
-  claim (square.start <= address < square.end())
-    == (Square.around(address, square.level) == square) by bits
-}
-
 proof fn meeting_cells_share_a_pixel(scale: Scale, pixel: Int, a: u16, b: u16) {
   require scale.meets(pixel, a)
   claim (u32(a) >> scale.view.level == u32(b) >> scale.view.level and scale.meets(pixel, b))
