@@ -64,13 +64,21 @@ pub fn Grid.at<T: Plain>(self, x: Int, y: Int) -> T {
   @values[@offset(x, y)]
 }
 
+// Like `at`, for claims. It's none outside the window.
+pub spec fn Grid.value<T: Plain>(self, x: Int, y: Int) -> T? {
+  if not @window.has(x, y) { return none }
+  @values.get((y - @window.top) * (@window.right - @window.left) + x - @window.left)
+}
+
 pub fn Grid.row<T: Plain>(self, left: Int, y: Int, width: Int) -> [T] {
   require @window.holds(Rect.at(left, y, width, 1))
 
   @values[@offset(left, y)..@offset(left, y) + width]
 }
 
-pub fn Grid.cropped<T: Plain>(self, window: Rect) -> Grid<T> {
+pub fn Grid.cropped<T: Equal + Plain>(self, window: Rect) -> Grid<T> {
+  claim result.window == window and every value in result.values { @values.has(value) }
+
   var values = List<T>()
   values.reserve(window.width() * window.height())
   for y in window.top..window.bottom { values.extend(@row(window.left, y, window.width())) }

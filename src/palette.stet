@@ -47,6 +47,8 @@ pub fn ground(counts: Counts, capacity: Int) -> u8 {
   // One address in conflict is enough, and nothing else is hatched.
   claim (result == stripe) == (counts.conflict > 0)
 
+  claim result <= stripe
+
   // No range is too small to show.
   claim (result == nothing)
     == (counts.open <= 0 and counts.blocked <= 0 and counts.conflict <= 0 and counts.unruled <= 0)
@@ -70,7 +72,7 @@ pub fn hatch(x: Int, y: Int) -> u8 {
 // Returns the color of the mark for a pixel with this many alerts.
 pub fn mark(alerts: Int) -> u8 {
   require alerts > 0
-  claim result > mark_ring
+  claim mark_ring < result < colors.size
 
   mark_ring + 1 + u8(Heat.all[1..].count(heat => heat.least <= alerts))
 }
