@@ -74,6 +74,11 @@ pub proof fn a_pixel_shows_a_square(scale: Scale, x: Int, y: Int, a: u32, b: u32
   meeting_cells_share_a_pixel(scale, y, curve.cell_of(a).y, curve.cell_of(b).y)
 }
 
+pub proof fn zooming_out_halves_a_pixel(near: Scale, far: Scale, x: Int, y: Int, address: u32) {
+  require far.view == near.view and far.bits == near.bits - 1
+  claim if near.shows(x, y, address) { far.shows(x >> 1, y >> 1, address) }
+}
+
 // Filling the pixels of a square, if it's no smaller than a pixel, paints all of its addresses.
 pub proof fn pixels_hold_the_addresses(scale: Scale, square: Square, x: Int, y: Int, address: u32) {
   require square.level >= scale.pixel_level() and scale.shows(x, y, address)

@@ -3,9 +3,9 @@
 import parallel
 import ./grid { Rect }
 import ./labels { Label }
-import ./layers { Layers }
+import ./layers { Layers, value_at }
 import ./palette
-import ./scale { Scale }
+import ./scale { Scale, every_address_is_shown, zooming_out_halves_a_pixel }
 import ./squares { Square }
 
 const side_bits = 8
@@ -18,6 +18,10 @@ pub data Tile { x: Int, y: Int }
 pub data Zoom { scale: Scale, tiles: List<Tile> }
 
 pub fn Tile.window(self) -> Rect {
+  claim every x: Int {
+    every y: Int { result.has(x, y) == has_pixel([self], x, y) }
+  }
+
   Rect.at(@x << side_bits, @y << side_bits, 1 << side_bits, 1 << side_bits)
 }
 
@@ -26,10 +30,43 @@ pub fn deepest_zoom(view: Square) -> Int { max(view.level + 4 - side_bits, 2) }
 
 // Lists the tiles of each zoom, from 0 onward.
 pub fn plan(flattened: Layers, view: Square, chosen_zoom: Int?) -> List<Zoom> {
+  // No zoom leaves out a tile that shows an alert, or an address that's in any other range.
+  claim every number, zoom in result {
+    zoom.scale.view == view
+      and zoom.scale.bits == side_bits + number
+      and are_enough(zoom.tiles, flattened, zoom.scale)
+  }
+
+  claim if chosen_zoom is some(last) { result.size > last } else { result.size > 0 }
+
   var zooms = List<Zoom>(), candidates: List<Tile> = [Tile { x: 0, y: 0 }]
   for zoom in 0..=(chosen_zoom else deepest_zoom(view)) {
-    if zooms.last() is some(above) { candidates = above.tiles.flat_map(tile => tile.quarters()) }
+    invariant zooms.size == zoom
+    invariant if zoom == 0 { candidates == [Tile { x: 0, y: 0 }] }
+    invariant every number, done in zooms {
+      done.scale.view == view
+        and done.scale.bits == side_bits + number
+        and are_enough(done.tiles, flattened, done.scale)
+    }
+
     scale = Scale { view, bits: side_bits + zoom }
+    if zooms.last() is some(above) { candidates = above.quarters() }
+    prove every x: Int {
+      every y: Int {
+        every address: u32 {
+          if scale.shows(x, y, address) and is_used(flattened, address) {
+            has_pixel(candidates, x, y)
+          }
+        }
+      }
+    } by {
+      every_address_is_shown(scale, address)
+      if zoom > 0 {
+        zooming_out_halves_a_pixel(scale, zooms[zoom - 1].scale, x, y, address)
+        prove has_pixel(zooms[zoom - 1].tiles, x >> 1, y >> 1)
+      }
+    }
+
     tiles = parallel.filter(candidates, tile => not is_blank(tile, flattened, scale))
     if chosen_zoom is none and tiles.size > default_tile_budget { break }
     zooms.push(Zoom { scale, tiles })
@@ -38,12 +75,60 @@ pub fn plan(flattened: Layers, view: Square, chosen_zoom: Int?) -> List<Zoom> {
   zooms
 }
 
+// Whether there's a tile for every pixel that shows an address of either layer.
+spec fn are_enough(tiles: [Tile], flattened: Layers, scale: Scale) -> Bool {
+  every x: Int {
+    every y: Int {
+      every address: u32 {
+        if scale.shows(x, y, address) and is_used(flattened, address) { has_pixel(tiles, x, y) }
+      }
+    }
+  }
+}
+
+spec fn is_used(flattened: Layers, address: u32) -> Bool {
+  value_at(flattened.access, address) is not none or value_at(flattened.alerts, address) is not none
+}
+
+spec fn has_pixel(tiles: [Tile], x: Int, y: Int) -> Bool {
+  any tile in tiles { tile.x == x >> side_bits and tile.y == y >> side_bits }
+}
+
+fn Zoom.quarters(self) -> List<Tile> {
+  claim every x: Int {
+    every y: Int {
+      if has_pixel(@tiles, x >> 1, y >> 1) { has_pixel(result, x, y) }
+    }
+  }
+
+  @tiles.flat_map(tile => tile.quarters())
+}
+
 fn Tile.quarters(self) -> List<Tile> {
+  claim every x: Int {
+    every y: Int {
+      if x >> (side_bits + 1) == @x and y >> (side_bits + 1) == @y { has_pixel(result, x, y) }
+    }
+  }
+
   List.filled_by(4, i => Tile { x: 2 * @x + i % 2, y: 2 * @y + i / 2 })
 }
 
 // Borders and labels only lie on ground, but a mark can spread from the next tile.
 fn is_blank(tile: Tile, flattened: Layers, scale: Scale) -> Bool {
+  claim every x: Int {
+    every y: Int {
+      every address: u32 {
+        if scale.shows(x, y, address)
+            and is_used(flattened, address)
+            and tile.x == x >> side_bits
+            and tile.y == y >> side_bits {
+          not result
+        }
+      }
+    }
+  }
+
   scale.visible(flattened.access, tile.window()).is_empty()
     and scale.visible(flattened.alerts, tile.window().grown(palette.ring_reach)).is_empty()
 }
