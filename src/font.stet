@@ -61,8 +61,13 @@ pub fn Lettering.dots(self, left: Int, top: Int) -> List<Rect> {
 // Breaks the text between words, so that its lines are at most `width` pixels wide. A word that's
 // wider than that gets a line of its own.
 pub fn wrap(text: Str, size: Int, width: Int) -> Lettering {
+  claim result.size == size and spells(result, text)
+
   var lines = List<Text>()
   for word in text.words() {
+    invariant spaced(lines) + _rest.remaining().flat_map(rest => rest + " ")
+      == text.word_list().flat_map(rest => rest + " ")
+
     if edit lines.last() is some(line) and line_width("{line} {word}") * size <= width {
       line.add(" {word}")
     } else {
@@ -72,3 +77,11 @@ pub fn wrap(text: Str, size: Int, width: Int) -> Lettering {
 
   Lettering { lines, size }
 }
+
+// Whether the lines have all of the text's words, in order, and nothing else.
+pub spec fn spells(lettering: Lettering, text: Str) -> Bool {
+  opaque
+  spaced(lettering.lines) == text.word_list().flat_map(rest => rest + " ")
+}
+
+spec fn spaced(lines: [Text]) -> [u8] { lines.flat_map(line => line.bytes + " ") }

@@ -1,12 +1,13 @@
 // Chooses where each territory's name goes, and how large it is.
 import parallel
-import ./font { Lettering }
+import ./curve { Cell }
+import ./font { Lettering, spells }
 import ./grid { Rect }
-import ./layers { Layers }
+import ./layers { Layers, a_run_gives_its_value, value_at }
 import ./palette
 import ./rooms
-import ./scale { Scale }
-import ./squares { Span }
+import ./scale { Scale, has_address }
+import ./squares { Span, Square }
 
 // `rooms` are in cells, so they serve for every zoom.
 pub data Territory { name: Text, rooms: List<Rect> }
@@ -17,8 +18,26 @@ pub data Label { lettering: Lettering, plate: Rect }
 const largest_size = 3
 
 pub fn territories(flattened: Layers) -> List<Territory> {
+  claim are_territories(result, flattened)
+
   var spans = List.filled(flattened.names.size, List<Span>())
-  for run in flattened.owners { spans[run.value].push(run.span) }
+  for at, run in flattened.owners {
+    invariant spans.size == flattened.names.size
+    invariant every owner, found in spans {
+      every span in found {
+        every address in span.start..span.end { is_owned_by(flattened, address, owner) }
+      }
+    }
+
+    prove every address in run.span.start..run.span.end {
+      is_owned_by(flattened, address, run.value)
+    } by {
+      a_run_gives_its_value(flattened.owners, at, address)
+    }
+
+    spans[run.value].push(run.span)
+  }
+
   parallel.filled_by(spans.size, i => Territory {
     name: flattened.names[i],
     rooms: rooms.find(spans[i]),
@@ -26,6 +45,27 @@ pub fn territories(flattened: Layers) -> List<Territory> {
 }
 
 pub fn place_all(all: [Territory], flattened: Layers, scale: Scale) -> List<Label> {
+  // Each label is one territory's name, and its plate shows that territory's addresses alone.
+  claim if are_territories(all, flattened) and is_of_view(flattened, scale.view) {
+    every label in result {
+      any owner, name in flattened.names {
+        spells(label.lettering, name) and fits(label, flattened, scale, owner)
+      }
+    }
+  }
+
+  prove every owner, territory in all {
+    every room in territory.rooms {
+      if are_territories(all, flattened) and is_of_view(flattened, scale.view) {
+        scale.view.cells().holds(room) and every address: u32 {
+          if has_address(room, address) { is_owned_by(flattened, address, owner) }
+        }
+      }
+    }
+  } by {
+    a_room_is_in_the_view(flattened, scale.view, room, owner)
+  }
+
   parallel.map(all, territory => place(territory, flattened, scale)).filter_map(label => label)
 }
 
@@ -37,6 +77,8 @@ fn place(territory: Territory, flattened: Layers, scale: Scale) -> Label? {
       and label.plate.width() == label.lettering.width() + 2 * label.lettering.size
       and label.plate.height() == label.lettering.height() + 2 * label.lettering.size
   }
+
+  claim if result is some(label) { spells(label.lettering, territory.name) }
 
   for size in reverse 1..=largest_size {
     for room in territory.rooms {
@@ -59,6 +101,8 @@ fn fit(name: Str, size: Int, space: Rect) -> Lettering? {
       and lettering.width() + 2 * size <= space.width()
       and lettering.height() + 2 * size <= space.height()
   }
+
+  claim if result is some(lettering) { spells(lettering, name) }
 
   inside = space.grown(-size)
   if inside.height() < font.glyph_height * size { return none }
@@ -102,4 +146,56 @@ fn clearest_plate(choices: [Rect], flattened: Layers, scale: Scale) -> Rect {
   }
 
   best
+}
+
+spec fn is_owned_by(flattened: Layers, address: Int, owner: Int) -> Bool {
+  value_at(flattened.owners, address) is some(found) and found == owner
+}
+
+pub spec fn is_of_view(flattened: Layers, view: Square) -> Bool {
+  every address: u32 {
+    if value_at(flattened.owners, address) is not none { view.start <= address < view.end() }
+  }
+}
+
+spec fn is_room_of(room: Rect, flattened: Layers, owner: Int) -> Bool {
+  rooms.is_on_the_map(room) and every cell: Cell {
+    if room.has(cell.x, cell.y) { is_owned_by(flattened, curve.address_at(cell), owner) }
+  }
+}
+
+pub spec fn are_territories(all: [Territory], flattened: Layers) -> Bool {
+  all.size == flattened.names.size and every owner, territory in all {
+    territory.name == flattened.names[owner]
+      and every room in territory.rooms { is_room_of(room, flattened, owner) }
+  }
+}
+
+// Whether the plate is in the picture, and every address under it or beside it is the owner's.
+spec fn fits(label: Label, flattened: Layers, scale: Scale, owner: Int) -> Bool {
+  plate = label.plate
+  0 < plate.left
+    and plate.right < 1 << scale.bits
+    and 0 < plate.top
+    and plate.bottom < 1 << scale.bits
+    and every x in plate.left - 1..plate.right + 1 {
+      every y in plate.top - 1..plate.bottom + 1 {
+        every address: u32 {
+          if scale.shows(x, y, address) { is_owned_by(flattened, address, owner) }
+        }
+      }
+    }
+}
+
+proof fn a_room_is_in_the_view(flattened: Layers, view: Square, room: Rect, owner: Int) {
+  require is_room_of(room, flattened, owner) and is_of_view(flattened, view)
+  claim view.cells().holds(room)
+  claim every address: u32 {
+    if has_address(room, address) { is_owned_by(flattened, address, owner) }
+  } by {
+    curve.every_address_has_its_own_cell(address, curve.cell_of(address))
+  }
+
+  squares.cells_hold_the_addresses(view, Cell { x: u16(room.left), y: u16(room.top) })
+  squares.cells_hold_the_addresses(view, Cell { x: u16(room.right - 1), y: u16(room.bottom - 1) })
 }

@@ -131,6 +131,10 @@ pub fn Layers.new(all: [Range], view: Span) -> Layers {
     }
   }
 
+  claim every address: Int {
+    if not view.has(address) { value_at(result.owners, address) is none }
+  }
+
   var access_edges = List<Edge>(), alert_edges = List<Edge>()
   var bids = List<Bid>(), ids = Map<Text, u32>()
   for position, range in all {

@@ -10,6 +10,7 @@ const seed_count = 6
 // squares, and grows sideways first, since labels are wide.
 pub fn find(territory: [Span]) -> List<Rect> {
   claim every room in result { is_inside(territory, room) }
+  claim every room in result { is_on_the_map(room) }
 
   var seeds = territory.flat_map(span => span.squares())
   seeds.sort_by_int(square => -square.level)
@@ -33,6 +34,7 @@ type Side = left | right | top | bottom
 // Moves one wall outward, by the width of a square of `level` at a time, for as far as it can go.
 fn push_wall(territory: [Span], start: Rect, side: Side, level: Level) -> Rect {
   claim if is_inside(territory, start) { is_inside(territory, result) }
+  claim if is_on_the_map(start) { is_on_the_map(result) }
 
   step = 1 << level
   var room = start
@@ -51,7 +53,9 @@ fn push_wall(territory: [Span], start: Rect, side: Side, level: Level) -> Rect {
 
 // Whether the territory has all of every square of `level` that the rectangle touches.
 fn owns(territory: [Span], rect: Rect, level: Level) -> Bool {
-  claim if result { is_inside(territory, rect) }
+  claim if result {
+    is_inside(territory, rect) and everything.cells().holds(rect)
+  }
 
   if not everything.cells().holds(rect) { return false }
   for row in rect.top >> level..((rect.bottom - 1) >> level) + 1 {
@@ -121,6 +125,11 @@ spec fn has_address(territory: [Span], address: Int) -> Bool {
 
 spec fn has_cell(territory: [Span], cell: Cell) -> Bool {
   has_address(territory, curve.address_at(cell))
+}
+
+pub spec fn is_on_the_map(rect: Rect) -> Bool {
+  0 <= rect.left < rect.right <= 1 << curve.order
+    and 0 <= rect.top < rect.bottom <= 1 << curve.order
 }
 
 spec fn is_inside(territory: [Span], rect: Rect) -> Bool {
