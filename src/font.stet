@@ -10,13 +10,16 @@ pub const glyph_height = 9
 const advance = glyph_width + 1
 const line_height = glyph_height + 1
 
+type DotX = Int where 0 <= it < glyph_width
+type DotY = Int where 0 <= it < glyph_height
+
 // Each glyph's dots, as (x, y).
 const glyphs = read_sheet()
 
-fn read_sheet() -> List<List<(Int, Int)>> {
+fn read_sheet() -> List<List<(DotX, DotY)>> {
   rows = sheet.lines()
   List.filled_by(96, glyph => {
-    var dots = List<(Int, Int)>()
+    var dots = List<(DotX, DotY)>()
     for y in 0..glyph_height {
       row = rows[glyph / 16 * line_height + y]
       for x in 0..glyph_width {
@@ -32,6 +35,10 @@ fn read_sheet() -> List<List<(Int, Int)>> {
 pub data Lettering { lines: List<Text>, size: Int }
 
 pub fn Lettering.width(self) -> Int {
+  claim if @size > 0 {
+    every line in @lines { line_width(line) * @size <= result }
+  }
+
   var widest = 0
   for line in @lines { widest = max(widest, line_width(line)) }
   widest * @size
@@ -43,6 +50,15 @@ fn line_width(line: Str) -> Int { line.char_count() * advance - 1 }
 
 // Returns the dots to fill, for lettering whose top left corner is here.
 pub fn Lettering.dots(self, left: Int, top: Int) -> List<Rect> {
+  claim if @size > 0 {
+    every dot in result {
+      left <= dot.left
+        and dot.right <= left + @width()
+        and top <= dot.top
+        and dot.bottom <= top + @height()
+    }
+  }
+
   var found = List<Rect>()
   for row, line in @lines {
     line_left = left + (@width() - line_width(line) * @size) / 2

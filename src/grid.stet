@@ -95,5 +95,33 @@ pub inline fn Grid.edit_rows<T: Plain>(edit self, rect: Rect, change: fn(Int, In
 }
 
 pub fn Grid.fill<T: Plain>(edit self, rect: Rect, value: T) {
-  @edit_rows(rect, (_, _, edit row) => row.fill(value))
+  claim @window == (old self).window and is_filled(self, old self, rect, value)
+
+  @edit_rows(rect, (_, y, edit row) => {
+    invariant @window == (old self).window and @values.size == (old self).values.size
+    invariant is_filled(self, old self, Rect { ..rect, bottom: min(y, rect.bottom) }, value)
+
+    proof rows_are_apart(@window, y)
+    row.fill(value)
+  })
+}
+
+// Whether the rectangle has this value, and the rest is as it was.
+pub spec fn is_filled<T: Plain>(grid: Grid<T>, before: Grid<T>, rect: Rect, value: T) -> Bool {
+  every x in grid.window.left..grid.window.right {
+    every y in grid.window.top..grid.window.bottom {
+      identical(grid.value(x, y), if rect.has(x, y) { value } else { before.value(x, y) })
+    }
+  }
+}
+
+// A pixel's place in `values` is in one row's stretch, and in no other.
+pub proof fn rows_are_apart(window: Rect, row: Int) {
+  spec width = window.right - window.left
+  claim every y: Int {
+    if width > 0 {
+      (y >= row or (y - window.top) * width + width <= (row - window.top) * width)
+        and (y <= row or (row - window.top) * width + width <= (y - window.top) * width)
+    }
+  }
 }

@@ -15,6 +15,12 @@ pub data Territory { name: Text, rooms: List<Rect> }
 // All that a label draws is inside `plate`, which is a dot larger than its lettering all round.
 pub data Label { lettering: Lettering, plate: Rect }
 
+pub spec fn Label.holds_its_lettering(self) -> Bool {
+  @lettering.size > 0
+    and @plate.right - @plate.left == @lettering.width() + 2 * @lettering.size
+    and @plate.bottom - @plate.top == @lettering.height() + 2 * @lettering.size
+}
+
 const largest_size = 3
 
 pub fn territories(flattened: Layers) -> List<Territory> {
@@ -49,7 +55,9 @@ pub fn place_all(all: [Territory], flattened: Layers, scale: Scale) -> List<Labe
   claim if are_territories(all, flattened) and is_of_view(flattened, scale.view) {
     every label in result {
       any owner, name in flattened.names {
-        spells(label.lettering, name) and fits(label, flattened, scale, owner)
+        spells(label.lettering, name)
+          and label.holds_its_lettering()
+          and fits(label, flattened, scale, owner)
       }
     }
   }
@@ -74,8 +82,7 @@ fn place(territory: Territory, flattened: Layers, scale: Scale) -> Label? {
   // The plate is in one of the territory's rooms, clear of the border, and holds all the lettering.
   claim if result is some(label) {
     (any room in territory.rooms { scale.pixels(room).grown(-1).holds(label.plate) })
-      and label.plate.width() == label.lettering.width() + 2 * label.lettering.size
-      and label.plate.height() == label.lettering.height() + 2 * label.lettering.size
+      and label.holds_its_lettering()
   }
 
   claim if result is some(label) { spells(label.lettering, territory.name) }

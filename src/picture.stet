@@ -53,6 +53,14 @@ spec fn has_dot(canvas: Canvas, x: Int, y: Int) -> Bool {
   canvas.value(x, y) is some(color) and palette.mark_ring < color < palette.colors.size
 }
 
+spec fn is_same_outside(canvas: Canvas, before: Canvas, rect: Rect) -> Bool {
+  every x in canvas.window.left..canvas.window.right {
+    every y in canvas.window.top..canvas.window.bottom {
+      rect.has(x, y) or canvas.value(x, y) == before.value(x, y)
+    }
+  }
+}
+
 spec fn is_below(canvas: Canvas, limit: Int) -> Bool {
   every color in canvas.values { color < limit }
 }
@@ -155,10 +163,14 @@ simd fn outline_row(edit row: [u8], above: [u32], owners: [u32], below: [u32]) {
 // Only plain ground has a darker copy. Anything else would turn into a mark's color, or none at
 // all.
 fn draw_label(edit canvas: Canvas, label: Label) {
+  claim if label.holds_its_lettering() { is_same_outside(canvas, old canvas, label.plate) }
   claim canvas.window == (old canvas).window
   claim if is_below(old canvas, palette.mark_ring) { is_below(canvas, palette.mark_ring) }
 
-  canvas.edit_rows(label.plate, (_, _, edit row) => {
+  canvas.edit_rows(label.plate, (_, y, edit row) => {
+    invariant is_same_outside(canvas, old canvas, label.plate)
+
+    proof grid.rows_are_apart(canvas.window, y)
     for edit pixel in row {
       pixel += if pixel < palette.border_offset { palette.plate_offset } else { 0 }
     }
@@ -169,6 +181,18 @@ fn draw_label(edit canvas: Canvas, label: Label) {
 }
 
 pub fn write(edit canvas: Canvas, lettering: Lettering, left: Int, top: Int) {
+  claim canvas.window == (old canvas).window
+  claim if is_below(old canvas, palette.mark_ring) { is_below(canvas, palette.mark_ring) }
+  claim every frame: Rect {
+    if lettering.size > 0
+        and frame.left <= left
+        and frame.top <= top
+        and left + lettering.width() <= frame.right
+        and top + lettering.height() <= frame.bottom {
+      is_same_outside(canvas, old canvas, frame)
+    }
+  }
+
   for dot in lettering.dots(left, top) { canvas.fill(dot, palette.ink) }
 }
 
