@@ -13,7 +13,7 @@ pub fn csv(flattened: Layers, scale: Scale) -> Text {
   for position, counts in count_pixels(flattened, scale) {
     if counts == Counts {} { continue }
     square = Square { start: scale.view.start + position * area(level), level }
-    place = scale.pixels(square.cells())
+    place = scale.square_pixels(square)
     text.add("{place.left},{place.top},{square},{counts.open},{counts.blocked},")
     text.add("{counts.conflict},{counts.unruled},{counts.alerts}\n")
   }

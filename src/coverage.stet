@@ -21,7 +21,7 @@ pub fn in_window(layer: [Run<Counts>], scale: Scale, window: Rect) -> List<Patch
     every column: Column {
       if scale.is_in_window(window, address) {
         pixel = Square.around(address, scale.pixel_level())
-        counted(result, pixel.start, column) == count_in(layer, pixel.start, pixel.end(), column)
+        counted(result, address, column) == count_in(layer, pixel.start, pixel.end(), column)
       }
     }
   }
@@ -32,7 +32,7 @@ pub fn in_window(layer: [Run<Counts>], scale: Scale, window: Rect) -> List<Patch
     }
   }
 
-  claim are_whole_pixels(result, area(scale.pixel_level()))
+  claim are_whole_pixels(result, area(scale.pixel_level())) and are_apart(result)
 
   runs = scale.visible(layer, window)
   prove every address: u32 {
@@ -47,7 +47,17 @@ pub fn in_window(layer: [Run<Counts>], scale: Scale, window: Rect) -> List<Patch
     whole_pixels_are_visible(runs, layer, scale, window, address, column)
   }
 
-  patches(runs, scale.pixel_level())
+  found = patches(runs, scale.pixel_level())
+  prove every address: u32 {
+    every column: Column {
+      counted(found, address, column)
+        == counted(found, Square.around(address, scale.pixel_level()).start, column)
+    }
+  } by {
+    a_pixel_has_one_count(found, scale.pixel_level(), address, column)
+  }
+
+  found
 }
 
 // Counts runs that are in order, for pixels that are squares of `level`. No two patches share a
@@ -255,6 +265,14 @@ spec fn are_in_order(runs: [Run<Counts>]) -> Bool {
   every i in 1..runs.size { runs[i - 1].span.end <= runs[i].span.start }
 }
 
-spec fn are_apart(found: [Patch]) -> Bool {
+pub spec fn are_apart(found: [Patch]) -> Bool {
   every i in 1..found.size { found[i - 1].span.end <= found[i].span.start }
+}
+
+pub proof fn no_earlier_patch_counts(found: [Patch], earlier: Int, address: Int, column: Column) {
+  require are_apart(found) and 0 <= earlier < found.size and found[earlier].span.start <= address
+  claim counted(found[..earlier], address, column) == 0
+  decreases earlier
+
+  if earlier > 0 { no_earlier_patch_counts(found, earlier - 1, address, column) }
 }

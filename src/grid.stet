@@ -66,7 +66,7 @@ pub fn Grid.at<T: Plain>(self, x: Int, y: Int) -> T {
 
 // Like `at`, for claims. It's none outside the window.
 pub spec fn Grid.value<T: Plain>(self, x: Int, y: Int) -> T? {
-  if not @window.has(x, y) { return none }
+  if not (@window.left <= x < @window.right and @window.top <= y < @window.bottom) { return none }
   @values.get((y - @window.top) * (@window.right - @window.left) + x - @window.left)
 }
 

@@ -3,7 +3,7 @@ part of picture
 
 fn mark_alerts(edit canvas: Canvas, flattened: Layers, scale: Scale) {
   proved require is_below(canvas, palette.colors.size)
-  claim canvas.window == (old canvas).window and are_marked(canvas, flattened.alerts, scale)
+  claim is_raised(canvas, old canvas) and are_marked(canvas, flattened.alerts, scale)
 
   patches = coverage.in_window(flattened.alerts, scale, canvas.window.grown(margin))
   for done, patch in patches {
@@ -33,20 +33,7 @@ fn mark_span(edit canvas: Canvas, span: Span, scale: Scale, color: u8) {
       scale,
     )
 
-    flagged = scale.pixels(square.cells())
-    prove every x: Int {
-      every y: Int {
-        every address: u32 {
-          if scale.shows(x, y, address) and square.start <= address < square.end() {
-            flagged.has(x, y)
-          }
-        }
-      }
-    } by {
-      pixels_hold_the_addresses(scale, square, x, y, address)
-    }
-
-    mark(edit canvas, flagged, color)
+    mark(edit canvas, scale.square_pixels(square), color)
   }
 }
 

@@ -2,14 +2,14 @@
 // tiles join without a seam.
 part ground, marks
 
-import ./coverage { Patch }
+import ./coverage { Patch, are_apart, are_whole_pixels, count_in, counted }
 import ./font { Lettering }
 import ./grid { Grid, Rect }
 import ./labels { Label }
 import ./layers { Counts, Layers, Run, count_at }
 import ./palette
 import ./png
-import ./scale { Scale, pixels_hold_the_addresses }
+import ./scale { Scale }
 import ./squares { Span, Square, area, is_aligned }
 
 pub type Canvas = Grid<u8>
@@ -24,14 +24,29 @@ pub fn draw(flattened: Layers, labels: [Label], scale: Scale, window: Rect) -> C
   // Every pixel that shows a flagged address ends up in a mark's dot, whatever else is there.
   claim result.window == window and are_marked(result, flattened.alerts, scale)
 
+  // Where a pixel with a conflict touches one without, it has the outline's color or a mark's.
+  claim are_outlined(result, flattened.access, scale)
+
   patches = coverage.in_window(flattened.access, scale, window.grown(margin))
   var ground = Grid(window.grown(1), palette.nothing)
   paint_ground(edit ground, patches, scale)
+
+  prove every x in ground.window.left..ground.window.right {
+    every y in ground.window.top..ground.window.bottom {
+      every address: u32 {
+        if scale.shows(x, y, address) {
+          scale.is_in_window(window.grown(margin), address)
+            and is_hatched(ground, x, y) == has_conflict(flattened.access, scale, address)
+        }
+      }
+    }
+  }
 
   var canvas = ground.cropped(window)
   outline_territories(edit canvas, flattened, scale)
   for label in labels { draw_label(edit canvas, label) }
   outline_conflicts(edit canvas, ground)
+  prove are_outlined(canvas, flattened.access, scale)
   mark_alerts(edit canvas, flattened, scale)  // This comes last, so that nothing covers a mark.
   canvas
 }

@@ -19,6 +19,7 @@ pub fn Scale.pixel_level(self) -> Level { max(@view.level - @bits, 0) }
 // Whether a pixel shows any part of an address. The claims about pictures all rest on this, so it
 // uses none of the arithmetic that they judge.
 pub spec fn Scale.shows(self, x: Int, y: Int, address: u32) -> Bool {
+  opaque
   cell = curve.cell_of(address)
   @view.start <= address < @view.end() and @meets(x, cell.x) and @meets(y, cell.y)
 }
@@ -79,17 +80,6 @@ pub proof fn zooming_out_halves_a_pixel(near: Scale, far: Scale, x: Int, y: Int,
   claim if near.shows(x, y, address) { far.shows(x >> 1, y >> 1, address) }
 }
 
-// Filling the pixels of a square, if it's no smaller than a pixel, paints all of its addresses.
-pub proof fn pixels_hold_the_addresses(scale: Scale, square: Square, x: Int, y: Int, address: u32) {
-  require square.level >= scale.pixel_level() and scale.shows(x, y, address)
-  claim scale.pixels(square.cells()).has(x, y) == (square.start <= address < square.end())
-
-  curve.every_address_has_its_own_cell(address, curve.cell_of(address))
-  squares.cells_hold_the_addresses(square, curve.cell_of(address))
-  corners_are_on_pixels(square, scale.view, scale.pixel_level())
-  to_pixels(scale, x, y, address, square.cells())
-}
-
 // Returns the pixels that lie wholly inside these cells of the view.
 pub fn Scale.pixels(self, cells: Rect) -> Rect {
   claim every x in result.left..result.right {
@@ -120,6 +110,24 @@ pub fn Scale.pixels(self, cells: Rect) -> Rect {
     right: ((cells.right - corner.left) << @bits) >> @view.level,
     bottom: ((cells.bottom - corner.top) << @bits) >> @view.level,
   }
+}
+
+// Returns the pixels of a square that's no smaller than a pixel.
+pub fn Scale.square_pixels(self, square: Square) -> Rect {
+  proved require square.level >= @pixel_level()
+
+  // They show all of its addresses, and no others.
+  claim every x: Int {
+    every y: Int {
+      every address: u32 {
+        if @shows(x, y, address) { result.has(x, y) == (square.start <= address < square.end()) }
+      }
+    }
+  } by {
+    pixels_hold_the_addresses(self, square, x, y, address)
+  }
+
+  @pixels(square.cells())
 }
 
 // Returns the cells that these pixels show any part of.

@@ -110,3 +110,16 @@ proof fn whole_pixels_are_visible(
 
   prove every other in pixel.start..pixel.end() { scale.is_in_window(window, u32(other)) }
 }
+
+proof fn a_pixel_has_one_count(found: [Patch], level: Level, address: u32, column: Column) {
+  require are_whole_pixels(found, area(level))
+
+  spec start = Square.around(address, level).start
+  claim counted(found, address, column) == counted(found, start, column)
+
+  prove is_aligned(start, area(level)) and start <= address < start + area(level) by bits
+  prove every patch in found { patch.span.has(address) == patch.span.has(start) } by {
+    pixels_are_apart(start, patch.span.start, area(level))
+    pixels_are_apart(start, patch.span.end, area(level))
+  }
+}

@@ -116,3 +116,13 @@ proof fn meeting_cells_share_a_pixel(scale: Scale, pixel: Int, a: u16, b: u16) {
   claim (u32(a) >> scale.view.level == u32(b) >> scale.view.level and scale.meets(pixel, b))
     == (u32(a) >> scale.pixel_level() == u32(b) >> scale.pixel_level()) by bits
 }
+
+proof fn pixels_hold_the_addresses(scale: Scale, square: Square, x: Int, y: Int, address: u32) {
+  require square.level >= scale.pixel_level() and scale.shows(x, y, address)
+  claim scale.pixels(square.cells()).has(x, y) == (square.start <= address < square.end())
+
+  curve.every_address_has_its_own_cell(address, curve.cell_of(address))
+  squares.cells_hold_the_addresses(square, curve.cell_of(address))
+  corners_are_on_pixels(square, scale.view, scale.pixel_level())
+  to_pixels(scale, x, y, address, square.cells())
+}
