@@ -51,27 +51,25 @@ pub fn territories(flattened: Layers) -> List<Territory> {
 }
 
 pub fn place_all(all: [Territory], flattened: Layers, scale: Scale) -> List<Label> {
+  proved require are_territories(all, flattened) and is_of_view(flattened, scale.view)
+
   // Each label is one territory's name, and its plate shows that territory's addresses alone.
-  claim if are_territories(all, flattened) and is_of_view(flattened, scale.view) {
-    every label in result {
-      any owner, name in flattened.names {
-        spells(label.lettering, name)
-          and label.holds_its_lettering()
-          and fits(label, flattened, scale, owner)
-      }
+  claim every label in result {
+    any owner, name in flattened.names {
+      spells(label.lettering, name)
+        and label.holds_its_lettering()
+        and fits(label.plate, flattened, scale, owner)
     }
   }
 
   prove every owner, territory in all {
     every room in territory.rooms {
-      if are_territories(all, flattened) and is_of_view(flattened, scale.view) {
-        scale.view.cells().holds(room) and every address: u32 {
-          if has_address(room, address) { is_owned_by(flattened, address, owner) }
-        }
+      every plate: Rect {
+        if is_clear_of_the_walls(plate, room, scale) { fits(plate, flattened, scale, owner) }
       }
     }
   } by {
-    a_room_is_in_the_view(flattened, scale.view, room, owner)
+    a_plate_in_a_room_fits(plate, room, flattened, scale, owner)
   }
 
   parallel.map(all, territory => place(territory, flattened, scale)).filter_map(label => label)
@@ -81,7 +79,7 @@ pub fn place_all(all: [Territory], flattened: Layers, scale: Scale) -> List<Labe
 fn place(territory: Territory, flattened: Layers, scale: Scale) -> Label? {
   // The plate is in one of the territory's rooms, clear of the border, and holds all the lettering.
   claim if result is some(label) {
-    (any room in territory.rooms { scale.pixels(room).grown(-1).holds(label.plate) })
+    (any room in territory.rooms { is_clear_of_the_walls(label.plate, room, scale) })
       and label.holds_its_lettering()
   }
 
@@ -93,7 +91,7 @@ fn place(territory: Territory, flattened: Layers, scale: Scale) -> Label? {
       space = scale.pixels(room).grown(if size == 1 { -1 } else { -4 * size })
       lettering = fit(territory.name, size, space) else continue
       plate = clearest_plate(plates(lettering, space), flattened, scale)
-      prove scale.pixels(room).grown(-1).holds(plate)
+      prove is_clear_of_the_walls(plate, room, scale)
       return Label { lettering, plate }
     }
   }
@@ -179,8 +177,8 @@ pub spec fn are_territories(all: [Territory], flattened: Layers) -> Bool {
 }
 
 // Whether the plate is in the picture, and every address under it or beside it is the owner's.
-spec fn fits(label: Label, flattened: Layers, scale: Scale, owner: Int) -> Bool {
-  plate = label.plate
+spec fn fits(plate: Rect, flattened: Layers, scale: Scale, owner: Int) -> Bool {
+  opaque
   0 < plate.left
     and plate.right < 1 << scale.bits
     and 0 < plate.top
@@ -192,6 +190,25 @@ spec fn fits(label: Label, flattened: Layers, scale: Scale, owner: Int) -> Bool 
         }
       }
     }
+}
+
+spec fn is_clear_of_the_walls(plate: Rect, room: Rect, scale: Scale) -> Bool {
+  opaque
+  scale.pixels(room).grown(-1).holds(plate)
+}
+
+proof fn a_plate_in_a_room_fits(
+  plate: Rect,
+  room: Rect,
+  flattened: Layers,
+  scale: Scale,
+  owner: Int,
+) {
+  require is_room_of(room, flattened, owner) and is_of_view(flattened, scale.view)
+  require is_clear_of_the_walls(plate, room, scale)
+  claim fits(plate, flattened, scale, owner)
+
+  a_room_is_in_the_view(flattened, scale.view, room, owner)
 }
 
 proof fn a_room_is_in_the_view(flattened: Layers, view: Square, room: Rect, owner: Int) {

@@ -66,6 +66,13 @@ fn summary(view: Square, found: [Range], flattened: Layers, zooms: [Zoom]) -> Te
 }
 
 fn run(options: Options) {
+  // A bad line or an unreadable file stops the run before it has written anything.
+  claim before output.write_map(_, _, _, _, _) {
+    ranges.parse_line never failed and add_ranges never failed
+  }
+
+  claim never uses files except [read_ranges, output.write_map]
+
   chosen = options.view.map(text => parse_view(text))
   found = read_ranges(options.files)
   span = chosen else ranges.extent(found) else fail Failure.bad_input("there are no ranges to map")

@@ -2,7 +2,7 @@
 import cores
 import io
 import ./counts_table
-import ./labels { Territory }
+import ./labels { Territory, are_territories, is_of_view }
 import ./layers { Layers }
 import ./legend
 import ./palette
@@ -26,6 +26,19 @@ pub fn write_map(
   zooms: [Zoom],
   with_counts: Bool = false,
 ) {
+  proved require is_of_view(flattened, view) and every zoom in zooms { zoom.scale.view == view }
+
+  // Nothing is saved until the folder has been locked, and then found empty.
+  claim before io.list_names(_) { io.lock returned _ }
+  claim before io.save(_, _, _) {
+    last io.list_names(folder) returned names and names.is_empty()
+  }
+
+  claim never uses files except [io.make_folders, io.lock, io.list_names, io.save, io.sync_tree]
+
+  // A map that lacks a file is never reported as written.
+  claim if succeeds { io.save never failed }
+
   io.make_folders(folder)
   _lock = io.lock("{folder}/")
   if not io.list_names(folder).is_empty() { fail NotEmpty {} }
@@ -47,6 +60,8 @@ pub fn write_map(
 }
 
 fn write_overview(folder: Path, flattened: Layers, territories: [Territory], scale: Scale) {
+  proved require are_territories(territories, flattened) and is_of_view(flattened, scale.view)
+
   placed = labels.place_all(territories, flattened, scale)
   canvas = picture.draw(flattened, placed, scale, scale.bounds())
   width = canvas.window.width()
@@ -56,6 +71,8 @@ fn write_overview(folder: Path, flattened: Layers, territories: [Territory], sca
 }
 
 fn write_zoom(folder: Path, flattened: Layers, territories: [Territory], zoom: Zoom) {
+  proved require are_territories(territories, flattened) and is_of_view(flattened, zoom.scale.view)
+
   by_tile = tiles.sort_labels(labels.place_all(territories, flattened, zoom.scale))
   for x in Set.of(zoom.tiles.map(tile => tile.x)) {
     io.make_folders("{folder}/{x}", durable: false)
