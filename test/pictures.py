@@ -1,8 +1,12 @@
 #!/usr/bin/env python3
 """Reads the built program's pictures with zlib, and checks them against its own Hilbert curve."""
+import bisect
+import collections
 import csv
 import functools
+import glob
 import ipaddress
+import itertools
 import os
 import random
 import struct
@@ -11,6 +15,7 @@ import zlib
 
 OPEN, BLOCKED, STRIPE, STRIPE_GAP, CONFLICT_EDGE = "c77c1e", "1f4e8c", "f2c14e", "4a2d73", "fffb66"
 MARKS = {"ff2d6f", "ff7ab8", "ffc9f0", "ffffff"}
+INK = "e8ecf2"
 LAST = 2**32 - 1
 
 
@@ -67,6 +72,24 @@ def pixel_of(address, level, bits):
     return [(n % (1 << level) << bits) >> level for n in (x, y)]
 
 
+def addresses_in(x, y, bits):
+    """The addresses of a pixel in a picture of all of IPv4."""
+    block = range(2**32)
+    for step in range(1, bits + 1):
+        size = len(block) // 4
+        quarters = [block[i * size:(i + 1) * size] for i in range(4)]
+        wanted = [x >> bits - step, y >> bits - step]
+        block = next(part for part in quarters if pixel_of(part[0], 16, step) == wanted)
+    return block
+
+
+def ink_in(path, height):
+    width, rows, palette = read_png(path)
+    ink = palette.index(bytes.fromhex(INK)) // 3
+    found = [i for i, index in enumerate(rows[:height * (width + 1)]) if index == ink]
+    return {(i % (width + 1) - 1, i // (width + 1)) for i in found}
+
+
 def tile_color(folder, zoom, address, level):
     x, y = pixel_of(address, level, 8 + zoom)
     return color(f"{folder}/tiles/{zoom}/{x // 256}/{y // 256}.png", x % 256, y % 256)
@@ -116,6 +139,44 @@ def lone_conflicts_can_be_seen():
                     assert contrast(color(path, x, y), color(path, *near)) >= 3, (path, x, y)
 
 
+def a_wrapped_label_is_whole_and_inside_at_every_zoom():
+    first, last = 0x6000_0123, 0x9fff_fedc  # This lies across the seams between tiles.
+    name = "Research and development laboratories of the northern region"
+    run("label", [("deny", 0, LAST, ""), ("zone", first, last, name)], "--zoom", "3")
+    inks = []
+    for zoom in range(4):
+        ink = set()
+        for path in glob.glob(f"label/tiles/{zoom}/*/*.png"):
+            across, down = map(int, path.removesuffix(".png").split("/")[-2:])
+            ink |= {(256 * across + x, 256 * down + y) for x, y in ink_in(path, 256)}
+        for x, y in random.sample(sorted(ink), 50) + [min(ink), max(ink)]:
+            block = addresses_in(x, y, 8 + zoom)
+            assert first <= block[0] and block[-1] <= last, (zoom, x, y)
+        inks.append(ink)
+    assert [len(ink) / len(inks[0]) for ink in inks] == [1, 4, 9, 9]  # by the lettering's size
+    assert ink_in("label/overview.png", 1024) == inks[2]
+
+
+def check_rows(folder, allowed, alerts):
+    """Checks a sample of the rows, for a map of all of IPv4 whose allowed ranges are in order."""
+    starts = [a for a, _ in allowed]
+    totals = [0, *itertools.accumulate(b - a + 1 for a, b in allowed)]
+
+    def open_below(address):
+        begun = bisect.bisect_left(starts, address)
+        return totals[begun] - (max(allowed[begun - 1][1] + 1 - address, 0) if begun else 0)
+
+    alerts_by_pixel = collections.Counter(address >> 12 for address in alerts)
+    with open(f"{folder}/counts.csv") as file:
+        rows = [line.rstrip().split(",") for line in random.sample(file.readlines()[1:], 5000)]
+    for x, y, addresses, open_count, _, _, _, alert_count in rows:
+        network = ipaddress.IPv4Network(addresses)
+        start = int(network[0])
+        assert network.prefixlen == 20 and [int(x), int(y)] == pixel_of(start, 16, 10)
+        assert int(open_count) == open_below(start + 4096) - open_below(start), addresses
+        assert int(alert_count) == alerts_by_pixel[start >> 12], addresses
+
+
 def a_million_ranges_add_up():
     ends = sorted(random.sample(range(2**32), 1_000_000))
     allowed = list(zip(ends[::2], ends[1::2]))
@@ -126,6 +187,7 @@ def a_million_ranges_add_up():
     run("large", ranges, "--counts")
     assert column_total("large", "open") == sum(b - a + 1 for a, b in allowed)
     assert column_total("large", "alerts") == len(alerts)
+    check_rows("large", allowed, alerts)
     check_marks("large", alerts[:1000], 5)
 
 
@@ -133,4 +195,5 @@ random.seed(1)
 lone_alerts_show_at_every_zoom()
 every_address_has_its_color()
 lone_conflicts_can_be_seen()
+a_wrapped_label_is_whole_and_inside_at_every_zoom()
 a_million_ranges_add_up()
