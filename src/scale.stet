@@ -112,8 +112,9 @@ pub fn Scale.pixels(self, cells: Rect) -> Rect {
   }
 }
 
-// Returns the pixels of a square that's no smaller than a pixel.
-pub fn Scale.square_pixels(self, square: Square) -> Rect {
+// Returns the pixels of a square that's no smaller than a pixel. It's inline so that a loop over
+// squares finds the view's corner only once.
+pub inline fn Scale.square_pixels(self, square: Square) -> Rect {
   proved require square.level >= @pixel_level()
 
   // They show all of its addresses, and no others.
