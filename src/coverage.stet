@@ -89,18 +89,10 @@ pub fn patches(runs: [Run<Counts>], level: Level) -> List<Patch> {
 
   var found = List<Patch>()
   for at, run in runs {
-    invariant every column: Column {
-      scaled_total(found, column) == area(level) * total(runs[..at], column)
-    }
-
     invariant if at == 0 {
       found.is_empty()
     } else if are_in_order(runs) {
       is_ready(found, runs[at - 1].span.end, area(level))
-    }
-
-    invariant every address: Int {
-      if value_at(runs[..at], address) is not none { covers(found, address) }
     }
 
     invariant if is_layer(runs) {

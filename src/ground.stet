@@ -8,7 +8,7 @@ fn paint_ground(edit canvas: Canvas, patches: [Patch], scale: Scale) {
   claim are_hatched(canvas, patches, scale)
 
   for done, patch in patches {
-    invariant canvas.window == (old canvas).window and is_below(canvas, palette.border_offset)
+    // The patches so far are painted, and this one shares no pixel with them.
     invariant are_hatched(canvas, patches[..done], scale)
 
     prove every address in patch.span.start..patch.span.end {
@@ -33,7 +33,6 @@ fn paint_span(edit canvas: Canvas, span: Span, scale: Scale, color: u8) {
   spec var done = Int(span.start)
   for at, square in squares {
     invariant done == if at == 0 { span.start } else { squares[at - 1].end() }
-    invariant canvas.window == (old canvas).window and is_below(canvas, palette.border_offset)
     invariant is_painted(canvas, old canvas, span.start, done, scale, color)
 
     prove square.start == done and span.start <= done

@@ -3,7 +3,7 @@ import parallel
 import ./curve { Cell }
 import ./font { Lettering, spells }
 import ./grid { Rect }
-import ./layers { Layers, a_run_gives_its_value, value_at }
+import ./layers { Layers, value_at }
 import ./palette
 import ./rooms
 import ./scale { Scale, has_address }
@@ -27,18 +27,11 @@ pub fn territories(flattened: Layers) -> List<Territory> {
   claim are_territories(result, flattened)
 
   var spans = List.filled(flattened.names.size, List<Span>())
-  for at, run in flattened.owners {
-    invariant spans.size == flattened.names.size
+  for run in flattened.owners {
     invariant every owner, found in spans {
       every span in found {
         every address in span.start..span.end { is_owned_by(flattened, address, owner) }
       }
-    }
-
-    prove every address in run.span.start..run.span.end {
-      is_owned_by(flattened, address, run.value)
-    } by {
-      a_run_gives_its_value(flattened.owners, at, address)
     }
 
     spans[run.value].push(run.span)

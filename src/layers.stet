@@ -27,11 +27,6 @@ pub spec fn value_at<T: Plain>(runs: [Run<T>], address: Int) -> T? {
   if last.span.has(address) { last.value } else { value_at(runs[..runs.size - 1], address) }
 }
 
-pub proof fn a_run_gives_its_value<T: Plain>(runs: [Run<T>], at: Int, address: Int) {
-  require is_layer(runs) and 0 <= at < runs.size and runs[at].span.has(address)
-  claim identical(value_at(runs, address), runs[at].value)
-}
-
 // Numbers of addresses, by what the firewall does with them, and the alerts against them.
 pub data Counts {
   open: Int = 0,
@@ -254,7 +249,6 @@ fn flatten(take edges: List<Edge>) -> List<Run<Counts>> {
     }
   } by {
     depth_between_edges(edges, edges.size, address)
-    depth_between_edges(edges, edges.size, address_count)
   }
 
   runs

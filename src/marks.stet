@@ -7,7 +7,6 @@ fn mark_alerts(edit canvas: Canvas, flattened: Layers, scale: Scale) {
 
   patches = coverage.in_window(flattened.alerts, scale, canvas.window.grown(margin))
   for done, patch in patches {
-    invariant is_raised(canvas, old canvas)
     invariant every earlier in patches[..done] {
       is_marked(canvas, earlier.span.start, earlier.span.end, scale)
     }
@@ -50,7 +49,6 @@ fn raise(edit canvas: Canvas, rect: Rect, color: u8) {
   claim is_raised(canvas, old canvas) and is_at_least(canvas, rect, color)
 
   canvas.edit_rows(rect, (_, y, edit row) => {
-    invariant is_raised(canvas, old canvas)
     invariant is_at_least(canvas, Rect { ..rect, bottom: y }, color)
 
     for edit pixel in row { pixel = max(pixel, color) }

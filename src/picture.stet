@@ -70,7 +70,6 @@ fn outline_territories(edit canvas: Canvas, flattened: Layers, scale: Scale) {
   }
 
   canvas.edit_rows(canvas.window, (left, y, edit row) => {
-    invariant canvas.window == (old canvas).window
     invariant every i, color in canvas.values {
       color
         <= (old canvas).values[i]

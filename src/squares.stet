@@ -59,10 +59,6 @@ pub fn Span.squares(self) -> List<Square> {
 
   var squares = List<Square>(), start = @start
   while start < @end {
-    invariant every address in @start..start {
-      any square in squares { square.start <= address < square.end() }
-    }
-
     invariant every level: Level {
       if is_aligned(@start, area(level)) and is_aligned(@end, area(level)) {
         is_aligned(start, area(level)) and every square in squares { square.level >= level }

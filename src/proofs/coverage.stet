@@ -45,9 +45,7 @@ proof fn three_parts(span: Span, up: Int, down: Int, pixel_size: Int, start: Int
   claim each * shared(span, start, start + pixel_size)
     == in_three_parts(span, up, down, pixel_size, start, each)
 
-  pixels_are_apart(up, down, pixel_size)
   pixels_are_apart(start, up - pixel_size, pixel_size)
-  pixels_are_apart(start, up, pixel_size)
   pixels_are_apart(start, down, pixel_size)
 }
 
@@ -105,7 +103,6 @@ proof fn whole_pixels_are_visible(
     }
   } by {
     a_pixel_shows_a_square(scale, x, y, address, other)
-    squares.a_square_is_around_its_addresses(pixel, other)
   }
 
   prove every other in pixel.start..pixel.end() { scale.is_in_window(window, u32(other)) }
@@ -117,9 +114,5 @@ proof fn a_pixel_has_one_count(found: [Patch], level: Level, address: u32, colum
   spec start = Square.around(address, level).start
   claim counted(found, address, column) == counted(found, start, column)
 
-  prove is_aligned(start, area(level)) and start <= address < start + area(level) by bits
-  prove every patch in found { patch.span.has(address) == patch.span.has(start) } by {
-    pixels_are_apart(start, patch.span.start, area(level))
-    pixels_are_apart(start, patch.span.end, area(level))
-  }
+  prove every patch in found { patch.span.has(address) == patch.span.has(start) }
 }

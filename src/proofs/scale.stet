@@ -54,6 +54,8 @@ proof fn to_cells(scale: Scale, x: Int, y: Int, address: u32, pixels: Rect) {
 
   cell = curve.cell_of(address)
   offsets_are_from_the_corner(scale.view, address)
+
+  // The cell is inside each of the window's four edges.
   pixel_edge(scale, x, cell.x, pixels.left)
   pixel_edge(scale, x, cell.x, pixels.right)
   pixel_edge(scale, y, cell.y, pixels.top)
@@ -69,9 +71,6 @@ proof fn cell_edge(scale: Scale, pixel: Int, cell: u16, edge: Int) {
   claim if pixel < scale.pixel_before(edge) { offset < edge }
   claim if edge % (1 << scale.pixel_level()) == 0 {
     if offset < edge { pixel < scale.pixel_before(edge) } else { pixel >= scale.pixel_after(edge) }
-  } by {
-    cases scale.view.level
-    cases scale.bits
   }
 }
 
