@@ -99,7 +99,16 @@ proof fn offsets_are_from_the_corner(view: Square, address: u32) {
 
 proof fn corners_are_on_pixels(square: Square, view: Square, level: Level) {
   require level <= square.level and level <= view.level
-  claim is_on_pixels(square.cells(), view.cells(), level) by bits
+  claim is_on_pixels(square.cells(), view.cells(), level)
+
+  // One square at a time is far quicker to prove than both at once.
+  corners_are_aligned(square, level)
+  corners_are_aligned(view, level)
+}
+
+proof fn corners_are_aligned(square: Square, level: Level) {
+  require level <= square.level
+  claim is_on_pixels(square.cells(), Rect.at(0, 0, 0, 0), level) by bits
 }
 
 proof fn around_is_a_square(a: u32, b: u32, level: Level) {
