@@ -27,7 +27,17 @@ expect parse_line("allow") fails :bad_range
 expect parse_line(concat(["zone 10.0.4.0/24 ", [0xff]])) fails :not_utf8
 
 test "a range with a space in it isn't taken for one address and a name" {
-  rest = each("- 10.0.4.9", "-10.0.4.9 Lab", "/24", "255.255.255.0")
+  rest = each(
+    "- 10.0.4.9",
+    "-10.0.4.9 Lab",
+    "/24",
+    "255.255.255.0",
+    "– 10.0.4.9",
+    "to 10.0.4.9",
+    "- 9",
+    "mask 255.255.255.0",
+    "10.0.4.1, 10.0.4.2",
+  )
   expect parse_line("allow 10.0.4.0 {rest}") fails :split_range
 }
 
