@@ -41,7 +41,52 @@ test "a range with a space in it isn't taken for one address and a name" {
   expect parse_line("allow 10.0.4.0 {rest}") fails :split_range
 }
 
-expect parse_line("allow 10.0.4.0 - printer")?.name == "- printer"
+// Ways to write a range that come from documents, spreadsheets and other programs.
+const gaps: List<Text> = [" ", "\t", "  ", " \u{a0}"]
+
+const links: List<Text> = [
+  "", "-", "--", "‑", "–", "—", "−", "~", "..", "…", ",", ";", "/", "to", "TO", "through", "thru",
+  "and", "mask", "Mask:", "netmask=", "subnet mask",
+]
+
+test "a line with a second address is never mapped as its first alone" (
+  a: u32,
+  b: u32,
+  kind: Kind,
+  picks: [u8; 3],
+) {
+  (first, second) = (addr.Addr.v4(a), addr.Addr.v4(b))
+  (before, after) = (gaps[picks[0] % 4], (gaps + [""])[picks[1] % 5])
+  ending = ["", " Lab", ", 10.0.4.9", "/32", "-255.255.255.255", ": Lab"][picks[2] % 6]
+  for link in links {
+    expect parse_line("{kind} {first}{before}{link}{after}{second}{ending}") fails :split_range
+  }
+}
+
+test "ordinary names and remarks aren't taken for the rest of a range" {
+  text = each(
+    "- printer",
+    "– 3rd floor",
+    "443",
+    "top 10",
+    "to do",
+    "(10.0.4.0)",
+    "0.4.0.10.in-addr.arpa",
+    "NAT for 203.0.113.7",
+    "-> 203.0.113.7",
+    "203.0.113.7:443",
+    "/admin probed",
+  )
+  expect parse_line("allow 10.0.4.0 {text}")?.name == text
+  expect parse_line("alert 10.0.4.0 {text}")?.span.size() == 1
+}
+
+test "a number after a dash ends a range, unless it begins a remark" {
+  expect parse_line(each("allow 10.0.4.0 - 9 Lab", "alert 10.0.4.0 to 9")) fails :split_range
+  expect parse_line("alert 10.0.4.0 - 9 failed logins")?.span.size() == 1
+}
+
+expect parse_line("allow 10.0.4.0/32 to 203.0.113.7")?.name == "to 203.0.113.7"
 
 test "any range reads back" (a: u32, b: u32) {
   (first, last) = (min(a, b), max(a, b))
