@@ -12,7 +12,7 @@ pub table Problem | message: LogLine {
   bad_range       | "expected a range such as 10.0.0.7, 10.0.0.0/24 or 10.0.0.7-10.0.0.99"
   host_bits       | "the address has bits set after its prefix"
   backward        | "the range ends before it starts"
-  split_range     | "write the range with no spaces, as FIRST-LAST or ADDRESS/PREFIX"
+  split_range     | "write one range with no spaces, as FIRST-LAST or ADDRESS/PREFIX (/32 for one address)"
   ipv6            | "only IPv4 addresses can be mapped"
   not_utf8        | "the name isn't UTF-8"
 }
@@ -33,7 +33,7 @@ pub fn parse_line(line: [u8]) -> Range? fails Problem {
   kind = Kind.from_name(first_word.utf8() else fail :bad_kind) else fail :bad_kind
   (range, rest) = cut_word(after_kind)
   span = parse_span(range)
-  if addr.parse(range) is not none and continues_range(rest) { fail :split_range }
+  if addr.parse(range) is not none and continues_range(rest, kind) { fail :split_range }
 
   // An alert is a mark and not a territory, so whatever follows it is only a remark.
   if kind is :alert or (rest.is_empty() and kind is not :zone) { return Range { kind, span } }
@@ -41,10 +41,38 @@ pub fn parse_line(line: [u8]) -> Range? fails Problem {
   Range { kind, span, name }
 }
 
-// Whether the text after a lone address looks like the rest of a range, as in "- 10.0.0.9", "/24"
-// or "255.255.255.0". Taking that for a name would quietly map just one address.
-fn continues_range(rest: [u8]) -> Bool {
-  rest.starts_with("/") or addr.parse(cut_word(rest.trim_chars("-").trim()).0) is not none
+// What may come between a range's first address and the rest of it.
+const dashes: List<Text> = [
+  "-", "‐", "‑", "‒", "–", "—", "−", "~", ".", "…", "to", "through", "thru",
+]
+
+const masks: List<Text> = ["/", "mask:", "mask", "netmask"]
+const links = dashes + masks + [" ", "\t", "\u{a0}", ",", ";", "=", "and", "subnet"]
+
+const dotted_digits = ascii_set("0123456789.")
+
+// Whether the text after a lone address looks like the rest of a range, as in "to 10.0.0.9", "- 9",
+// "/24" or "255.255.255.0". Taking that for a name would quietly map just one address.
+fn continues_range(rest: [u8], kind: Kind) -> Bool {
+  var text = rest, has_dash = false, has_mask = false
+  while links.first_where(link => text.starts_with_no_case_ascii(link)) is some(link) {
+    if dashes.has(link) { has_dash = true }
+    if masks.has(link) { has_mask = true }
+    text = text[link.size..]
+  }
+
+  if addr.parse(cut_word(text).0) is not none { return true }
+  end = text.skip(0, dotted_digits)
+  (number, after) = (text[..end], text[end..])
+  if number.is_empty() { return false }
+  if has_mask { return true }
+
+  // These are a word such as "3rd", or a peer's address and port.
+  if after is [next, ..] and next.is_letter() { return false }
+  if after is [':', next, ..] and next.is_digit() { return false }
+
+  // A remark may begin with a count, as in "- 9 failed logins".
+  number.count(byte => byte == '.') >= 3 or (has_dash and (kind is not :alert or after.is_empty()))
 }
 
 // Returns the first word, and what follows the blanks after it.

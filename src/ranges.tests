@@ -44,7 +44,7 @@ test "a range with a space in it isn't taken for one address and a name" {
 // Ways to write a range that come from documents, spreadsheets and other programs.
 const gaps: List<Text> = [" ", "\t", "  ", " \u{a0}"]
 
-const links: List<Text> = [
+const spellings: List<Text> = [
   "", "-", "--", "‑", "–", "—", "−", "~", "..", "…", ",", ";", "/", "to", "TO", "through", "thru",
   "and", "mask", "Mask:", "netmask=", "subnet mask",
 ]
@@ -58,7 +58,7 @@ test "a line with a second address is never mapped as its first alone" (
   (first, second) = (addr.Addr.v4(a), addr.Addr.v4(b))
   (before, after) = (gaps[picks[0] % 4], (gaps + [""])[picks[1] % 5])
   ending = ["", " Lab", ", 10.0.4.9", "/32", "-255.255.255.255", ": Lab"][picks[2] % 6]
-  for link in links {
+  for link in spellings {
     expect parse_line("{kind} {first}{before}{link}{after}{second}{ending}") fails :split_range
   }
 }
@@ -70,6 +70,7 @@ test "ordinary names and remarks aren't taken for the rest of a range" {
     "443",
     "top 10",
     "to do",
+    "Subnet 4",
     "(10.0.4.0)",
     "0.4.0.10.in-addr.arpa",
     "NAT for 203.0.113.7",
