@@ -62,6 +62,13 @@ test "input that can't be read stops the run" with scenarios {
   })
 }
 
+test "a file whose lines end with CR alone isn't mapped as its first line" with scenarios {
+  with_tool(() => {
+    expect run_command("-o map", input: "zone 10.0.0.0/24 Lab\rallow 10.0.0.0/25\ralert 10.0.0.5\r")
+      == refusal(1, "standard input:1: lines have to end with LF or CR LF")
+  })
+}
+
 test "a folder that's in use is left alone" with scenarios {
   with_tool(() => {
     write_file("map/overview.png", "mine")
