@@ -100,3 +100,14 @@ test "a damaged line is read or refused, without a panic" (position: u8, byte: u
   line[Int(position) % line.size] = byte
   _ = parse_line(line) catch _ { none }
 }
+
+test "whatever breaks a line, the range after the break isn't dropped" (address: u32, kind: Kind) {
+  first = each("", "# old", "deny 10.0.4.0/24", "zone 10.0.4.0/24 Lab", "alert 10.0.4.0 beacon")
+  line_break = each("\r", "\u{b}", "\u{c}", "\u{85}", "\u{2028}", "\u{2029}")
+  second = "{kind} {addr.Addr.v4(address)}"
+  found = parse_line("{first}{line_break}{second}") catch _ { return }
+  expect first.is_empty() and found == parse_line(second)
+}
+
+// Converting a file's line ends twice leaves a spare CR, which hides nothing.
+expect parse_line("deny 10.0.4.0/24\r") == Range { kind: :deny, span: network }
