@@ -24,6 +24,7 @@
 - A prefix with host bits set, such as 10.0.0.1/24, is refused. So is a lone address followed by
   what looks like the rest of a range, such as `to 10.0.0.9`, `- 9` or `mask 255.255.255.0`, which
   would otherwise pass for a name. After a `/32`, any name or remark is allowed.
+- Lines end with LF or CR LF. Any other line break inside a line, such as CR alone, is refused.
 - Overlapping ranges of one kind count an address once, except that each alert counts.
 - A pixel is hatched if even one of its addresses is in conflict. The outermost pixels of a hatched
   area are its bright outline, so one that's under three pixels wide is all outline. Labels and

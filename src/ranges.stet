@@ -14,6 +14,7 @@ pub table Problem | message: LogLine {
   backward        | "the range ends before it starts"
   split_range     | "write one range with no spaces, as FIRST-LAST or ADDRESS/PREFIX (/32 for one address)"
   ipv6            | "only IPv4 addresses can be mapped"
+  line_break      | "lines have to end with LF or CR LF"
   not_utf8        | "the name isn't UTF-8"
 }
 
@@ -26,9 +27,15 @@ pub fn extent(all: [Range]) -> Span? {
 
 const blank = ascii_set(" \t")
 
+// An editor may show these as the end of a line. The range after one would pass for a name, a
+// remark or a comment.
+const other_breaks: List<Text> = ["\r", "\u{b}", "\u{c}", "\u{85}", "\u{2028}", "\u{2029}"]
+
 // Returns none for a line that's blank or only a comment.
 pub fn parse_line(line: [u8]) -> Range? fails Problem {
-  (first_word, after_kind) = cut_word(line.cut('#').0.trim())
+  text = line.trim()
+  if other_breaks.any(other => text.contains(other)) { fail :line_break }
+  (first_word, after_kind) = cut_word(text.cut('#').0.trim())
   if first_word.is_empty() { return none }
   kind = Kind.from_name(first_word.utf8() else fail :bad_kind) else fail :bad_kind
   (range, rest) = cut_word(after_kind)
