@@ -139,3 +139,21 @@ test "a lone conflict stands out, even on a label or a border" {
     }
   }
 }
+
+// The label has nowhere else to go, and this tries every place under it.
+test "a lone open address isn't hidden by a label" {
+  scale = Scale { view: Square { start: 0x0a00_0000, level: 12 }, bits: 5 }
+  network = Range { kind: :zone, span: scale.view.span(), name: "Lab" }
+  flattened = Layers([network], network.span)
+  [label] = labels.place_all(labels.territories(flattened), flattened, scale) else panic("it fits")
+
+  for y in label.plate.top..label.plate.bottom {
+    for x in label.plate.left..label.plate.right {
+      host = Square.around(u32(model.addresses_at(scale, x, y).start), 0).span()
+      opened = Layers([network, Range { kind: :allow, span: host }], network.span)
+      window = Rect.at(x, y, 1, 1)
+      expect draw(opened, [label], scale, window).values
+        != draw(flattened, [label], scale, window).values
+    }
+  }
+}
