@@ -1,7 +1,7 @@
 import ./curve { Cell }
 import ./labels
 import ./layers { Counts }
-import ./model { Sample, view }
+import ./model { Sample, Scene, view }
 import ./ranges { Kind, Range }
 import ./scale { Bits }
 import ./squares { Span, Square, everything }
@@ -154,6 +154,46 @@ test "a lone open address isn't hidden by a label" {
       window = Rect.at(x, y, 1, 1)
       expect draw(opened, [label], scale, window).values
         != draw(flattened, [label], scale, window).values
+    }
+  }
+}
+
+// Whether a pixel is drawn as having an open address, which it isn't if it has a conflict too.
+fn is_open_in_model(all: [Range], scale: Scale, x: Int, y: Int) -> Bool {
+  counts = model.pieces(all, model.addresses_at(scale, x, y)).map(piece => {
+    model.counts_in(all, Square.around(u32(piece.start), 0).span())
+  })
+
+  counts.any(one => one.open > 0) and counts.all(one => one.conflict == 0)
+}
+
+test "a label gives way to the edge of every open area, and to no other plain ground" (
+  scene: Scene,
+) {
+  scale = Scale { view: scene.view(), bits: 5 }
+  all = scene.ranges().map(range => Range { ..range, name: none })
+  flattened = Layers(all, scale.view.span())
+
+  // The search would move a label off mixed ground, so this one is placed by hand.
+  label = Label {
+    lettering: Lettering { lines: ["####", "HHHH"], size: 1 },
+    plate: Rect.at(3, 5, 25, 21),
+  }
+
+  bare = draw(flattened, [], scale, scale.bounds())
+  labeled = draw(flattened, [label], scale, scale.bounds())
+
+  is_open = List.filled_by(32 * 32, i => is_open_in_model(all, scale, i % 32, i / 32))
+  for y in label.plate.top..label.plate.bottom {
+    for x in label.plate.left..label.plate.right {
+      i = 32 * y + x
+      near = [-33, -32, -31, -1, 0, 1, 31, 32, 33].map(step => i + step)
+      if is_open[i] and near.any(at => not is_open[at]) {
+        expect labeled.at(x, y) == bare.at(x, y)
+      } else if near.all(at => bare.values[at] < palette.stripe) {
+        // Away from marks and conflicts, the rest is drawn.
+        expect labeled.at(x, y) != bare.at(x, y)
+      }
     }
   }
 }
