@@ -12,7 +12,8 @@
 2. The per-pixel counts add up exactly to the size of each visible range: no address is lost or
    counted twice, at any zoom.
 3. Even a single flagged address leaves a visible mark, at every zoom, and nothing covers it.
-4. A label is drawn only if it fits wholly inside its own territory.
+4. A label is drawn only if it fits wholly inside its own territory, and it never hides a gap in the
+   firewall.
 5. An address that is both allowed and denied is hatched, and is never shown as simply blocked. Even
    one pixel of conflict can be seen, and no label or border hides it.
 6. A map never misleads by being partial: a bad line stops the run, and a run never overwrites my
@@ -29,9 +30,10 @@
 - A pixel is hatched if even one of its addresses is in conflict. The outermost pixels of a hatched
   area are its bright outline, so one that's under three pixels wide is all outline. Labels and
   borders leave a pixel of bare ground around that outline, which can cut into a letter.
-- A mark spreads two pixels past its flagged addresses. Marks and a label's letters hide the ground
-  under them, so a large flagged range hides its firewall state. Labels avoid marks and mixed ground
-  where they can.
+- A mark spreads two pixels past its flagged addresses. Marks hide the ground under them, so a large
+  flagged range hides its firewall state.
+- A label tries five places, and prefers one with no marks or mixed ground. The outermost pixels of
+  an open area show through it, which can cut into a letter.
 - Only pixels that are wholly in a territory are outlined, so one smaller than a pixel has no border
   of its own until a deeper zoom.
 - A territory has at most one label at each zoom. Names wrap between words and are never shortened.

@@ -58,6 +58,9 @@ pub fn ground(counts: Counts, capacity: Int) -> u8 {
   u8((in_zone * shares + share(counts.blocked, capacity)) * shares + share(counts.open, capacity))
 }
 
+// Whether this is a shade of plain ground that has an open share.
+pub fn is_open(color: u8) -> Bool { color < stripe and color % shares > 0 }
+
 // The first share is for none of a pixel, the last is for all of it, and the others are thirds.
 fn share(count: Int, capacity: Int) -> Int {
   require 0 <= count <= capacity
