@@ -53,6 +53,14 @@ test "with no files, the ranges come from standard input" with scenarios {
   })
 }
 
+test "empty input is refused even if the view is given" with scenarios {
+  with_tool(() => {
+    expect run_command("-o map --view 10.0.0.0/24", input: each("", "# nothing"))
+      == refusal(1, "there are no ranges to map")
+    expect read_file_bytes("map/index.html") is none
+  })
+}
+
 test "input that can't be read stops the run" with scenarios {
   with_tool(() => {
     expect run_command("-o map rules bad")
