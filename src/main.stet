@@ -71,6 +71,11 @@ fn run(options: Options) {
     ranges.parse_line never failed and add_ranges never failed
   }
 
+  // Empty input is never mapped, since it would pass for a network with nothing open.
+  claim before output.write_map(_, _, _, _, _) {
+    last read_ranges returned all and not all.is_empty()
+  }
+
   claim never uses files except [read_ranges, output.write_map]
 
   chosen = options.view.map(text => parse_view(text))
