@@ -26,6 +26,8 @@ Options is cli.Cli {
 type Failure = bad_input(Text) | bad_option(Text) | read_failed(Text) | write_failed(Text)
 
 fn read_ranges(files: [cli.File]) -> List<Range> {
+  claim if succeeds { ranges.parse_line never failed and add_ranges never failed }
+
   var found = List<Range>()
   if files.is_empty() { add_ranges(none, "standard input", edit found) }
   for file in files { add_ranges(file.path(), "{file}", edit found) }
@@ -80,8 +82,8 @@ fn run(options: Options) {
 
   chosen = options.view.map(text => parse_view(text))
   found = read_ranges(options.files)
-  span = chosen else ranges.extent(found) else fail Failure.bad_input("there are no ranges to map")
-  view = span.enclosing_square()
+  extent = ranges.extent(found) else fail Failure.bad_input("there are no ranges to map")
+  view = (chosen else extent).enclosing_square()
   deepest = tiles.deepest_zoom(view)
   if options.zoom is some(zoom) and zoom > deepest {
     fail Failure.bad_option("--zoom: the deepest zoom for {view} is {deepest}")
