@@ -23,6 +23,10 @@ test "one address in 65,536 changes a pixel's shade" {
   expect Set.of([all_blocked, nearly_blocked, with_hole]).size == 3
 }
 
+test "a zone that has one of a pixel's addresses isn't drawn as having them all" {
+  expect ground(Counts { unruled: 1 }, 4096) != ground(Counts { unruled: 4096 }, 4096)
+}
+
 expect [1, 2, 9, 10, 99, 100, 1 << 40].map(alerts => mark(alerts) - mark_ring)
   == [1, 2, 2, 3, 3, 4, 4]
 
