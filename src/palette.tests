@@ -27,6 +27,21 @@ test "a zone that has one of a pixel's addresses isn't drawn as having them all"
   expect ground(Counts { unruled: 1 }, 4096) != ground(Counts { unruled: 4096 }, 4096)
 }
 
+// How well a pixel with this many addresses of one kind stands out from the background.
+fn strength(address: Counts, covered: Int, capacity: Int) -> F64 {
+  model.contrast(colors[ground(Counts {}.plus(address, covered), capacity)], colors[nothing])
+}
+
+test "a partly covered pixel of any kind is between the background and a full one" (
+  level: u8,
+  part: u32,
+) {
+  capacity = 4.pow(1 + Int(level) % 16)
+  address = each(Counts { open: 1 }, Counts { blocked: 1 }, Counts { unruled: 1 })
+  covered = each(1, 1 + Int(part) % (capacity - 1), capacity - 1)
+  expect 1.1 < strength(address, covered, capacity) < strength(address, capacity, capacity)
+}
+
 expect [1, 2, 9, 10, 99, 100, 1 << 40].map(alerts => mark(alerts) - mark_ring)
   == [1, 2, 2, 3, 3, 4, 4]
 
