@@ -3,12 +3,13 @@ import ./layers { Counts }
 import ./png { Color }
 
 // The ground comes first. It has a shade for each share of a pixel that's open, for each share
-// that's blocked, and for whether a zone has the rest.
+// that's blocked, and for whether zones have none, some or all of the rest.
 const shares = 5
 const strengths = [0, 45, 62, 80, 100]  // in percent, so that even one address shows
+const zone_strengths = [0, 62, 100]     // A palette has no room for five.
 
 pub const nothing: u8 = 0
-pub const stripe: u8 = 2 * shares * shares
+pub const stripe: u8 = zone_strengths.size * shares * shares
 pub const stripe_gap: u8 = stripe + 1
 
 const ground_count: u8 = stripe_gap + 1
@@ -54,7 +55,8 @@ pub fn ground(counts: Counts, capacity: Int) -> u8 {
     == (counts.open <= 0 and counts.blocked <= 0 and counts.conflict <= 0 and counts.unruled <= 0)
 
   if counts.conflict > 0 { return stripe }
-  in_zone = Int(counts.unruled > 0)
+  rest = capacity - counts.open - counts.blocked
+  in_zone = if counts.unruled <= 0 { 0 } else if counts.unruled < rest { 1 } else { 2 }
   u8((in_zone * shares + share(counts.blocked, capacity)) * shares + share(counts.open, capacity))
 }
 
@@ -90,7 +92,8 @@ fn all_colors() -> List<Color> {
 
 fn ground_colors() -> List<Color> {
   var found = List<Color>()
-  for backdrop in [rgb(0x0e1117), rgb(0x2e3440)] {
+  for in_zone in zone_strengths {
+    backdrop = mix(rgb(0x0e1117), rgb(0x2e3440), in_zone)
     for blocked in strengths {
       for open in strengths {
         found.push(mix(mix(backdrop, rgb(0x1f4e8c), blocked), rgb(0xc77c1e), open))
