@@ -27,6 +27,7 @@ type Failure = bad_input(Text) | bad_option(Text) | read_failed(Text) | write_fa
 
 fn read_ranges(files: [cli.File]) -> List<Range> {
   claim if succeeds { ranges.parse_line never failed and add_ranges never failed }
+  claim never uses files except [files.read]
 
   var found = List<Range>()
   if files.is_empty() { add_ranges(none, "standard input", edit found) }
@@ -35,6 +36,11 @@ fn read_ranges(files: [cli.File]) -> List<Range> {
 }
 
 fn add_ranges(path: Path?, source: Str, edit found: List<Range>) {
+  // An input that can't be opened, or read to its end, is never skipped.
+  claim if succeeds {
+    io.reader_or_stdin never failed and io.Reader.each_line returned _
+  }
+
   var line_number = 0
   io.reader_or_stdin(path).each_line(line => {
     line_number += 1
@@ -78,6 +84,10 @@ fn run(options: Options) {
     last read_ranges returned all and not all.is_empty()
   }
 
+  // The totals are only printed, and the run only succeeds, once the whole map is written.
+  claim before summary(_, _, _, _) { output.write_map returned _ }
+  claim if succeeds { output.write_map returned _ }
+
   claim never uses files except [read_ranges, output.write_map]
 
   chosen = options.view.map(text => parse_view(text))
@@ -106,6 +116,8 @@ fn report_error(exit_code: u8, message: Str) -> u8 {
 }
 
 fn main() -> u8 {
+  claim if result == 0 { run never failed }
+
   options = cli.read<Options>("territories") catch e { return cli.report(e) }
   run(options) catch failure {
     return match failure {
