@@ -6,6 +6,20 @@
   catch-all `deny` therefore hatches every `allow` inside it. Zones that overlap aren't a conflict.
 - **Is IPv6 wanted?** The spec doesn't say. Only IPv4 is mapped, and an IPv6 line is refused rather
   than skipped.
+- **Should a flagged address show its firewall state?** Its mark covers it at every zoom, so the
+  pictures are the same whether it's open, blocked or in conflict, and only counts.csv tells. Marks
+  could be hollow at deep zooms, or the page could name the state under the pointer.
+- **Should a lone open address stand out?** It's one pixel of a weak shade until a deeper zoom, with
+  a contrast of about 1.3 to 1 on blocked ground and 1.1 to 1 on a border. It could get an outline,
+  as a conflict does.
+- **Can a name hold `#`?** It starts a comment anywhere, so `Building #1` and `Building #2` are one
+  territory, `Building`. It could start one only when a space follows.
+- **Can a name hold a range?** After a network it can, so `allow 10.0.0.0/24 10.0.1.0/24` maps only
+  the first. Two lines that run together, as when `cat` joins a file with no last newline, lose the
+  second in the same way. Refusing these would also refuse names and remarks that quote a range.
+- **Are labels wanted in other alphabets?** The font is ASCII, so a Russian name is all boxes.
+- **Does the page have to work by keyboard?** Its buttons zoom, but only a pointer can pan or name
+  an address.
 
 ## Rules that must always hold
 1. Every address has one place on the map, and consecutive addresses are side by side.
@@ -15,7 +29,7 @@
 4. A label is drawn only if it fits wholly inside its own territory, and it never hides a gap in the
    firewall.
 5. An address that is both allowed and denied is hatched, and is never shown as simply blocked. Even
-   one pixel of conflict can be seen, and no label or border hides it.
+   one pixel of conflict can be seen, and no label or border hides it. Only an alert's mark can.
 6. A map never misleads by being partial: a bad line stops the run, and a run never overwrites my
    files or mixes its pictures with another's.
 
@@ -30,8 +44,7 @@
 - A pixel is hatched if even one of its addresses is in conflict. The outermost pixels of a hatched
   area are its bright outline, so one that's under three pixels wide is all outline. Labels and
   borders leave a pixel of bare ground around that outline, which can cut into a letter.
-- A mark spreads two pixels past its flagged addresses. Marks hide the ground under them, so a large
-  flagged range hides its firewall state.
+- A mark spreads two pixels past its flagged addresses. It hides the ground under it.
 - A label tries five places, and prefers one with no marks or mixed ground. The outermost pixels of
   an open area show through it, which can cut into a letter.
 - Only pixels that are wholly in a territory are outlined, so one smaller than a pixel has no border
@@ -39,4 +52,6 @@
 - A territory has at most one label at each zoom. Names wrap between words and are never shortened.
   The search for room starts from its six largest squares, so it can miss a place that would fit.
 - Labels draw a box for each character that isn't printable ASCII. The page shows the real name.
+- The count of territories is the count of names in the view, even one whose addresses all belong to
+  other territories.
 - A run that fails or is killed while writing leaves its partial folder, with no index.html.

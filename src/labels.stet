@@ -129,8 +129,8 @@ fn plates(lettering: Lettering, space: Rect) -> List<Rect> {
   })
 }
 
-// Marks would cover a label, and a label would cover a small gap in the firewall. So this prefers
-// a place with no alerts, and then one where the ground is all the same.
+// Marks and the edges of open areas would cut into a label's letters. So this prefers a place with
+// no alerts, and then one where the ground is all the same.
 fn clearest_plate(choices: [Rect], flattened: Layers, scale: Scale) -> Rect {
   claim choices.has(result)
 
