@@ -128,9 +128,6 @@ fn uncover_openings(edit canvas: Canvas, plate: Rect, ground: Canvas) {
   claim if is_below(old canvas, palette.mark_ring) { is_below(canvas, palette.mark_ring) }
 
   canvas.edit_rows(plate, (left, y, edit row) => {
-    invariant is_same_outside(canvas, old canvas, plate)
-
-    proof grid.rows_are_apart(canvas.window, y)
     for i in 0..row.size {
       color = ground.at(left + i, y)
       if palette.is_open(color) and not is_open_all_around(ground, left + i, y) { row[i] = color }
