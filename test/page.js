@@ -165,8 +165,29 @@ function aCrowdedPixelNamesFiveTerritories() {
   assert.equal(named(6), "0.0.0.0/20 A, B, C, D, E, …");
 }
 
+function aFlaggedHostSaysWhetherItIsOpen() {
+  const [x, y] = cellOf(parsed("10.0.0.5"));
+  const named = (folder, lines, level, ...options) => {
+    run(folder, lines, "--zoom", "0", ...options);
+    const page = open(folder);
+    return page.point(page.onScreen(...[x, y].map(n => Math.floor(n % 2 ** level * page.side() / 2 ** level))));
+  };
+  const opened = ["deny 10.0.0.0-10.0.0.4", "allow 10.0.0.5", "deny 10.0.0.6-10.0.0.255"];
+  assert.equal(named("blocked", ["deny 10.0.0.0/24", "alert 10.0.0.5"], 4), "10.0.0.5/32: blocked 1, alerts 1");
+  assert.equal(
+    named("opened", ["zone 10.0.0.0/24 Lab", ...opened, "alert 10.0.0.5", "alert 10.0.0.5 again"], 4),
+    "10.0.0.5/32 Lab: open 1, alerts 2",
+  );
+  assert.equal(
+    named("far", [...opened, ...Array(1200).fill("alert 10.0.0.5")], 14, "--view", "0.0.0.0/4"),
+    "10.0.0.0/24: open 1, blocked 255, alerts 1,200",
+  );
+  assert.equal(named("unused", ["deny 10.0.0.128/25"], 4, "--view", "10.0.0.0/24"), "10.0.0.5/32");
+}
+
 // The views are of every size, and the curve runs through them in all of its directions.
 for (let level = 0; level <= 16; level++) checkView(below(4 ** (16 - level)) * 4 ** level, level);
 checkView(2 ** 32 - 256, 4);
 zoomingKeepsTheAddressUnderThePointer();
 aCrowdedPixelNamesFiveTerritories();
+aFlaggedHostSaysWhetherItIsOpen();
