@@ -14,6 +14,7 @@ let seed = 1;
 const below = limit => Math.floor((seed = seed * 48271 % 2147483647) / 2147483647 * limit);
 const dotted = address => [24, 16, 8, 0].map(shift => Math.floor(address / 2 ** shift) % 256).join(".");
 const parsed = text => text.split(".").reduce((sum, part) => 256 * sum + Number(part), 0);
+const withCommas = count => String(count).replace(/\B(?=(\d{3})+$)/g, ",");
 
 function run(folder, lines, ...options) {
   execFileSync(process.env.PROGRAM, ["-o", folder, ...options], { input: lines.join("\n") });
@@ -88,27 +89,39 @@ function open(folder) {
   };
 }
 
-// What the page should say of a network: the owners of its addresses, in order of address.
-function description(zones, network) {
+// What the page should say of a network: the owners of its addresses, in order of address, and their
+// counts. It's cut wherever a range starts or ends, so that each piece's addresses are all alike.
+function description(ranges, network) {
   const [text, prefix] = network.split("/"), start = parsed(text), end = start + 2 ** (32 - prefix);
-  const cuts = [start, ...zones.flatMap(zone => [zone.start, zone.end])].filter(at => start <= at && at < end);
-  const smallestFirst = [...zones].sort((a, b) => (a.end - a.start) - (b.end - b.start));
-  const owners = cuts.sort((a, b) => a - b).flatMap(at => smallestFirst.find(zone => zone.start <= at && at < zone.end)?.name ?? []);
-  const names = [...new Set(owners)];
-  return `${network} ${(names.length > 5 ? [...names.slice(0, 5), "…"] : names).join(", ")}`;
+  const inside = ranges.flatMap(range => [range.start, range.end]).filter(at => start < at && at < end);
+  const cuts = [...new Set([start, ...inside])].sort((a, b) => a - b);
+  const owners = new Set(), counts = { open: 0, blocked: 0, conflict: 0, "no rule": 0, alerts: 0 };
+  cuts.forEach((at, i) => {
+    const size = (cuts[i + 1] ?? end) - at, covering = ranges.filter(range => range.start <= at && at < range.end);
+    const all = kind => covering.filter(range => range.kind === kind);
+    const [smallest] = all("zone").sort((a, b) => (a.end - a.start) - (b.end - b.start));
+    if (smallest) owners.add(smallest.name);
+    if (all("allow").length) counts[all("deny").length ? "conflict" : "open"] += size;
+    else if (all("deny").length) counts.blocked += size;
+    else if (smallest) counts["no rule"] += size;
+    counts.alerts += size * all("alert").length;
+  });
+  const names = owners.size > 5 ? [...[...owners].slice(0, 5), "…"] : [...owners];
+  const numbers = Object.entries(counts).filter(([, count]) => count).map(([word, count]) => `${word} ${withCommas(count)}`);
+  return network + (names.length ? ` ${names.join(", ")}` : "") + (numbers.length ? `: ${numbers.join(", ")}` : "");
 }
 
 function checkView(start, level) {
   const folder = `map-${start}-${level}`, size = 4 ** level;
-  const zones = Array.from({ length: 20 }, (_, i) => {
+  const some = (count, kind) => Array.from({ length: count }, (_, i) => {
     const first = start + below(size), length = 1 + below((start + size - first) / 2 ** below(2 * level));
-    return { start: first, end: first + length, name: `"Zürich" <b>&amp; '${i % 15}'` };
+    return { kind, start: first, end: first + length, name: kind === "zone" ? `"Zürich" <b>&amp; '${i % 15}'` : "" };
   });
-  const alerts = [...new Set([start, start + size - 1, ...zones.flatMap(zone => [zone.start, zone.end - 1])])];
-  run(folder, [
-    ...zones.map(zone => `zone ${dotted(zone.start)}-${dotted(zone.end - 1)} ${zone.name}`),
-    ...alerts.map(address => `alert ${dotted(address)}`),
-  ], "--counts", "--zoom", "2");
+  const wide = [...some(20, "zone"), ...some(8, "allow"), ...some(8, "deny"), ...some(4, "alert")];
+  const alerts = [...new Set([start, start + size - 1, ...wide.flatMap(range => [range.start, range.end - 1])])];
+  const ranges = [...wide, ...alerts.map(address => ({ kind: "alert", start: address, end: address + 1, name: "" }))];
+  const lines = ranges.map(range => `${range.kind} ${dotted(range.start)}-${dotted(range.end - 1)} ${range.name}`);
+  run(folder, lines, "--counts", "--zoom", "2");
 
   // The page opens as wide as the overview, so counts.csv says what's at each pixel.
   const page = open(folder);
@@ -116,10 +129,11 @@ function checkView(start, level) {
   const rows = fs.readFileSync(`${folder}/counts.csv`, "utf8").trim().split("\n").slice(1);
   for (let i = 0; i < 1000; i++) {
     const [x, y, network] = rows[below(rows.length)].split(",");
-    assert.equal(page.point(page.onScreen(Number(x), Number(y))), description(zones, network));
+    assert.equal(page.point(page.onScreen(Number(x), Number(y))), description(ranges, network));
   }
 
-  // At every zoom, an alert's mark is under the pointer when the page names its address.
+  // At every zoom, an alert's mark is under the pointer when the page names its address. There's one
+  // at each end of every range, where a pixel's addresses differ.
   for (let i = 0; i < 3; i++) page.click("out");
   for (let bits = 8; bits <= 12; bits++, page.click("in")) {
     assert.equal(page.side(), 2 ** bits);
@@ -129,11 +143,17 @@ function checkView(start, level) {
       const pointer = [below(WIDTH), below(HEIGHT)];
       page.drag(page.onScreen(x, y), pointer);
       const network = `${dotted(address - address % 2 ** hostBits)}/${32 - hostBits}`;
-      assert.equal(page.point(pointer), description(zones, network));
+      assert.equal(page.point(pointer), description(ranges, network));
       assert.ok(MARKS.includes(page.colorAt(pointer)), `${network} has no mark at ${bits} bits`);
     }
 
+    // Anywhere else, on a range or not, the counts are those of the addresses that it names.
     const side = page.side();
+    for (let i = 0; i < 50; i++) {
+      const said = page.point(page.onScreen(below(4 * side) / 4, below(4 * side) / 4));
+      assert.equal(said, description(ranges, said.match(/^[\d./]+/)[0]));
+    }
+
     for (const outside of [[-1, 0], [0, -1], [side, 0], [0, side]]) assert.equal(page.point(page.onScreen(...outside)), "");
   }
   assert.equal(page.side(), 4096);
@@ -161,8 +181,8 @@ function aCrowdedPixelNamesFiveTerritories() {
     const page = open(`crowded${count}`);
     return page.point(page.onScreen(0, 0));
   };
-  assert.equal(named(5), "0.0.0.0/20 A, B, C, D, E");
-  assert.equal(named(6), "0.0.0.0/20 A, B, C, D, E, …");
+  assert.equal(named(5), "0.0.0.0/20 A, B, C, D, E: no rule 5");
+  assert.equal(named(6), "0.0.0.0/20 A, B, C, D, E, …: no rule 6");
 }
 
 function aFlaggedHostSaysWhetherItIsOpen() {
