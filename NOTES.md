@@ -6,9 +6,6 @@
   catch-all `deny` therefore hatches every `allow` inside it. Zones that overlap aren't a conflict.
 - **Is IPv6 wanted?** The spec doesn't say. Only IPv4 is mapped, and an IPv6 line is refused rather
   than skipped.
-- **Should a flagged address show its firewall state?** Its mark covers it at every zoom, so the
-  pictures are the same whether it's open, blocked or in conflict, and only counts.csv tells. Marks
-  could be hollow at deep zooms, or the page could name the state under the pointer.
 - **Should a lone open address stand out?** It's one pixel of a weak shade until a deeper zoom, with
   a contrast of about 1.3 to 1 on blocked ground and 1.1 to 1 on a border. It could get an outline,
   as a conflict does.
@@ -32,6 +29,8 @@
    one pixel of conflict can be seen, and no label or border hides it. Only an alert's mark can.
 6. A map never misleads by being partial: a bad line stops the run, and a run never overwrites my
    files or mixes its pictures with another's.
+7. The counts under the pointer are exactly those of the addresses that it names, whatever is drawn
+   over them.
 
 ## Other rules
 - A `zone` with no name is named after its range. An `allow` or `deny` with no name only adds color,

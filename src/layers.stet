@@ -46,6 +46,17 @@ pub fn Counts.plus(self, each: Counts, addresses: Int) -> Counts {
   }
 }
 
+// Each number with the word that the user knows it by, in the order that they're reported.
+pub fn Counts.titled(self) -> [(Str, Int); 5] {
+  [
+    ("open", @open),
+    ("blocked", @blocked),
+    ("conflict", @conflict),
+    ("no rule", @unruled),
+    ("alerts", @alerts),
+  ]
+}
+
 pub type Column = open | blocked | conflict | unruled | alerts
 
 pub spec fn number(counts: Counts, column: Column) -> Int {

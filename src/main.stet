@@ -58,17 +58,13 @@ fn parse_view(text: Str) -> Span {
 }
 
 fn summary(view: Square, found: [Range], flattened: Layers, zooms: [Zoom]) -> Text {
-  totals = flattened.totals()
+  totals = flattened.totals().titled().map(((title, n)) => title.pad_end(13) + n.with_commas())
   hidden = found.count(range => range.span.overlap(view.span()) is none)
   """
     view         {view}
     ranges       {found.size.with_commas()} ({hidden.with_commas()} outside the view)
     territories  {flattened.names.size.with_commas()}
-    open         {totals.open.with_commas()}
-    blocked      {totals.blocked.with_commas()}
-    conflict     {totals.conflict.with_commas()}
-    no rule      {totals.unruled.with_commas()}
-    alerts       {totals.alerts.with_commas()}
+    {totals.join("\n")}
     tiles        {zooms.sum(zoom => zoom.tiles.size).with_commas()} (zoom 0 to {zooms.size - 1})
     """
 }

@@ -10,7 +10,7 @@
 <div id="screen"><div id="sheet"></div></div>
 <footer>
   <button id="out" aria-label="Zoom out">-</button> <button id="in" aria-label="Zoom in">+</button>
-  <span id="readout">Drag to move, scroll to zoom, and point at an address to name it.</span>
+  <span id="readout">Drag to move, scroll to zoom, and point at an address for its name and counts.</span>
 </footer>
 <img id="legend" src="legend.png" alt="Amber is open, blue is blocked, hatched is both, gray has no rule, and pink dots are alerts.">
 <script>
@@ -62,6 +62,27 @@ function addressAt(x, y) {
   return address;
 }
 
+// Each run's distance and size become its start and end.
+for (const { runs } of map.tallies) {
+  for (let i = 0, end = 0; i < runs.length; i += 3) {
+    runs[i] += end;
+    end = runs[i + 1] += runs[i];
+  }
+}
+
+// Adds up the addresses from start to just before end, beginning with a search for their first run.
+function countIn(runs, start, end) {
+  let low = 0, high = runs.length / 3, count = 0;
+  while (low < high) {
+    const middle = (low + high) >> 1;
+    if (runs[3 * middle + 1] <= start) low = middle + 1; else high = middle;
+  }
+  for (let i = 3 * low; i < runs.length && runs[i] < end; i += 3) {
+    count += (Math.min(runs[i + 1], end) - Math.max(runs[i], start)) * runs[i + 2];
+  }
+  return count;
+}
+
 function describe(x, y) {
   if (x < 0 || y < 0 || x >= side() || y >= side()) return "";
   const cell = pixel => Math.floor(pixel * 2 ** map.level / side());
@@ -70,7 +91,12 @@ function describe(x, y) {
   const owners = map.owners.filter(([from, to]) => from < end && start < to);
   const names = [...new Set(owners.map(([, , name]) => map.names[name]))];
   const dotted = [24, 16, 8, 0].map(shift => (start >>> shift) & 255).join(".");
-  return `${dotted}/${32 - bits} ${names.slice(0, 5).join(", ")}${names.length > 5 ? ", …" : ""}`;
+  const counts = map.tallies.flatMap(({ title, runs }) => {
+    const count = countIn(runs, start, end);
+    return count ? `${title} ${count.toLocaleString("en-US")}` : [];
+  });
+  const listed = (lead, items) => items.length ? lead + items.join(", ") : "";
+  return `${dotted}/${32 - bits}${listed(" ", names.slice(0, 5))}${names.length > 5 ? ", …" : ""}${listed(": ", counts)}`;
 }
 
 let grip = null, scrolled = 0;

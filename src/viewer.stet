@@ -1,7 +1,7 @@
 // The page that pans and zooms over the tiles. It needs no server and no network.
 import json { Json }
 import markup
-import ./layers { Layers }
+import ./layers { Counts, Layers, Run }
 import ./squares { Square }
 import ./tiles { Zoom }
 
@@ -15,9 +15,33 @@ data Manifest {
   tiles: List<List<(Int, Int)>>,  // the x and y of each tile, by zoom
   owners: List<(Int, Int, u32)>,  // each run's start, its end and its position in `names`
   names: List<Text>,
+  tallies: List<Tally>,
 }
 
+// The runs that add to one of the totals, in order. There may be millions, so each is just three
+// short numbers: its distance from the run before, its size, and what each address counts for.
+data Tally { title: Text, runs: List<Int> }
+
 Manifest is Json
+
+fn tallies(flattened: Layers) -> List<Tally> {
+  var found = Counts {}.titled().map(((title, _)) => Tally { title, runs: [] })
+  add_runs(edit found, flattened.access)
+  add_runs(edit found, flattened.alerts)
+  found
+}
+
+// Only one layer may add to each tally.
+fn add_runs(edit found: [Tally], layer: [Run<Counts>]) {
+  var ends = List.filled(found.size, 0)
+  for run in layer {
+    for column, (_, each) in run.value.titled() {
+      if each == 0 { continue }
+      found[column].runs.extend([run.span.start - ends[column], run.span.size(), each])
+      ends[column] = run.span.end
+    }
+  }
+}
 
 pub fn page(flattened: Layers, view: Square, zooms: [Zoom]) -> Html {
   manifest = Manifest {
@@ -27,6 +51,7 @@ pub fn page(flattened: Layers, view: Square, zooms: [Zoom]) -> Html {
     tiles: zooms.map(zoom => zoom.tiles.map(tile => (tile.x, tile.y))),
     owners: flattened.owners.map(run => (run.span.start, run.span.end, run.value)),
     names: flattened.names,
+    tallies: tallies(flattened),
   }
 
   """

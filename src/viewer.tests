@@ -1,4 +1,5 @@
 import ./ranges { Range }
+import ./squares { Span }
 
 fn page_with_zone(name: Str) -> Text {
   view = Square { start: 256, level: 4 }
@@ -10,8 +11,25 @@ test "the page lists the tiles and the territories" {
   expect page_with_zone("Lab")
     .replace("&quot;", "'")
     .contains(
-      "\{'left':16,'top':0,'level':4,'tiles':[[[0,0]]],'owners':[[256,512,0]],'names':['Lab']}"
+      "\{'left':16,'top':0,'level':4,'tiles':[[[0,0]]],'owners':[[256,512,0]],'names':['Lab'],"
     )
+}
+
+test "each total has its own runs, measured from the one before" {
+  all = [
+    Range { kind: :deny, span: Span { start: 100, end: 200 } },
+    Range { kind: :allow, span: Span { start: 90, end: 110 } },
+    Range { kind: :allow, span: Span { start: 150, end: 151 } },
+    Range { kind: :alert, span: Span { start: 95, end: 98 } },
+    Range { kind: :alert, span: Span { start: 97, end: 98 } },
+  ]
+  expect tallies(Layers(all, Span { start: 0, end: 256 })) == [
+    Tally { title: "open", runs: [90, 10, 1] },
+    Tally { title: "blocked", runs: [110, 40, 1, 1, 49, 1] },
+    Tally { title: "conflict", runs: [100, 10, 1, 40, 1, 1] },
+    Tally { title: "no rule", runs: [] },
+    Tally { title: "alerts", runs: [95, 2, 1, 0, 1, 2] },
+  ]
 }
 
 expect not page_with_zone("\"><script>steal()</script>").contains("<script>steal")
