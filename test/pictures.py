@@ -139,6 +139,15 @@ def lone_conflicts_can_be_seen():
                     assert contrast(color(path, x, y), color(path, *near)) >= 3, (path, x, y)
 
 
+def a_lone_open_address_can_be_seen():
+    host = int(ipaddress.IPv4Address("10.77.3.9"))
+    denied = [("deny", 10 << 24, host - 1, ""), ("deny", host + 1, (11 << 24) - 1, "")]
+    run("host", denied + [("allow", host, host, "")])
+    shown = [color("host/overview.png", *pixel_of(host, 12, 10))]
+    shown += [tile_color("host", zoom, host, 12) for zoom in range(6)]
+    assert all(contrast(one, BLOCKED) >= 3 for one in shown), shown
+
+
 def a_wrapped_label_is_whole_and_inside_at_every_zoom():
     first, last = 0x6000_0123, 0x9fff_fedc  # This lies across the seams between tiles.
     name = "Research and development laboratories of the northern region"
@@ -195,5 +204,6 @@ random.seed(1)
 lone_alerts_show_at_every_zoom()
 every_address_has_its_color()
 lone_conflicts_can_be_seen()
+a_lone_open_address_can_be_seen()
 a_wrapped_label_is_whole_and_inside_at_every_zoom()
 a_million_ranges_add_up()
