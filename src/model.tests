@@ -93,6 +93,17 @@ pub fn counts_in(all: [Range], span: Span) -> Counts {
   counts
 }
 
+// Like `counts_in`, for a span that's too long to count one address at a time.
+pub fn counts_by_piece(all: [Range], span: Span) -> Counts {
+  var counts = Counts {}
+  for piece in pieces(all, span) {
+    first = Span { start: piece.start, end: piece.start + 1 }
+    counts = counts.plus(counts_in(all, first), piece.size())
+  }
+
+  counts
+}
+
 pub fn owner_of(all: [Range], address: Int) -> Text? {
   named = covering(all, address).filter(range => range.name is not none)
   named.sorted_by(range => range.span.end - range.span.start).first()?.name
@@ -102,6 +113,12 @@ pub fn owner_of(all: [Range], address: Int) -> Text? {
 pub fn contrast(a: Color, b: Color) -> F64 {
   (one, other) = (luminance(a) + 0.05, luminance(b) + 0.05)
   max(one, other) / min(one, other)
+}
+
+// The most that two colors differ by in any channel, from 0 to 255.
+pub fn difference(a: Color, b: Color) -> Int {
+  gaps = [Int(a.red) - b.red, Int(a.green) - b.green, Int(a.blue) - b.blue].map(gap => gap.abs())
+  max(gaps[0], max(gaps[1], gaps[2]))
 }
 
 fn luminance(color: Color) -> F64 {

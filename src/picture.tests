@@ -2,6 +2,7 @@ import ./curve { Cell }
 import ./labels
 import ./layers { Counts }
 import ./model { Sample, Scene, view }
+import ./png { Color }
 import ./ranges { Kind, Range }
 import ./scale { Bits }
 import ./squares { Span, Square, everything }
@@ -30,12 +31,12 @@ fn most_alerts_near(counts: [Counts], side: Int, x: Int, y: Int, reach: Int) -> 
   most
 }
 
-// How many of a pixel and the eight around it have a conflict.
-fn conflicts_near(counts: [Counts], side: Int, x: Int, y: Int) -> Int {
+// How many of a pixel and the eight around it pass the test.
+fn count_near(counts: [Counts], side: Int, x: Int, y: Int, passes: fn(Counts) -> Bool) -> Int {
   var found = 0
   for near_y in max(y - 1, 0)..min(y + 2, side) {
     for near_x in max(x - 1, 0)..min(x + 2, side) {
-      if counts[near_y * side + near_x].conflict > 0 { found += 1 }
+      if passes(counts[near_y * side + near_x]) { found += 1 }
     }
   }
 
@@ -65,7 +66,7 @@ fn plain_picture(samples: [Sample], scale: Scale) -> List<u8> {
       palette.ground(counts[i], spans[i].size())
     }
 
-    if 0 < conflicts_near(counts, side, x, y) < 9 {
+    if 0 < count_near(counts, side, x, y, near => near.conflict > 0) < 9 {
       return if counts[i].conflict > 0 { palette.conflict_edge } else { ground }
     }
 
@@ -160,11 +161,14 @@ test "a lone open address isn't hidden by a label" {
 
 // Whether a pixel is drawn as having an open address, which it isn't if it has a conflict too.
 fn is_open_in_model(all: [Range], scale: Scale, x: Int, y: Int) -> Bool {
-  counts = model.pieces(all, model.addresses_at(scale, x, y)).map(piece => {
-    model.counts_in(all, Square.around(u32(piece.start), 0).span())
-  })
+  counts = model.counts_by_piece(all, model.addresses_at(scale, x, y))
+  counts.open > 0 and counts.conflict == 0
+}
 
-  counts.any(one => one.open > 0) and counts.all(one => one.conflict == 0)
+// A label that's placed by hand, since the search would move it off mixed ground.
+const wide_label = Label {
+  lettering: Lettering { lines: ["####", "HHHH"], size: 1 },
+  plate: Rect.at(3, 5, 25, 21),
 }
 
 test "a label gives way to the edge of every open area, and to no other plain ground" (
@@ -173,19 +177,12 @@ test "a label gives way to the edge of every open area, and to no other plain gr
   scale = Scale { view: scene.view(), bits: 5 }
   all = scene.ranges().map(range => Range { ..range, name: none })
   flattened = Layers(all, scale.view.span())
-
-  // The search would move a label off mixed ground, so this one is placed by hand.
-  label = Label {
-    lettering: Lettering { lines: ["####", "HHHH"], size: 1 },
-    plate: Rect.at(3, 5, 25, 21),
-  }
-
   bare = draw(flattened, [], scale, scale.bounds())
-  labeled = draw(flattened, [label], scale, scale.bounds())
+  labeled = draw(flattened, [wide_label], scale, scale.bounds())
 
   is_open = List.filled_by(32 * 32, i => is_open_in_model(all, scale, i % 32, i / 32))
-  for y in label.plate.top..label.plate.bottom {
-    for x in label.plate.left..label.plate.right {
+  for y in wide_label.plate.top..wide_label.plate.bottom {
+    for x in wide_label.plate.left..wide_label.plate.right {
       i = 32 * y + x
       near = [-33, -32, -31, -1, 0, 1, 31, 32, 33].map(step => i + step)
       if is_open[i] and near.any(at => not is_open[at]) {
@@ -196,4 +193,47 @@ test "a label gives way to the edge of every open area, and to no other plain gr
       }
     }
   }
+}
+
+// Whether a color stands out on all ground that has nothing open, and can't be taken for a
+// conflict or a mark.
+fn is_plain_to_see(color: Color) -> Bool {
+  for blocked in 0..=4 {
+    for unruled in 0..=4 - blocked {
+      shut = palette.colors[palette.ground(Counts { blocked, unruled }, 4)]
+      if model.contrast(color, shut) < 3.0 { return false }
+    }
+  }
+
+  others = [palette.conflict_edge, palette.stripe, palette.mark_ring]
+    + palette.Heat.all.map(heat => palette.mark(heat.least))
+  others.all(other => model.difference(color, palette.colors[other]) >= 48)
+}
+
+test "the edge of any open area is plain to see, unless a mark or a conflict is near" (
+  scene: Scene,
+) {
+  scale = Scale { view: scene.view(), bits: 5 }
+  all = scene.ranges()
+  canvas = draw(Layers(all, scale.view.span()), [wide_label], scale, scale.bounds())
+  spans = List.filled_by(32 * 32, i => model.addresses_at(scale, i % 32, i / 32))
+  counts = spans.map(span => model.counts_by_piece(all, span))
+  for i, color in canvas.values {
+    (x, y) = (i % 32, i / 32)
+    if counts[i].open == 0 or count_near(counts, 32, x, y, near => near.open > 0) == 9 { continue }
+    if count_near(counts, 32, x, y, near => near.conflict > 0) > 0 { continue }
+    if most_alerts_near(counts, 32, x, y, 2) > 0 { continue }
+    expect is_plain_to_see(palette.colors[color])
+
+    // It's weaker than it would be if all of its addresses were open.
+    if counts[i].open < spans[i].size() {
+      opened = Layers([Range { kind: :allow, span: spans[i] }], scale.view.span())
+      whole = draw(opened, [], scale, Rect.at(x, y, 1, 1)).at(x, y)
+      expect strength(color) < strength(whole)
+    }
+  }
+}
+
+fn strength(color: u8) -> F64 {
+  model.contrast(palette.colors[color], palette.colors[palette.nothing])
 }
