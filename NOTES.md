@@ -6,9 +6,6 @@
   catch-all `deny` therefore hatches every `allow` inside it. Zones that overlap aren't a conflict.
 - **Is IPv6 wanted?** The spec doesn't say. Only IPv4 is mapped, and an IPv6 line is refused rather
   than skipped.
-- **Should a lone open address stand out?** It's one pixel of a weak shade until a deeper zoom, with
-  a contrast of about 1.3 to 1 on blocked ground and 1.1 to 1 on a border. It could get an outline,
-  as a conflict does.
 - **Can a name hold `#`?** It starts a comment anywhere, so `Building #1` and `Building #2` are one
   territory, `Building`. It could start one only when a space follows.
 - **Can a name hold a range?** After a network it can, so `allow 10.0.0.0/24 10.0.1.0/24` maps only
@@ -31,6 +28,8 @@
    files or mixes its pictures with another's.
 7. The counts under the pointer are exactly those of the addresses that it names, whatever is drawn
    over them.
+8. Even a single open address can be seen at every zoom, unless a mark or a conflict is on it or
+   beside it.
 
 ## Other rules
 - A `zone` with no name is named after its range. An `allow` or `deny` with no name only adds color,
@@ -43,9 +42,11 @@
 - A pixel is hatched if even one of its addresses is in conflict. The outermost pixels of a hatched
   area are its bright outline, so one that's under three pixels wide is all outline. Labels and
   borders leave a pixel of bare ground around that outline, which can cut into a letter.
+- An open pixel is in its area's outline if any of the eight around it has no open address, or is
+  outside the picture. That outline takes the place of a border, and can cut into a letter. The bare
+  pixel around a conflict's outline stays bare, even if it's open.
 - A mark spreads two pixels past its flagged addresses. It hides the ground under it.
-- A label tries five places, and prefers one with no marks or mixed ground. The outermost pixels of
-  an open area show through it, which can cut into a letter.
+- A label tries five places, and prefers one with no marks or mixed ground.
 - Only pixels that are wholly in a territory are outlined, so one smaller than a pixel has no border
   of its own until a deeper zoom.
 - A territory has at most one label at each zoom. Names wrap between words and are never shortened.

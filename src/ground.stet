@@ -1,4 +1,4 @@
-// Paints what the firewall does with each pixel's addresses, and outlines the conflicts.
+// Paints what the firewall does with each pixel's addresses, and outlines openings and conflicts.
 part of picture
 
 fn paint_ground(edit canvas: Canvas, patches: [Patch], scale: Scale) {
@@ -61,10 +61,10 @@ pub fn fill_ground(edit canvas: Canvas, rect: Rect, color: u8) {
   }
 }
 
-// A small conflict can fall between the hatch's stripes, or under a letter or a border. So every
-// conflict gets a bright outline, with a pixel of bare ground around that. `ground` has to reach a
-// pixel beyond the canvas.
-pub fn outline_conflicts(edit canvas: Canvas, ground: Canvas) {
+// A small opening is faint, a small conflict can fall between the hatch's stripes, and either can
+// be under a letter or a border. So each gets a bright outline. A conflict's comes first, and has a
+// pixel of bare ground around it. `ground` has to reach a pixel beyond the canvas.
+pub fn outline_ground(edit canvas: Canvas, ground: Canvas) {
   claim canvas.window == (old canvas).window
   claim if is_below(old canvas, palette.mark_ring) { is_below(canvas, palette.mark_ring) }
 
@@ -74,7 +74,7 @@ pub fn outline_conflicts(edit canvas: Canvas, ground: Canvas) {
     invariant are_edges_drawn(canvas, ground, y)
 
     proof grid.rows_are_apart(canvas.window, y)
-    outline_conflicts_in_row(
+    outline_ground_in_row(
       edit row,
       ground.row(left - 1, y - 1, row.size + 2),
       ground.row(left - 1, y, row.size + 2),
@@ -83,8 +83,9 @@ pub fn outline_conflicts(edit canvas: Canvas, ground: Canvas) {
   })
 }
 
-// The hatch's two colors are the highest of the ground's.
-simd fn outline_conflicts_in_row(edit row: [u8], above: [u8], ground: [u8], below: [u8]) {
+// The hatch's two colors are the highest of the ground's, and the open shades come just before
+// them.
+simd fn outline_ground_in_row(edit row: [u8], above: [u8], ground: [u8], below: [u8]) {
   require above.size == row.size + 2, ground.size == row.size + 2, below.size == row.size + 2
   claim every x, color in row { color == (old row)[x] or color <= palette.conflict_edge }
   claim every x, color in row {
@@ -103,9 +104,13 @@ simd fn outline_conflicts_in_row(edit row: [u8], above: [u8], ground: [u8], belo
       highest = max(highest, max(ground[x + near], max(above[x + near], below[x + near])))
     }
 
-    is_at_the_edge = (lowest < palette.stripe) & (highest >= palette.stripe)
-    edge = if ground[x + 1] >= palette.stripe { palette.conflict_edge } else { ground[x + 1] }
-    row[x] = if is_at_the_edge { edge } else { row[x] }
+    here = ground[x + 1]
+    is_openings_edge = (lowest < palette.first_open) & (here >= palette.first_open)
+    color = if is_openings_edge { palette.edge_of(here) } else { row[x] }
+
+    is_by_conflicts_edge = (lowest < palette.stripe) & (highest >= palette.stripe)
+    edge = if here >= palette.stripe { palette.conflict_edge } else { here }
+    row[x] = if is_by_conflicts_edge { edge } else { color }
   }
 }
 

@@ -41,7 +41,7 @@ fn draw_swatch(edit canvas: Canvas, swatch: Rect, color: u8) {
   var ground = Grid(canvas.window.grown(1), palette.nothing)
   picture.fill_ground(edit ground, swatch, color)
   picture.fill_ground(edit canvas, swatch, color)
-  picture.outline_conflicts(edit canvas, ground)
+  picture.outline_ground(edit canvas, ground)
 }
 
 // Returns where the next item starts.

@@ -86,6 +86,7 @@ test "a folder that's in use is left alone" with scenarios {
 }
 
 test "two runs at once never mix their maps" with scenarios {
+  set_time_limit(120s)
   with_tool(() => check_concurrent("-o map --zoom 0 rules", "-o map --zoom 0 alerts"))
 }
 

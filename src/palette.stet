@@ -9,7 +9,11 @@ const strengths = [0, 45, 62, 80, 100]  // in percent, so that even one address 
 const zone_strengths = [0, 62, 100]     // A palette has no room for five.
 
 pub const nothing: u8 = 0
-pub const stripe: u8 = zone_strengths.size * shares * shares
+
+// The shades are in order of their open share, so all from here to `stripe` have an open address.
+pub const first_open: u8 = zone_strengths.size * shares
+
+pub const stripe: u8 = first_open * shares
 pub const stripe_gap: u8 = stripe + 1
 
 const ground_count: u8 = stripe_gap + 1
@@ -21,9 +25,14 @@ pub const plate_offset: u8 = 2 * ground_count
 
 pub const ink: u8 = 3 * ground_count
 
+// The outline of an open area has a shade for each open share, from the least to the whole pixel.
+// Even the weakest is orange enough, and bright enough, to show one address on any other ground.
+pub const opening_edge: u8 = ink + 1
+const edge_strengths = [0, 20, 40, 100]
+
 // The outline of a conflict. It's far brighter than any ground, since it's all that a conflict of
 // one pixel has.
-pub const conflict_edge: u8 = ink + 1
+pub const conflict_edge: u8 = opening_edge + edge_strengths.size
 
 // The marks come last, from the weakest to the strongest. So where several meet, or one meets
 // anything else, the highest number wins.
@@ -57,11 +66,11 @@ pub fn ground(counts: Counts, capacity: Int) -> u8 {
   if counts.conflict > 0 { return stripe }
   rest = capacity - counts.open - counts.blocked
   in_zone = if counts.unruled <= 0 { 0 } else if counts.unruled < rest { 1 } else { 2 }
-  u8((in_zone * shares + share(counts.blocked, capacity)) * shares + share(counts.open, capacity))
+  u8(share(counts.open, capacity) * first_open + in_zone * shares + share(counts.blocked, capacity))
 }
 
-// Whether this is a shade of plain ground that has an open share.
-pub fn is_open(color: u8) -> Bool { color < stripe and color % shares > 0 }
+// The color that open ground has at the edge of its area.
+pub fn edge_of(open: u8) -> u8 { opening_edge - 1 + open / first_open }
 
 // The first share is for none of a pixel, the last is for all of it, and the others are thirds.
 fn share(count: Int, capacity: Int) -> Int {
@@ -86,16 +95,19 @@ fn all_colors() -> List<Color> {
   grounds = ground_colors()
   borders = grounds.map(color => mix(color, rgb(0xffffff), 55))
   plates = grounds.map(color => mix(color, rgb(0x000000), 45))
-  lines = [rgb(0xe8ecf2), rgb(0xfffb66), rgb(0x000000)]  // ink, conflict_edge and mark_ring
+  edges = edge_strengths.map(strength => mix(rgb(0xe6842c), rgb(0xff9c14), strength))
+
+  // These are ink, the edges of openings, conflict_edge and mark_ring.
+  lines = [rgb(0xe8ecf2)] + edges + [rgb(0xfffb66), rgb(0x000000)]
   grounds + borders + plates + lines + Heat.all.map(heat => rgb(heat.hex))
 }
 
 fn ground_colors() -> List<Color> {
   var found = List<Color>()
-  for in_zone in zone_strengths {
-    backdrop = mix(rgb(0x0e1117), rgb(0x2e3440), in_zone)
-    for blocked in strengths {
-      for open in strengths {
+  for open in strengths {
+    for in_zone in zone_strengths {
+      backdrop = mix(rgb(0x0e1117), rgb(0x2e3440), in_zone)
+      for blocked in strengths {
         found.push(mix(mix(backdrop, rgb(0x1f4e8c), blocked), rgb(0xc77c1e), open))
       }
     }

@@ -44,8 +44,8 @@ pub fn draw(flattened: Layers, labels: [Label], scale: Scale, window: Rect) -> C
 
   var canvas = ground.cropped(window)
   outline_territories(edit canvas, flattened, scale)
-  for label in labels { draw_label(edit canvas, label, ground) }
-  outline_conflicts(edit canvas, ground)
+  for label in labels { draw_label(edit canvas, label) }
+  outline_ground(edit canvas, ground)
   prove are_outlined(canvas, flattened.access, scale)
   mark_alerts(edit canvas, flattened, scale)  // This comes last, so that nothing covers a mark.
   canvas
@@ -102,7 +102,7 @@ simd fn outline_row(edit row: [u8], above: [u32], owners: [u32], below: [u32]) {
 
 // Only plain ground has a darker copy. Anything else would turn into a mark's color, or none at
 // all.
-fn draw_label(edit canvas: Canvas, label: Label, ground: Canvas) {
+fn draw_label(edit canvas: Canvas, label: Label) {
   claim if label.holds_its_lettering() { is_same_outside(canvas, old canvas, label.plate) }
   claim canvas.window == (old canvas).window
   claim if is_below(old canvas, palette.mark_ring) { is_below(canvas, palette.mark_ring) }
@@ -118,25 +118,6 @@ fn draw_label(edit canvas: Canvas, label: Label, ground: Canvas) {
 
   inside = label.plate.grown(-label.lettering.size)
   write(edit canvas, label.lettering, inside.left, inside.top)
-  uncover_openings(edit canvas, label.plate, ground)
-}
-
-// A small gap in the firewall could fit under a letter. So each open pixel that touches other
-// ground gets its own color back. `ground` has to reach a pixel beyond the canvas.
-fn uncover_openings(edit canvas: Canvas, plate: Rect, ground: Canvas) {
-  claim canvas.window == (old canvas).window and is_same_outside(canvas, old canvas, plate)
-  claim if is_below(old canvas, palette.mark_ring) { is_below(canvas, palette.mark_ring) }
-
-  canvas.edit_rows(plate, (left, y, edit row) => {
-    for i in 0..row.size {
-      color = ground.at(left + i, y)
-      if palette.is_open(color) and not is_open_all_around(ground, left + i, y) { row[i] = color }
-    }
-  })
-}
-
-fn is_open_all_around(ground: Canvas, x: Int, y: Int) -> Bool {
-  [y - 1, y, y + 1].all(near_y => ground.row(x - 1, near_y, 3).all(color => palette.is_open(color)))
 }
 
 pub fn write(edit canvas: Canvas, lettering: Lettering, left: Int, top: Int) {

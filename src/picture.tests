@@ -70,6 +70,10 @@ fn plain_picture(samples: [Sample], scale: Scale) -> List<u8> {
       return if counts[i].conflict > 0 { palette.conflict_edge } else { ground }
     }
 
+    if counts[i].open > 0 and count_near(counts, side, x, y, near => near.open > 0) < 9 {
+      return palette.opening_edge + u8(3 * counts[i].open / spans[i].size())
+    }
+
     if owners[i] is none or is_inland { ground } else { ground + palette.border_offset }
   })
 }
@@ -165,6 +169,11 @@ fn is_open_in_model(all: [Range], scale: Scale, x: Int, y: Int) -> Bool {
   counts.open > 0 and counts.conflict == 0
 }
 
+// An opening's outline counts, so that the pixels beside it are tested too.
+fn is_plain_ground(color: u8) -> Bool {
+  color < palette.stripe or palette.opening_edge <= color < palette.conflict_edge
+}
+
 // A label that's placed by hand, since the search would move it off mixed ground.
 const wide_label = Label {
   lettering: Lettering { lines: ["####", "HHHH"], size: 1 },
@@ -187,7 +196,7 @@ test "a label gives way to the edge of every open area, and to no other plain gr
       near = [-33, -32, -31, -1, 0, 1, 31, 32, 33].map(step => i + step)
       if is_open[i] and near.any(at => not is_open[at]) {
         expect labeled.at(x, y) == bare.at(x, y)
-      } else if near.all(at => bare.values[at] < palette.stripe) {
+      } else if near.all(at => is_plain_ground(bare.values[at])) {
         // Away from marks and conflicts, the rest is drawn.
         expect labeled.at(x, y) != bare.at(x, y)
       }

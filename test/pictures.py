@@ -15,6 +15,7 @@ import zlib
 
 OPEN, BLOCKED, STRIPE, STRIPE_GAP, CONFLICT_EDGE = "c77c1e", "1f4e8c", "f2c14e", "4a2d73", "fffb66"
 MARKS = {"ff2d6f", "ff7ab8", "ffc9f0", "ffffff"}
+OPEN_EDGE = "ff9c14"
 INK = "e8ecf2"
 LAST = 2**32 - 1
 
@@ -119,11 +120,14 @@ def every_address_has_its_color():
     run("rules", [("allow", allowed[0], allowed[-1], ""), ("deny", denied[0], denied[-1], "")])
     colors = {(1, 0): {OPEN}, (0, 1): {BLOCKED}, (1, 1): {STRIPE, STRIPE_GAP}}
     conflicts = {tuple(pixel_of(address, 8, 8)) for address in range(denied[0], allowed[-1] + 1)}
+    openings = {tuple(pixel_of(address, 8, 8)) for address in range(allowed[0], denied[0])}
     for address in range(allowed[0], denied[-1] + 1):
         expected = colors[address in allowed, address in denied]
         x, y = pixel_of(address, 8, 8)
         if (x, y) in conflicts and not conflicts.issuperset(around(x, y)):
             expected = {CONFLICT_EDGE}
+        if (x, y) in openings and not openings.issuperset(around(x, y)) and conflicts.isdisjoint(around(x, y)):
+            expected = {OPEN_EDGE}
         assert tile_color("rules", 0, address, 8) in expected
 
 
