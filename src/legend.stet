@@ -21,7 +21,8 @@ pub fn draw(view: Square, width: Int) -> Canvas {
     ("no rule", Counts { unruled: 1 }),
   ] {
     swatch = Rect.at(left, margin, swatch_side, swatch_side)
-    draw_swatch(edit canvas, swatch, palette.ground(counts, 1))
+    color = palette.ground(counts, 1)
+    draw_swatch(edit canvas, swatch, color, color)
     left = caption(edit canvas, title, swatch.right + 8, margin)
   }
 
@@ -32,15 +33,30 @@ pub fn draw(view: Square, width: Int) -> Canvas {
     left = caption(edit canvas, heat.title, dot.right + 10, second_row)
   }
 
+  // These are as faint as they can be, with one address in each pixel of many.
+  blocked = palette.ground(Counts { blocked: 1 }, 1)
+  for (title, counts) in [
+    ("tiny opening", Counts { open: 1, blocked: 255 }),
+    ("tiny conflict", Counts { conflict: 1, blocked: 255 }),
+  ] {
+    swatch = Rect.at(left, second_row, swatch_side, swatch_side)
+    draw_swatch(edit canvas, swatch, blocked, palette.ground(counts, 256))
+    left = caption(edit canvas, title, swatch.right + 8, second_row)
+  }
+
   title = Lettering { lines: ["{view}"], size: 2 }
   picture.write(edit canvas, title, width - margin - title.width(), margin)
   canvas
 }
 
-fn draw_swatch(edit canvas: Canvas, swatch: Rect, color: u8) {
+// Fills the swatch with one ground and its middle with another, and outlines them as the map would.
+fn draw_swatch(edit canvas: Canvas, swatch: Rect, around: u8, middle: u8) {
   var ground = Grid(canvas.window.grown(1), palette.nothing)
-  picture.fill_ground(edit ground, swatch, color)
-  picture.fill_ground(edit canvas, swatch, color)
+  for (rect, color) in [(swatch, around), (swatch.grown(1 - swatch_side / 2), middle)] {
+    picture.fill_ground(edit ground, rect, color)
+    picture.fill_ground(edit canvas, rect, color)
+  }
+
   picture.outline_ground(edit canvas, ground)
 }
 
@@ -57,4 +73,11 @@ test "the legend shows every kind of ground and mark" {
   expect grounds.all(counts => shown.has(palette.ground(counts, 1)))
   expect [palette.stripe, palette.stripe_gap, palette.conflict_edge].all(color => shown.has(color))
   expect Heat.all.all(heat => shown.has(palette.mark(heat.least)))
+}
+
+test "the legend shows a tiny opening and a tiny conflict, on blocked ground" {
+  canvas = draw(Square { start: 0, level: 4 }, 1024)
+  color = each(palette.opening_edge, palette.conflict_edge)
+  blocked = palette.ground(Counts { blocked: 1 }, 1)
+  expect canvas.values.chunks(1024).any(row => row.contains([blocked, color, color, blocked]))
 }

@@ -12,7 +12,7 @@
   <button id="out" aria-label="Zoom out">-</button> <button id="in" aria-label="Zoom in">+</button>
   <span id="readout">Drag to move, scroll to zoom, and point at an address for its name and counts.</span>
 </footer>
-<img id="legend" src="legend.png" alt="Amber is open, blue is blocked, hatched is both, gray has no rule, and pink dots are alerts.">
+<img id="legend" src="legend.png" alt="Amber is open, blue is blocked, hatched is both, gray has no rule, and pink dots are alerts. A tiny opening is an orange speck, and a tiny conflict a yellow one.">
 <script>
 "use strict";
 const element = id => document.getElementById(id);
