@@ -77,6 +77,44 @@ test "a file whose lines end with CR alone isn't mapped as its first line" with 
   })
 }
 
+test "a second range on a line isn't taken for a name" with scenarios {
+  (rules, line) = each(
+    ("allow 10.0.0.0/24 10.0.1.0/24\n", 1),
+    ("deny 10.0.1.0/24\nzone 10.0.0.0/24 Laballow 10.0.0.0/25\n", 2),
+    ("deny 10.0.0.7/32 and also 10.0.1.0/24,10.0.2.0/24\n", 1),
+  )
+  message = "give one range to a line, or put the address in brackets, as in Lab (10.0.0.0/24)"
+  with_tool(() => {
+    write_file("rules.txt", rules)
+    expect run_command("rules.txt -o map --zoom 0") == refusal(1, "rules.txt:{line}: {message}")
+  })
+}
+
+test "brackets, comments and remarks may hold an address" with scenarios {
+  input = """
+    zone 10.0.0.0/24 Lab (10.0.0.0/24)
+    zone 10.0.1.0/24
+    allow 10.0.0.0/26 # was 10.0.9.0/26
+    deny 10.0.1.0/25 Release 10.0.1
+    alert 10.0.0.5/32 10.0.5.5 port 443
+    """
+  stdout = """
+    view         10.0.0.0/22
+    ranges       5 (0 outside the view)
+    territories  3
+    open         64
+    blocked      128
+    conflict     0
+    no rule      320
+    alerts       1
+    tiles        1 (zoom 0 to 0)
+
+    """
+  with_tool(() => {
+    expect run_command("-o map --zoom 0", input: input) == CommandResult { stdout }
+  })
+}
+
 test "a folder that's in use is left alone" with scenarios {
   with_tool(() => {
     write_file("map/overview.png", "mine")
