@@ -63,6 +63,33 @@ test "a line with a second address is never mapped as its first alone" (
   }
 }
 
+// Each way to write a range, starting at this address.
+fn written_ranges(address: u32) -> List<Text> {
+  (first, base) = (addr.Addr.v4(address), addr.Addr.v4(address & 0xffff_ff00))
+  ["{first}", "{first}/32", "{base}/24", "{first}-255.255.255.255"]
+}
+
+test "a range that's a word of its own is never part of a name" (a: u32, b: u32, picks: [u8; 4]) {
+  kind = each(Kind.zone, Kind.allow, Kind.deny)
+  before = ["", "Lab", "Laballow", "Zürich, and also", "v1.2", "(old"][picks[0] % 6]
+  gap = (gaps + ["\u{a0}", "\u{2009}", "\u{3000}"])[picks[1] % 7]
+  after = ["", " Lab", ",10.0.2.0/24", ".", "..9", ":443", "deny", ")"][picks[2] % 8]
+  first = written_ranges(a)[picks[3] % 4]
+  for second in written_ranges(b) {
+    expect parse_line("{kind} {first} {before}{gap}{second}{after}") fails _
+
+    // It's the same text, where it can't be taken for a range that was mapped.
+    expect parse_line("{kind} {first} Lab ({second})")?.name == "Lab ({second})"
+    expect parse_line("{kind} {first} Lab # {second}")?.name == "Lab"
+    expect parse_line("alert {first} from {second}") == parse_line("alert {first}")
+  }
+}
+
+test "numbers that aren't a whole address can be in a name" {
+  word = each("10.0.1", "10.0.1.", "10.0.1.256", "10.0.1.1000", "1.02.3.4", "v10.0.1.0", "10..0.1")
+  expect parse_line("deny 10.0.4.0/24 Release {word}")?.name == "Release {word}"
+}
+
 test "ordinary names and remarks aren't taken for the rest of a range" {
   text = each(
     "- printer",
