@@ -8,9 +8,6 @@
   than skipped.
 - **Can a name hold `#`?** It starts a comment anywhere, so `Building #1` and `Building #2` are one
   territory, `Building`. It could start one only when a space follows.
-- **Can a name hold a range?** After a network it can, so `allow 10.0.0.0/24 10.0.1.0/24` maps only
-  the first. Two lines that run together, as when `cat` joins a file with no last newline, lose the
-  second in the same way. Refusing these would also refuse names and remarks that quote a range.
 - **Are labels wanted in other alphabets?** The font is ASCII, so a Russian name is all boxes.
 - **Does the page have to work by keyboard?** Its buttons zoom, but only a pointer can pan or name
   an address.
@@ -30,13 +27,18 @@
    over them.
 8. Even a single open address can be seen at every zoom, unless a mark or a conflict is on it or
    beside it.
+9. On a zone, allow or deny line, a second range that stands as its own word never passes for a name.
 
 ## Other rules
 - A `zone` with no name is named after its range. An `allow` or `deny` with no name only adds color,
   and belongs to whichever territory it's in.
 - A prefix with host bits set, such as 10.0.0.1/24, is refused. So is a lone address followed by
   what looks like the rest of a range, such as `to 10.0.0.9`, `- 9` or `mask 255.255.255.0`, which
-  would otherwise pass for a name. After a `/32`, any name or remark is allowed.
+  would otherwise pass for a name. That has its own message, which asks for one range with no
+  spaces. After a `/32`, any remark is allowed, and any name that could follow a network.
+- Any Unicode space ends a word of a name. A word begins with an address if it starts with four
+  numbers that would be read as one, whatever comes next. So `0.4.0.10.in-addr.arpa` is refused, and
+  `10.0.1.256` and `1.02.3.4` aren't.
 - Lines end with LF or CR LF. Any other line break inside a line, such as CR alone, is refused.
 - Overlapping ranges of one kind count an address once, except that each alert counts.
 - A pixel is hatched if even one of its addresses is in conflict. The outermost pixels of a hatched

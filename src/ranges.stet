@@ -1,5 +1,6 @@
 // The input: a line for each range, as in `allow 10.0.4.0/24 Guest wifi`.
 import addr
+import unicode
 import ./squares { Span }
 
 pub type Kind = zone | allow | deny | alert
@@ -13,6 +14,7 @@ pub table Problem | message: LogLine {
   host_bits       | "the address has bits set after its prefix"
   backward        | "the range ends before it starts"
   split_range     | "write one range with no spaces, as FIRST-LAST or ADDRESS/PREFIX (/32 for one address)"
+  second_range    | "give one range to a line, or put the address in brackets, as in Lab (10.0.0.0/24)"
   ipv6            | "only IPv4 addresses can be mapped"
   line_break      | "lines have to end with LF or CR LF"
   not_utf8        | "the name isn't UTF-8"
@@ -45,7 +47,26 @@ pub fn parse_line(line: [u8]) -> Range? fails Problem {
   // An alert is a mark and not a territory, so whatever follows it is only a remark.
   if kind is :alert or (rest.is_empty() and kind is not :zone) { return Range { kind, span } }
   name = (if rest.is_empty() { range } else { rest }).utf8() else fail :not_utf8
+  if not rest.is_empty() and has_address_word(name) { fail :second_range }
   Range { kind, span, name }
+}
+
+// Such a word may be a second range, or what's left of a line that ran into this one. A no-break
+// space sets a word apart as well as any other.
+fn has_address_word(name: Str) -> Bool {
+  name.has('.') and unicode.words(name).any(word => begins_with_address(word))
+}
+
+fn begins_with_address(word: [u8]) -> Bool {
+  number = word[..word.skip(0, dotted_digits)]
+  var end = 0, dots = 0
+  for byte in number {
+    dots += Int(byte == '.')
+    if dots == 4 { break }
+    end += 1
+  }
+
+  dots >= 3 and addr.parse(number[..end]) is not none
 }
 
 // What may come between a range's first address and the rest of it.

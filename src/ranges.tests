@@ -99,13 +99,15 @@ test "ordinary names and remarks aren't taken for the rest of a range" {
     "to do",
     "Subnet 4",
     "(10.0.4.0)",
-    "0.4.0.10.in-addr.arpa",
-    "NAT for 203.0.113.7",
-    "-> 203.0.113.7",
-    "203.0.113.7:443",
     "/admin probed",
   )
   expect parse_line("allow 10.0.4.0 {text}")?.name == text
+  expect parse_line("alert 10.0.4.0 {text}")?.span.size() == 1
+}
+
+test "a word that begins with an address is fine in a remark, but not in a name" {
+  text = each("0.4.0.10.in-addr.arpa", "NAT for 203.0.113.7", "-> 203.0.113.7", "203.0.113.7:443")
+  expect parse_line("allow 10.0.4.0 {text}") fails :second_range
   expect parse_line("alert 10.0.4.0 {text}")?.span.size() == 1
 }
 
@@ -114,7 +116,10 @@ test "a number after a dash ends a range, unless it begins a remark" {
   expect parse_line("alert 10.0.4.0 - 9 failed logins")?.span.size() == 1
 }
 
-expect parse_line("allow 10.0.4.0/32 to 203.0.113.7")?.name == "to 203.0.113.7"
+expect parse_line("allow 10.0.4.0/32 to 203.0.113.7") fails :second_range
+expect parse_line("allow 10.0.4.0/32 - 9")?.name == "- 9"
+expect parse_line("alert 10.0.0.5 to 8.8.8.8") fails :split_range
+expect parse_line("alert 10.0.0.5/32 to 8.8.8.8")?.span.size() == 1
 
 test "any range reads back" (a: u32, b: u32) {
   (first, last) = (min(a, b), max(a, b))
