@@ -115,6 +115,31 @@ test "brackets, comments and remarks may hold an address" with scenarios {
   })
 }
 
+test "numbered buildings are territories of their own" with scenarios {
+  input = """
+    zone 10.0.0.0/24 Building #1
+    zone 10.0.1.0/24 Building #2 # leased
+    zone 10.0.2.0/24 Building #2#old
+    """
+  with_tool(() => {
+    expect run_command("-o map --zoom 0", input: input).stdout.lines().has("territories  2")
+  })
+}
+
+test "any other # starts a comment" with scenarios {
+  input = """
+    #1 of 2 files
+    allow 10.0.0.0/25 #4711
+    zone 10.0.1.0/24 Lab #old
+    zone 10.0.2.0/24 Lab# new
+    zone 10.0.3.0/24 Lab # 2
+    """
+  with_tool(() => {
+    expect run_command("-o map --zoom 0", input: input).stdout.lines()[1..4]
+      == ["ranges       4 (0 outside the view)", "territories  1", "open         128"]
+  })
+}
+
 test "a folder that's in use is left alone" with scenarios {
   with_tool(() => {
     write_file("map/overview.png", "mine")
