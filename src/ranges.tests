@@ -121,6 +121,23 @@ expect parse_line("allow 10.0.4.0/32 - 9")?.name == "- 9"
 expect parse_line("alert 10.0.0.5 to 8.8.8.8") fails :split_range
 expect parse_line("alert 10.0.0.5/32 to 8.8.8.8")?.span.size() == 1
 
+test "a name reads back whole, whatever comment follows it" (picks: List<u8>, kind: Kind) {
+  pieces = [" #1", "#2", " #03b", " east", "\t#9", " é", " 7"]
+  name = "B" + picks.map(pick => pieces[pick % 7]).join("")
+  comment = each("", "#", " #", "#old", " # 2", "##1", " #-1", " #٣", " # was #1 at 10.0.9.0/24")
+  expect parse_line("{kind} 10.0.4.0/24 {name}{comment}")
+    == Range { kind, span: network, name: if kind is :alert { none } else { name } }
+}
+
+test "outside a name, a # starts a comment even before a digit" (kind: Kind) {
+  bare = each("", "{kind} 10.0.4.0/24", "{kind} 10.0.4.7", "alert 10.0.4.7 case")
+  expect parse_line("{bare}{each("#4711", " #1 Lab", "\t#2 10.0.9.0/24")}") == parse_line(bare)
+}
+
+// A number doesn't hide what follows it, or let the rest of a range pass for a remark.
+expect parse_line("zone 10.0.4.0/24 Building #1 10.0.5.0/24") fails :second_range
+expect parse_line("alert 10.0.4.0 - 9 #1") fails :split_range
+
 test "any range reads back" (a: u32, b: u32) {
   (first, last) = (min(a, b), max(a, b))
   expect parse_span("{addr.Addr.v4(first)}-{addr.Addr.v4(last)}")
