@@ -6,8 +6,6 @@
   catch-all `deny` therefore hatches every `allow` inside it. Zones that overlap aren't a conflict.
 - **Is IPv6 wanted?** The spec doesn't say. Only IPv4 is mapped, and an IPv6 line is refused rather
   than skipped.
-- **Can a name hold `#`?** It starts a comment anywhere, so `Building #1` and `Building #2` are one
-  territory, `Building`. It could start one only when a space follows.
 - **Are labels wanted in other alphabets?** The font is ASCII, so a Russian name is all boxes.
 - **Does the page have to work by keyboard?** Its buttons zoom, but only a pointer can pan or name
   an address.

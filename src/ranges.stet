@@ -37,7 +37,8 @@ const other_breaks: List<Text> = ["\r", "\u{b}", "\u{c}", "\u{85}", "\u{2028}", 
 pub fn parse_line(line: [u8]) -> Range? fails Problem {
   text = line.trim()
   if other_breaks.any(other => text.contains(other)) { fail :line_break }
-  (first_word, after_kind) = cut_word(text.cut('#').0.trim())
+  head = text.cut('#').0.trim_end()  // Only a name can go on past a #.
+  (first_word, after_kind) = cut_word(head)
   if first_word.is_empty() { return none }
   kind = Kind.from_name(first_word.utf8() else fail :bad_kind) else fail :bad_kind
   (range, rest) = cut_word(after_kind)
@@ -46,9 +47,20 @@ pub fn parse_line(line: [u8]) -> Range? fails Problem {
 
   // An alert is a mark and not a territory, so whatever follows it is only a remark.
   if kind is :alert or (rest.is_empty() and kind is not :zone) { return Range { kind, span } }
-  name = (if rest.is_empty() { range } else { rest }).utf8() else fail :not_utf8
+  written = if rest.is_empty() { range } else { cut_name(text[head.size - rest.size..]) }
+  name = written.utf8() else fail :not_utf8
   if not rest.is_empty() and has_address_word(name) { fail :second_range }
   Range { kind, span, name }
+}
+
+// Returns the name that the text begins with. It ends at the first # that has no digit after it.
+fn cut_name(text: [u8]) -> [u8] {
+  var end = text.find_or_end('#')
+  while text.get(end + 1) is some(next) and next.is_digit() {
+    end += 1 + text[end + 1..].find_or_end('#')
+  }
+
+  text[..end].trim_end()
 }
 
 // Such a word may be a second range, or what's left of a line that ran into this one. A no-break
