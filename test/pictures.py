@@ -170,6 +170,35 @@ def a_wrapped_label_is_whole_and_inside_at_every_zoom():
     assert ink_in("label/overview.png", 1024) == inks[2]
 
 
+def cost_of(folder, text, *options):
+    """The seconds that a run computes for, which other load hardly changes, and its peak in MB."""
+    with open("input", "w", encoding="utf-8") as file:
+        file.write(text)
+    command = [os.environ["PROGRAM"], "input", "-o", folder, *options]
+    _, status, usage = os.wait4(subprocess.Popen(command, stdout=subprocess.DEVNULL).pid, 0)
+    assert status == 0
+    return usage.ru_utime, usage.ru_maxrss / 1024
+
+
+def check_cost(folder, line, name, *options):
+    """Compares a name with a short one. It leaves room for drawing letters on every tile."""
+    usual_seconds, usual_memory = cost_of(f"{folder}-short", f"{line} word", *options)
+    seconds, memory = cost_of(folder, f"{line} {name}", *options)
+    assert seconds < 10 * usual_seconds + 1, (folder, seconds, usual_seconds)
+    assert memory < usual_memory + 20 + 10 * len(name) / 2**20, (folder, memory, usual_memory)
+
+
+def ink_at_zoom(folder, zoom):
+    tiles = map(read_png.__wrapped__, glob.glob(f"{folder}/tiles/{zoom}/*/*.png"))
+    return sum(rows.count(palette.index(bytes.fromhex(INK)) // 3) for _, rows, palette in tiles)
+
+
+def a_huge_name_is_cheap_and_whole():
+    check_cost("huge", "zone 10.0.0.0/8", "word " * 180_000)
+    dots = ink_at_zoom("huge-short", 0) // 3**2
+    assert [ink_at_zoom("huge", zoom) for zoom in range(6)] == [0] * 5 + [180_000 * dots]
+
+
 def check_rows(folder, allowed, alerts):
     """Checks a sample of the rows, for a map of all of IPv4 whose allowed ranges are in order."""
     starts = [a for a, _ in allowed]
@@ -205,6 +234,7 @@ def a_million_ranges_add_up():
 
 
 random.seed(1)
+a_huge_name_is_cheap_and_whole()  # This is first, since a child's peak includes the script's own.
 lone_alerts_show_at_every_zoom()
 every_address_has_its_color()
 lone_conflicts_can_be_seen()
