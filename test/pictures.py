@@ -199,6 +199,19 @@ def a_huge_name_is_cheap_and_whole():
     assert [ink_at_zoom("huge", zoom) for zoom in range(6)] == [0] * 5 + [180_000 * dots]
 
 
+def no_shape_of_name_is_costly():
+    ragged = "zone 10.0.0.1-10.170.170.170"  # This has several rooms to try.
+    for folder, line, name, *options in [
+        ("too-many-words", ragged, "a " * 10_000_000),
+        ("one-word", ragged, "w" * 20_000_000),
+        ("mostly-blank", ragged, "a" + " " * 20_000_000 + "b"),
+        ("numbered", ragged, "B" + " #1" * 5_000_000),
+        ("boxes", "zone 10.0.0.0/8", "é " * 400_000),
+        ("long-lines", "zone 10.0.0.0/8", "word " * 180_000, "--zoom", "6"),
+    ]:
+        check_cost(folder, line, name, *options)
+
+
 def check_rows(folder, allowed, alerts):
     """Checks a sample of the rows, for a map of all of IPv4 whose allowed ranges are in order."""
     starts = [a for a, _ in allowed]
@@ -234,7 +247,9 @@ def a_million_ranges_add_up():
 
 
 random.seed(1)
-a_huge_name_is_cheap_and_whole()  # This is first, since a child's peak includes the script's own.
+# These come first, since a child's peak memory includes the script's own.
+a_huge_name_is_cheap_and_whole()
+no_shape_of_name_is_costly()
 lone_alerts_show_at_every_zoom()
 every_address_has_its_color()
 lone_conflicts_can_be_seen()
