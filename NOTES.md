@@ -51,6 +51,8 @@
   of its own until a deeper zoom.
 - A territory has at most one label at each zoom. Names wrap between words and are never shortened.
   The search for room starts from its six largest squares, so it can miss a place that would fit.
+- A name has no limit on its length, and a huge one costs little more than reading it, and drawing
+  it where it fits.
 - Labels draw a box for each character that isn't printable ASCII. The page shows the real name.
 - The count of territories is the count of names in the view, even one whose addresses all belong to
   other territories.

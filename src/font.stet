@@ -48,25 +48,29 @@ pub fn Lettering.height(self) -> Int { (@lines.size * line_height - 1) * @size }
 
 fn line_width(line: Str) -> Int { line.char_count() * advance - 1 }
 
-// Returns the dots to fill, for lettering whose top left corner is here.
-pub fn Lettering.dots(self, left: Int, top: Int) -> List<Rect> {
-  claim if @size > 0 {
-    every dot in result {
-      left <= dot.left
-        and dot.right <= left + @width()
-        and top <= dot.top
-        and dot.bottom <= top + @height()
-    }
+// The rectangle that the lettering fills, if its top left corner is here.
+pub fn Lettering.frame(self, left: Int, top: Int) -> Rect {
+  Rect.at(left, top, @width(), @height())
+}
+
+// Returns the dots to fill, for lettering in this frame. It skips the characters that are wholly
+// outside the window, since a label may lie across thousands of tiles.
+pub fn Lettering.dots(self, frame: Rect, window: Rect) -> List<Rect> {
+  claim if @size > 0 and @width() <= frame.width() and @height() <= frame.height() {
+    every dot in result { frame.holds(dot) }
   }
 
   var found = List<Rect>()
   for row, line in @lines {
-    line_left = left + (@width() - line_width(line) * @size) / 2
+    top = frame.top + row * line_height * @size
+    if top >= window.bottom or top + glyph_height * @size <= window.top { continue }
+    line_left = frame.left + (frame.width() - line_width(line) * @size) / 2
     for column, character in line.char_list() {
+      left = line_left + column * advance * @size
+      if left >= window.right or left + glyph_width * @size <= window.left { continue }
       glyph = if character is ' '..='~' { Int(character) - 32 } else { glyphs.size - 1 }
       for (x, y) in glyphs[glyph] {
-        (across, down) = (column * advance + x, row * line_height + y)
-        found.push(Rect.at(line_left + across * @size, top + down * @size, @size, @size))
+        found.push(Rect.at(left + x * @size, top + y * @size, @size, @size))
       }
     }
   }
@@ -74,20 +78,32 @@ pub fn Lettering.dots(self, left: Int, top: Int) -> List<Rect> {
   found
 }
 
+// The characters that have to be drawn, however the text is wrapped.
+pub fn letter_count(text: Str) -> Int {
+  text.char_count() - text.bytes.count(byte => byte.is_space())
+}
+
+// No lettering of this size that fits in the space has more characters than this.
+pub fn capacity(space: Rect, size: Int) -> Int {
+  ((space.width() / size + 1) / advance) * ((space.height() / size + 1) / line_height)
+}
+
 // Breaks the text between words, so that its lines are at most `width` pixels wide. A word that's
 // wider than that gets a line of its own.
 pub fn wrap(text: Str, size: Int, width: Int) -> Lettering {
   claim result.size == size and spells(result, text)
 
-  var lines = List<Text>()
+  var lines = List<Text>(), used = 0  // the last line's width, in dots
   for word in text.words() {
     invariant spaced(lines) + _rest.remaining().flat_map(rest => rest + " ")
       == text.word_list().flat_map(rest => rest + " ")
 
-    if edit lines.last() is some(line) and line_width("{line} {word}") * size <= width {
+    used += (1 + word.char_count()) * advance
+    if edit lines.last() is some(line) and used * size <= width {
       line.add(" {word}")
     } else {
       lines.push(word)
+      used = line_width(word)
     }
   }
 

@@ -6,11 +6,27 @@ expect wrap("Guest wifi east", 2, 10).lines == ["Guest", "wifi", "east"]
 expect wrap("Zürich", 2, 100).width() == 70
 
 test "a hyphen is a bar of five dots" {
-  expect wrap("-", 2, 100).dots(10, 20) == List.filled_by(5, i => Rect.at(10 + 2 * i, 26, 2, 2))
+  frame = Rect.at(10, 20, 10, 18)
+  expect wrap("-", 2, 100).dots(frame, frame)
+    == List.filled_by(5, i => Rect.at(10 + 2 * i, 26, 2, 2))
 }
 
 test "every dot is inside the lettering's width and height" (text: Text, width: u8) {
   lettering = wrap(text, each(1..=3), Int(width))
   frame = Rect.at(7, -3, lettering.width(), lettering.height())
-  expect lettering.dots(7, -3).all(dot => frame.holds(dot))
+  expect lettering.dots(frame, frame.grown(1000)).all(dot => frame.holds(dot))
+}
+
+test "a window gets all the dots that it shows" (text: Text, width: u8, at: [u8; 4]) {
+  lettering = wrap(text, each(1..=3), Int(width))
+  frame = lettering.frame(7, -3)
+  window = Rect.at(at[0], at[1], at[2], at[3])
+  expect lettering.dots(frame, window).filter_map(dot => dot.overlap(window))
+    == lettering.dots(frame, frame).filter_map(dot => dot.overlap(window))
+}
+
+test "lettering that just fits a space is within its capacity" (text: Text, width: u8) {
+  if text.is_blank() { return }
+  lettering = wrap(text, each(1..=3), Int(width))
+  expect letter_count(text) <= capacity(lettering.frame(0, 0), lettering.size)
 }

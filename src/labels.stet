@@ -13,7 +13,8 @@ import ./squares { Span, Square }
 pub data Territory { name: Text, rooms: List<Rect> }
 
 // All that a label draws is inside `plate`, which is a dot larger than its lettering all round.
-pub data Label { lettering: Lettering, plate: Rect }
+// The tiles that it touches share one copy of the lettering.
+pub data Label { lettering: Frozen<Lettering>, plate: Rect }
 
 pub spec fn Label.holds_its_lettering(self) -> Bool {
   @lettering.size > 0
@@ -78,14 +79,16 @@ fn place(territory: Territory, flattened: Layers, scale: Scale) -> Label? {
 
   claim if result is some(label) { spells(label.lettering, territory.name) }
 
+  letters = font.letter_count(territory.name)
   for size in reverse 1..=largest_size {
     for room in territory.rooms {
       // The outermost pixels are left for the border. Large lettering also needs space around it.
       space = scale.pixels(room).grown(if size == 1 { -1 } else { -4 * size })
+      if letters > font.capacity(space, size) { continue }  // This saves wrapping a huge name.
       lettering = fit(territory.name, size, space) else continue
       plate = clearest_plate(plates(lettering, space), flattened, scale)
       prove is_clear_of_the_walls(plate, room, scale)
-      return Label { lettering, plate }
+      return Label { lettering: Frozen.of(lettering), plate }
     }
   }
 

@@ -74,7 +74,11 @@ fn checked_labels(all: [Range], scale: Scale) -> Map<Text, List<Text>> {
     }
 
     // No word and no dot is left out.
-    dots = territory.name.words().list().sum(word => font.wrap(word, 1, 0).dots(0, 0).size)
+    dots = territory.name.words().list().sum(word => {
+      alone = font.wrap(word, 1, 0)
+      alone.dots(alone.frame(0, 0), alone.frame(0, 0)).size
+    })
+
     expect canvas.values.count(pixel => pixel == palette.ink) == dots * label.lettering.size.pow(2)
     expect label.lettering.lines.join(" ") == territory.name.words().list().join(" ")
     found[territory.name] = label.lettering.lines

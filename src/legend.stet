@@ -45,7 +45,7 @@ pub fn draw(view: Square, width: Int) -> Canvas {
   }
 
   title = Lettering { lines: ["{view}"], size: 2 }
-  picture.write(edit canvas, title, width - margin - title.width(), margin)
+  picture.write(edit canvas, title, title.frame(width - margin - title.width(), margin))
   canvas
 }
 
@@ -63,7 +63,7 @@ fn draw_swatch(edit canvas: Canvas, swatch: Rect, around: u8, middle: u8) {
 // Returns where the next item starts.
 fn caption(edit canvas: Canvas, text: Str, left: Int, top: Int) -> Int {
   lettering = Lettering { lines: [text], size: 2 }
-  picture.write(edit canvas, lettering, left, top)
+  picture.write(edit canvas, lettering, lettering.frame(left, top))
   left + lettering.width() + 2 * margin
 }
 

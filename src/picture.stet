@@ -116,24 +116,19 @@ fn draw_label(edit canvas: Canvas, label: Label) {
     }
   })
 
-  inside = label.plate.grown(-label.lettering.size)
-  write(edit canvas, label.lettering, inside.left, inside.top)
+  write(edit canvas, label.lettering.value, label.plate.grown(-label.lettering.size))
 }
 
-pub fn write(edit canvas: Canvas, lettering: Lettering, left: Int, top: Int) {
+pub fn write(edit canvas: Canvas, lettering: Lettering, frame: Rect) {
   claim canvas.window == (old canvas).window
   claim if is_below(old canvas, palette.mark_ring) { is_below(canvas, palette.mark_ring) }
-  claim every frame: Rect {
-    if lettering.size > 0
-        and frame.left <= left
-        and frame.top <= top
-        and left + lettering.width() <= frame.right
-        and top + lettering.height() <= frame.bottom {
-      is_same_outside(canvas, old canvas, frame)
-    }
+  claim if lettering.size > 0
+      and lettering.width() <= frame.width()
+      and lettering.height() <= frame.height() {
+    is_same_outside(canvas, old canvas, frame)
   }
 
-  for dot in lettering.dots(left, top) { canvas.fill(dot, palette.ink) }
+  for dot in lettering.dots(frame, canvas.window) { canvas.fill(dot, palette.ink) }
 }
 
 spec fn is_same_outside(canvas: Canvas, before: Canvas, rect: Rect) -> Bool {

@@ -175,9 +175,9 @@ fn is_plain_ground(color: u8) -> Bool {
 }
 
 // A label that's placed by hand, since the search would move it off mixed ground.
-const wide_label = Label {
-  lettering: Lettering { lines: ["####", "HHHH"], size: 1 },
-  plate: Rect.at(3, 5, 25, 21),
+fn wide_label() -> Label {
+  lettering = Frozen.of(Lettering { lines: ["####", "HHHH"], size: 1 })
+  Label { lettering, plate: Rect.at(3, 5, 25, 21) }
 }
 
 test "a label gives way to the edge of every open area, and to no other plain ground" (
@@ -186,12 +186,13 @@ test "a label gives way to the edge of every open area, and to no other plain gr
   scale = Scale { view: scene.view(), bits: 5 }
   all = scene.ranges().map(range => Range { ..range, name: none })
   flattened = Layers(all, scale.view.span())
+  label = wide_label()
   bare = draw(flattened, [], scale, scale.bounds())
-  labeled = draw(flattened, [wide_label], scale, scale.bounds())
+  labeled = draw(flattened, [label], scale, scale.bounds())
 
   is_open = List.filled_by(32 * 32, i => is_open_in_model(all, scale, i % 32, i / 32))
-  for y in wide_label.plate.top..wide_label.plate.bottom {
-    for x in wide_label.plate.left..wide_label.plate.right {
+  for y in label.plate.top..label.plate.bottom {
+    for x in label.plate.left..label.plate.right {
       i = 32 * y + x
       near = [-33, -32, -31, -1, 0, 1, 31, 32, 33].map(step => i + step)
       if is_open[i] and near.any(at => not is_open[at]) {
@@ -224,7 +225,7 @@ test "the edge of any open area is plain to see, unless a mark or a conflict is 
 ) {
   scale = Scale { view: scene.view(), bits: 5 }
   all = scene.ranges()
-  canvas = draw(Layers(all, scale.view.span()), [wide_label], scale, scale.bounds())
+  canvas = draw(Layers(all, scale.view.span()), [wide_label()], scale, scale.bounds())
   spans = List.filled_by(32 * 32, i => model.addresses_at(scale, i % 32, i / 32))
   counts = spans.map(span => model.counts_by_piece(all, span))
   for i, color in canvas.values {
