@@ -170,22 +170,22 @@ def a_wrapped_label_is_whole_and_inside_at_every_zoom():
     assert ink_in("label/overview.png", 1024) == inks[2]
 
 
-def cost_of(folder, text, *options):
+def cost_of(folder, pieces, *options):
     """The seconds that a run computes for, which other load hardly changes, and its peak in MB."""
     with open("input", "w", encoding="utf-8") as file:
-        file.write(text)
+        file.writelines(pieces)
     command = [os.environ["PROGRAM"], "input", "-o", folder, *options]
     _, status, usage = os.wait4(subprocess.Popen(command, stdout=subprocess.DEVNULL).pid, 0)
     assert status == 0
     return usage.ru_utime, usage.ru_maxrss / 1024
 
 
-def check_cost(folder, line, name, *options):
-    """Compares a name with a short one. It leaves room for drawing letters on every tile."""
-    usual_seconds, usual_memory = cost_of(f"{folder}-short", f"{line} word", *options)
-    seconds, memory = cost_of(folder, f"{line} {name}", *options)
+def check_cost(folder, line, piece, times, *options):
+    """Compares a long name with a short one. It leaves room for drawing letters on every tile."""
+    usual_seconds, usual_memory = cost_of(f"{folder}-short", [line, " word"], *options)
+    seconds, memory = cost_of(folder, itertools.chain([line, " "], itertools.repeat(piece, times)), *options)
     assert seconds < 10 * usual_seconds + 1, (folder, seconds, usual_seconds)
-    assert memory < usual_memory + 20 + 10 * len(name) / 2**20, (folder, memory, usual_memory)
+    assert memory < usual_memory + 20 + 10 * len(piece) * times / 2**20, (folder, memory, usual_memory)
 
 
 def ink_at_zoom(folder, zoom):
@@ -194,22 +194,22 @@ def ink_at_zoom(folder, zoom):
 
 
 def a_huge_name_is_cheap_and_whole():
-    check_cost("huge", "zone 10.0.0.0/8", "word " * 180_000)
+    check_cost("huge", "zone 10.0.0.0/8", "word ", 180_000)
     dots = ink_at_zoom("huge-short", 0) // 3**2
     assert [ink_at_zoom("huge", zoom) for zoom in range(6)] == [0] * 5 + [180_000 * dots]
 
 
 def no_shape_of_name_is_costly():
     ragged = "zone 10.0.0.1-10.170.170.170"  # This has several rooms to try.
-    for folder, line, name, *options in [
-        ("too-many-words", ragged, "a " * 10_000_000),
-        ("one-word", ragged, "w" * 20_000_000),
-        ("mostly-blank", ragged, "a" + " " * 20_000_000 + "b"),
-        ("numbered", ragged, "B" + " #1" * 5_000_000),
-        ("boxes", "zone 10.0.0.0/8", "é " * 400_000),
-        ("long-lines", "zone 10.0.0.0/8", "word " * 180_000, "--zoom", "6"),
+    for folder, line, piece, times, *options in [
+        ("too-many-words", ragged, "a ", 10_000_000),
+        ("one-word", ragged, "w", 20_000_000),
+        ("mostly-blank", ragged, "a" + " " * 1_000_000, 20),
+        ("numbered", ragged, "B#1 ", 5_000_000),
+        ("boxes", "zone 10.0.0.0/8", "é ", 400_000),
+        ("long-lines", "zone 10.0.0.0/8", "word ", 180_000, "--zoom", "6"),
     ]:
-        check_cost(folder, line, name, *options)
+        check_cost(folder, line, piece, times, *options)
 
 
 def check_rows(folder, allowed, alerts):
