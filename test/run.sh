@@ -42,3 +42,8 @@ expect_text err 'no such file or folder'
 
 expect_exit 0 "$PROGRAM" --help
 expect_text out usage
+
+# The totals are lost, but the map is finished.
+expect_exit 3 sh -c '"$PROGRAM" in -o full > /dev/full'
+expect_text err "territories: couldn't write to standard output"
+diff -r map full
