@@ -47,3 +47,18 @@ expect_text out usage
 expect_exit 3 sh -c '"$PROGRAM" in -o full > /dev/full'
 expect_text err "territories: couldn't write to standard output"
 diff -r map full
+
+# It's the same whatever is printed, and whether the output is full, closed or read-only.
+for arguments in --help 'in -o lost'; do
+  for redirection in '> /dev/full' '>&-' '1< in'; do
+    rm -rf lost
+    expect_exit 3 sh -c "\"\$PROGRAM\" $arguments $redirection"
+    expect_text err "territories: couldn't write to standard output"
+  done
+done
+
+# A reader that has gone, as after `| head`, ends the run quietly.
+mkfifo pipe
+expect_exit 141 sh -c '"$PROGRAM" in -o unread 3<> pipe > pipe 3<&-'
+test ! -s err
+diff -r map unread
