@@ -1,7 +1,7 @@
 // The command itself. It reads the arguments and the ranges, and reports how the run went.
 import cli
 import io
-import system
+import system { Stdout }
 import ./layers { Layers }
 import ./output
 import ./ranges { Range }
@@ -111,10 +111,8 @@ fn report_error(exit_code: u8, message: Str) -> u8 {
   io.report(exit_code, "territories: {system.unquoted_line(message)}")
 }
 
-fn main() -> u8 {
-  claim if result == 0 { run never failed }
-
-  options = cli.read<Options>("territories") catch e { return cli.report(e) }
+fn run_and_report() -> u8 {
+  options = cli.read<Options>("territories", prints_help: false) catch e { return cli.report(e) }
   run(options) catch failure {
     return match failure {
       :bad_input(message) => report_error(1, message)
@@ -124,4 +122,14 @@ fn main() -> u8 {
   }
 
   0
+}
+
+fn main() -> u8 {
+  claim if result == 0 { run never failed }
+
+  // Whatever was printed, the totals or the help, is only written here.
+  exit_code = run_and_report()
+  :failed(reason) = Stdout.flush() else return exit_code
+  lost = io.Error { path: "standard output", reason }
+  report_error(3, "couldn't write to {lost.unquoted()}")
 }
