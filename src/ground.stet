@@ -3,18 +3,20 @@ part of picture
 
 fn paint_ground(edit canvas: Canvas, patches: [Patch], scale: Scale) {
   proved require are_whole_pixels(patches, area(scale.pixel_level())) and are_apart(patches)
-  proved require is_below(canvas, palette.stripe)
+  proved require is_below(canvas, palette.first_open)
   claim canvas.window == (old canvas).window and is_below(canvas, palette.border_offset)
-  claim are_hatched(canvas, patches, scale)
+  claim are_painted(canvas, patches, scale)
 
   for done, patch in patches {
     // The patches so far are painted, and this one shares no pixel with them.
-    invariant are_hatched(canvas, patches[..done], scale)
+    invariant are_painted(canvas, patches[..done], scale)
 
     prove every address in patch.span.start..patch.span.end {
       counted(patches[..done], address, :conflict) == 0
+        and counted(patches[..done], address, :open) == 0
     } by {
       coverage.no_earlier_patch_counts(patches, done, address, :conflict)
+      coverage.no_earlier_patch_counts(patches, done, address, :open)
     }
 
     color = palette.ground(patch.counts, area(scale.pixel_level()))
@@ -69,9 +71,11 @@ pub fn outline_ground(edit canvas: Canvas, ground: Canvas) {
   claim if is_below(old canvas, palette.mark_ring) { is_below(canvas, palette.mark_ring) }
 
   claim are_edges_drawn(canvas, ground, canvas.window.bottom)
+  claim are_open_edges_drawn(canvas, ground, canvas.window.bottom)
 
   canvas.edit_rows(canvas.window, (left, y, edit row) => {
     invariant are_edges_drawn(canvas, ground, y)
+    invariant are_open_edges_drawn(canvas, ground, y)
 
     proof grid.rows_are_apart(canvas.window, y)
     outline_ground_in_row(
@@ -94,6 +98,18 @@ simd fn outline_ground_in_row(edit row: [u8], above: [u8], ground: [u8], below: 
           and min(ground[near], min(above[near], below[near])) < palette.stripe {
         color == palette.conflict_edge
       }
+    }
+  }
+
+  claim every x, color in row {
+    if ground[x + 1] >= palette.first_open
+        and [above, ground, below].any(
+          line => min(line[x], min(line[x + 1], line[x + 2])) < palette.first_open
+        )
+        and [above, ground, below].all(
+          line => max(line[x], max(line[x + 1], line[x + 2])) < palette.stripe
+        ) {
+      palette.opening_edge <= color < palette.conflict_edge
     }
   }
 
@@ -143,18 +159,78 @@ spec fn has_conflict(access: [Run<Counts>], scale: Scale, address: u32) -> Bool 
   count_in(access, pixel.start, pixel.end(), :conflict) > 0
 }
 
-spec fn is_hatched(ground: Canvas, x: Int, y: Int) -> Bool {
-  opaque
-  ground.value(x, y) is some(color) and color >= palette.stripe
+spec fn are_openings_outlined(canvas: Canvas, access: [Run<Counts>], scale: Scale) -> Bool {
+  every x in canvas.window.left..canvas.window.right {
+    every y in canvas.window.top..canvas.window.bottom {
+      if is_at_an_openings_edge(access, scale, x, y) {
+        canvas.value(x, y) is some(color)
+          and (palette.opening_edge <= color < palette.conflict_edge or color >= palette.mark_ring)
+      }
+    }
+  }
 }
 
-// Whether just the pixels that the patches give a conflict are hatched.
-spec fn are_hatched(canvas: Canvas, patches: [Patch], scale: Scale) -> Bool {
+// This leaves out the picture's outermost pixels, since some of those around them show no address.
+spec fn is_at_an_openings_edge(access: [Run<Counts>], scale: Scale, x: Int, y: Int) -> Bool {
+  opaque
+  should_look(access, scale, x, y, :open)
+    and (any near_x in x - 1..x + 2 {
+      any near_y in y - 1..y + 2 { should_look(access, scale, near_x, near_y, :shut) }
+    })
+    and every near_x in x - 1..x + 2 {
+      every near_y in y - 1..y + 2 {
+        should_look(access, scale, near_x, near_y, :open)
+          or should_look(access, scale, near_x, near_y, :shut)
+      }
+    }
+}
+
+// The kinds of ground that an outline runs between. `shut` is all that has nothing open.
+type Look = shut | open | hatched
+
+spec fn look_for(conflict: Int, open: Int) -> Look {
+  if conflict > 0 { :hatched } else if open > 0 { :open } else { :shut }
+}
+
+// How this address's pixel has to look.
+spec fn true_look(access: [Run<Counts>], scale: Scale, address: u32) -> Look {
+  pixel = Square.around(address, scale.pixel_level())
+  look_for(
+    count_in(access, pixel.start, pixel.end(), :conflict),
+    count_in(access, pixel.start, pixel.end(), :open),
+  )
+}
+
+spec fn should_look(access: [Run<Counts>], scale: Scale, x: Int, y: Int, look: Look) -> Bool {
+  opaque
+  any address: u32 {
+    scale.shows(x, y, address) and true_look(access, scale, address) == look
+  }
+}
+
+spec fn look_of(color: u8) -> Look {
+  if color >= palette.stripe {
+    :hatched
+  } else if color >= palette.first_open {
+    :open
+  } else {
+    :shut
+  }
+}
+
+spec fn look_at(ground: Canvas, x: Int, y: Int) -> Look {
+  opaque
+  if ground.value(x, y) is some(color) { look_of(color) } else { :shut }
+}
+
+// Whether each pixel looks as the patches' counts say.
+spec fn are_painted(canvas: Canvas, patches: [Patch], scale: Scale) -> Bool {
   every x in canvas.window.left..canvas.window.right {
     every y in canvas.window.top..canvas.window.bottom {
       every address: u32 {
         if scale.shows(x, y, address) {
-          is_hatched(canvas, x, y) == (counted(patches, address, :conflict) > 0)
+          look_at(canvas, x, y)
+            == look_for(counted(patches, address, :conflict), counted(patches, address, :open))
         }
       }
     }
@@ -173,12 +249,8 @@ spec fn is_painted(
     every y in canvas.window.top..canvas.window.bottom {
       every address: u32 {
         if scale.shows(x, y, address) {
-          is_hatched(canvas, x, y)
-            == if start <= address < end {
-              color >= palette.stripe
-            } else {
-              is_hatched(before, x, y)
-            }
+          look_at(canvas, x, y)
+            == if start <= address < end { look_of(color) } else { look_at(before, x, y) }
         }
       }
     }
@@ -188,8 +260,7 @@ spec fn is_painted(
 spec fn is_filled(canvas: Canvas, before: Canvas, rect: Rect, color: u8) -> Bool {
   every x in canvas.window.left..canvas.window.right {
     every y in canvas.window.top..canvas.window.bottom {
-      is_hatched(canvas, x, y)
-        == if rect.has(x, y) { color >= palette.stripe } else { is_hatched(before, x, y) }
+      look_at(canvas, x, y) == if rect.has(x, y) { look_of(color) } else { look_at(before, x, y) }
     }
   }
 }
@@ -200,10 +271,53 @@ spec fn are_edges_drawn(canvas: Canvas, ground: Canvas, bottom: Int) -> Bool {
     every y in canvas.window.top..bottom {
       every near_x in x - 1..x + 2 {
         every near_y in y - 1..y + 2 {
-          if is_hatched(ground, x, y) and not is_hatched(ground, near_x, near_y) {
+          if look_at(ground, x, y) == :hatched and look_at(ground, near_x, near_y) != :hatched {
             canvas.value(x, y) == palette.conflict_edge
           }
         }
+      }
+    }
+  }
+}
+
+// The same for each open pixel that touches shut ground, and no hatched ground.
+spec fn are_open_edges_drawn(canvas: Canvas, ground: Canvas, bottom: Int) -> Bool {
+  every x in canvas.window.left..canvas.window.right {
+    every y in canvas.window.top..bottom {
+      if look_at(ground, x, y) == :open
+          and touches(ground, x, y, :shut)
+          and not touches(ground, x, y, :hatched) {
+        canvas.value(x, y) is some(color) and palette.opening_edge <= color < palette.conflict_edge
+      }
+    }
+  }
+}
+
+spec fn touches(ground: Canvas, x: Int, y: Int, look: Look) -> Bool {
+  [y - 1, y, y + 1].any(
+    near_y => [x - 1, x, x + 1].any(near_x => look_at(ground, near_x, near_y) == look)
+  )
+}
+
+proof fn drawn_edges_are_true(canvas: Canvas, ground: Canvas, access: [Run<Counts>], scale: Scale) {
+  require ground.window == canvas.window.grown(1)
+  require are_open_edges_drawn(canvas, ground, canvas.window.bottom)
+  require every x in ground.window.left..ground.window.right {
+    every y in ground.window.top..ground.window.bottom {
+      every address: u32 {
+        if scale.shows(x, y, address) { look_at(ground, x, y) == true_look(access, scale, address) }
+      }
+    }
+  }
+
+  claim are_openings_outlined(canvas, access, scale)
+
+  prove every x in canvas.window.left..canvas.window.right {
+    every y in canvas.window.top..canvas.window.bottom {
+      if is_at_an_openings_edge(access, scale, x, y) {
+        look_at(ground, x, y) == :open
+          and touches(ground, x, y, :shut)
+          and not touches(ground, x, y, :hatched)
       }
     }
   }

@@ -37,7 +37,7 @@ fn mark_span(edit canvas: Canvas, span: Span, scale: Scale, color: u8) {
 }
 
 pub fn mark(edit canvas: Canvas, flagged: Rect, color: u8) {
-  proved require color < palette.colors.size
+  proved require palette.mark_ring <= color < palette.colors.size
   claim is_raised(canvas, old canvas) and is_at_least(canvas, flagged.grown(1), color)
 
   raise(edit canvas, flagged.grown(palette.ring_reach), palette.mark_ring)
@@ -45,7 +45,7 @@ pub fn mark(edit canvas: Canvas, flagged: Rect, color: u8) {
 }
 
 fn raise(edit canvas: Canvas, rect: Rect, color: u8) {
-  proved require color < palette.colors.size
+  proved require palette.mark_ring <= color < palette.colors.size
   claim is_raised(canvas, old canvas) and is_at_least(canvas, rect, color)
 
   canvas.edit_rows(rect, (_, y, edit row) => {
@@ -81,12 +81,13 @@ spec fn is_marked(canvas: Canvas, start: Int, end: Int, scale: Scale) -> Bool {
   }
 }
 
-// Whether each pixel has the color that it had, or a higher one from the palette.
+// Whether each pixel has the color that it had, or a higher one that's a mark's.
 spec fn is_raised(canvas: Canvas, before: Canvas) -> Bool {
   canvas.window == before.window
     and canvas.values.size == before.values.size
     and every i, color in canvas.values {
-      color == before.values[i] or before.values[i] < color < palette.colors.size
+      color == before.values[i]
+        or (before.values[i] < color and palette.mark_ring <= color < palette.colors.size)
     }
 }
 

@@ -57,6 +57,9 @@ pub fn ground(counts: Counts, capacity: Int) -> u8 {
   // One address in conflict is enough, and nothing else is hatched.
   claim (result == stripe) == (counts.conflict > 0)
 
+  // Otherwise one open address is enough for an open shade, and nothing else gets one.
+  claim (first_open <= result < stripe) == (counts.open > 0 and counts.conflict <= 0)
+
   claim result <= stripe
 
   // No range is too small to show.

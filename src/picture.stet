@@ -27,6 +27,10 @@ pub fn draw(flattened: Layers, labels: [Label], scale: Scale, window: Rect) -> C
   // Where a pixel with a conflict touches one without, it has the outline's color or a mark's.
   claim are_outlined(result, flattened.access, scale)
 
+  // Where an open pixel touches one with nothing open, and none with a conflict, it has the color
+  // of an opening's outline or a mark's.
+  claim are_openings_outlined(result, flattened.access, scale)
+
   patches = coverage.in_window(flattened.access, scale, window.grown(margin))
   var ground = Grid(window.grown(1), palette.nothing)
   paint_ground(edit ground, patches, scale)
@@ -36,7 +40,7 @@ pub fn draw(flattened: Layers, labels: [Label], scale: Scale, window: Rect) -> C
       every address: u32 {
         if scale.shows(x, y, address) {
           scale.is_in_window(window.grown(margin), address)
-            and is_hatched(ground, x, y) == has_conflict(flattened.access, scale, address)
+            and look_at(ground, x, y) == true_look(flattened.access, scale, address)
         }
       }
     }
@@ -47,6 +51,7 @@ pub fn draw(flattened: Layers, labels: [Label], scale: Scale, window: Rect) -> C
   for label in labels { draw_label(edit canvas, label) }
   outline_ground(edit canvas, ground)
   prove are_outlined(canvas, flattened.access, scale)
+  proof drawn_edges_are_true(canvas, ground, flattened.access, scale)
   mark_alerts(edit canvas, flattened, scale)  // This comes last, so that nothing covers a mark.
   canvas
 }
