@@ -1,14 +1,7 @@
 # Notes
 
 ## Open questions
-- **What is a conflict?** Here it's an address that is both allowed and denied. Firewalls settle
-  that in different ways (first rule, last rule, narrowest rule), so the map picks no winner. A
-  catch-all `deny` therefore hatches every `allow` inside it. Zones that overlap aren't a conflict.
-- **Is IPv6 wanted?** The spec doesn't say. Only IPv4 is mapped, and an IPv6 line is refused rather
-  than skipped.
-- **Are labels wanted in other alphabets?** The font is ASCII, so a Russian name is all boxes.
-- **Does the page have to work by keyboard?** Its buttons zoom, but only a pointer can pan or name
-  an address.
+None.
 
 ## Rules that must always hold
 1. Every address has one place on the map, and consecutive addresses are side by side.
@@ -53,7 +46,6 @@
   The search for room starts from its six largest squares, so it can miss a place that would fit.
 - A name has no limit on its length, and a huge one costs little more than reading it, and drawing
   it where it fits.
-- Labels draw a box for each character that isn't printable ASCII. The page shows the real name.
 - The count of territories is the count of names in the view, even one whose addresses all belong to
   other territories.
 - A run that fails or is killed while writing leaves its partial folder, with no index.html.
