@@ -34,6 +34,29 @@ test "the summary adds up the ranges of all the files" with scenarios {
   })
 }
 
+test "one open host is in the totals, even under a mark or in a /8" with scenarios {
+  flagged = """
+    zone 10.0.0.0/24 Lab
+    deny 10.0.0.0-10.0.0.4
+    allow 10.0.0.5
+    deny 10.0.0.6-10.0.0.255
+    alert 10.0.0.5
+    alert 10.0.0.5 again
+    """
+  lone = "deny 10.0.0.0-10.77.3.8\nallow 10.77.3.9\ndeny 10.77.3.10-10.255.255.255\n"
+  (input, blocked, alerts) = each((flagged, "255", 2), (lone, "16,777,215", 0))
+  totals = """
+    open         1
+    blocked      {blocked}
+    conflict     0
+    no rule      0
+    alerts       {alerts}
+    """
+  with_tool(() => {
+    expect run_command("-o map --zoom 0", input: input).stdout.lines()[3..8].join("\n") == totals
+  })
+}
+
 test "a view is widened to a square, and leaves out the rest" with scenarios {
   with_tool(() => {
     lines =
