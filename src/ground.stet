@@ -16,7 +16,6 @@ fn paint_ground(edit canvas: Canvas, patches: [Patch], scale: Scale) {
         and counted(patches[..done], address, :open) == 0
     } by {
       coverage.no_earlier_patch_counts(patches, done, address, :conflict)
-      coverage.no_earlier_patch_counts(patches, done, address, :open)
     }
 
     color = palette.ground(patch.counts, area(scale.pixel_level()))
