@@ -37,15 +37,15 @@ None.
   borders leave a pixel of bare ground around that outline, which can cut into a letter.
 - An open pixel is in its area's outline if any of the eight around it has no open address, or is
   outside the picture. That outline takes the place of a border, and can cut into a letter. The bare
-  pixel around a conflict's outline stays bare, even if it's open.
+  pixel around a conflict's outline stays bare, even if it's open. Inside an open area's outline, the
+  ground keeps its shade, and a label may lie over it.
 - A mark spreads two pixels past its flagged addresses. It hides the ground under it.
 - A label tries five places, and prefers one with no marks or mixed ground.
 - Only pixels that are wholly in a territory are outlined, so one smaller than a pixel has no border
   of its own until a deeper zoom.
 - A territory has at most one label at each zoom. Names wrap between words and are never shortened.
   The search for room starts from its six largest squares, so it can miss a place that would fit.
-- A name has no limit on its length, and a huge one costs little more than reading it, and drawing
-  it where it fits.
+- A name has no limit on its length. A huge one still gets a label at each zoom where it all fits.
 - The count of territories is the count of names in the view, even one whose addresses all belong to
   other territories.
 - A run that fails or is killed while writing leaves its partial folder, with no index.html.
