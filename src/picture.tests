@@ -70,7 +70,8 @@ fn plain_picture(samples: [Sample], scale: Scale) -> List<u8> {
       return if counts[i].conflict > 0 { palette.conflict_edge } else { ground }
     }
 
-    if counts[i].open > 0 and count_near(counts, side, x, y, near => near.open > 0) < 9 {
+    is_open = counts[i].open > 0 and counts[i].conflict == 0
+    if is_open and count_near(counts, side, x, y, near => near.open > 0) < 9 {
       return palette.opening_edge + u8(3 * counts[i].open / spans[i].size())
     }
 
@@ -82,6 +83,17 @@ test "the picture is the plain one" (samples: List<Sample>, bits: SmallBits) {
   scale = Scale { view, bits }
   flattened = Layers(model.ranges_of(samples), view.span())
   expect draw(flattened, [], scale, scale.bounds()).values == plain_picture(samples, scale)
+}
+
+test "a pixel inside the hatch stays hatched, even if it has an open address too" {
+  samples = [(Kind.allow, 0, 56), (Kind.deny, 0, 4), (Kind.deny, 9, 56)].map(((kind, a, b)) => {
+    Sample { kind, a, b, name: none }
+  })
+
+  scale = Scale { view, bits: 3 }
+  canvas = draw(Layers(model.ranges_of(samples), view.span()), [], scale, scale.bounds())
+  expect canvas.at(1, 1) == palette.stripe
+  expect canvas.values == plain_picture(samples, scale)
 }
 
 test "any window matches the whole picture" (samples: List<Sample>, bits: SmallBits, at: [u8; 4]) {
