@@ -10,8 +10,9 @@ None.
 3. Even a single flagged address leaves a visible mark, at every zoom, and nothing covers it.
 4. A label is drawn only if it fits wholly inside its own territory, and it never hides a gap in the
    firewall.
-5. An address that is both allowed and denied is hatched, and is never shown as simply blocked. Even
-   one pixel of conflict can be seen, and no label or border hides it. Only an alert's mark can.
+5. Without `--first-match`, an address that is both allowed and denied is hatched, and is never shown
+   as simply blocked. Even one pixel of conflict can be seen, and no label or border hides it. Only
+   an alert's mark can.
 6. A map never misleads by being partial: a bad line stops the run, and a run never overwrites my
    files or mixes its pictures with another's.
 7. The counts under the pointer are exactly those of the addresses that it names, whatever is drawn
@@ -19,6 +20,10 @@ None.
 8. Even a single open address can be seen at every zoom, unless a mark or a conflict is on it or
    beside it.
 9. On a zone, allow or deny line, a second range that stands as its own word never passes for a name.
+10. With `--first-match`, every address that a rule covers is decided by exactly one line, the first.
+    So the allow rows of rules.csv add up to `open`, and the deny rows to `blocked`.
+11. A line is called dead exactly when it decides no address anywhere. Deleting every dead line
+    leaves the same addresses open and blocked.
 
 ## Other rules
 - A `zone` with no name is named after its range. An `allow` or `deny` with no name only adds color,
@@ -48,4 +53,10 @@ None.
 - A name has no limit on its length. A huge one still gets a label at each zoom where it all fits.
 - The count of territories is the count of names in the view, even one whose addresses all belong to
   other territories.
+- With `--first-match`, only a single `allow` or `deny` line of all of IPv4 is left out of the default
+  view. A `zone` or an `alert` of all of IPv4 still widens it, and so do two rules of half each.
+- With `--first-match`, the legend says "first match" once, and has neither conflict entry.
+- A control character in a file's name is escaped in the totals and under the pointer, as it is in an
+  error message. rules.csv has the name as it was given, and its rows end with LF.
+- rules.csv is as much a part of a finished map as any picture. With no rules, it has just its header.
 - A run that fails or is killed while writing leaves its partial folder, with no index.html.
