@@ -1,6 +1,6 @@
 // Flattens ranges that overlap into layers. A layer is a sorted list of runs that don't overlap,
 // so the part that a picture needs can be found by binary search.
-import ./ranges { Kind, Range }
+import ./ranges { Kind, Policy, Range }
 import ./squares { Position, Span, address_count }
 
 // A stretch of addresses that all have the same value.
@@ -74,9 +74,17 @@ pub spec fn count_at(runs: [Run<Counts>], address: Int, column: Column) -> Int {
 }
 
 // What an address counts for, straight from the lines of input.
-pub spec fn true_count(all: [Range], address: Int, column: Column) -> Int {
-  is_allowed = covering(all, :allow, address) > 0
-  is_denied = covering(all, :deny, address) > 0
+pub spec fn true_count(all: [Range], policy: Policy, address: Int, column: Column) -> Int {
+  is_allowed = match policy {
+    :all_matches => covering(all, :allow, address) > 0
+    :first_match => decision(all, address) == Kind.allow
+  }
+
+  is_denied = match policy {
+    :all_matches => covering(all, :deny, address) > 0
+    :first_match => decision(all, address) == Kind.deny
+  }
+
   match column {
     :open => Int(is_allowed and not is_denied)
     :blocked => Int(is_denied and not is_allowed)
@@ -88,6 +96,28 @@ pub spec fn true_count(all: [Range], address: Int, column: Column) -> Int {
 
 spec fn covering(all: [Range], kind: Kind, address: Int) -> Int {
   all.count(range => range.kind == kind and range.span.has(address))
+}
+
+// The position of the first allow or deny line that covers an address.
+pub spec fn first_rule(all: [Range], address: Int) -> Int? {
+  all.find_where(range => (range.kind is :allow | :deny) and range.span.has(address))
+}
+
+// What a firewall that reads its rules in order does with an address.
+pub spec fn decision(all: [Range], address: Int) -> Kind? {
+  line = try first_rule(all, address)
+  all[line].kind
+}
+
+// Whether a layer gives every address of IPv4 to the first rule that covers it, or else to none.
+pub spec fn are_deciders(runs: [Run<u32>], all: [Range]) -> Bool {
+  is_layer(runs) and every address: Int {
+    if value_at(runs, address) is some(line) {
+      first_rule(all, address) == Int(line)
+    } else {
+      first_rule(all, address) is none
+    }
+  }
 }
 
 // Whether this line is the smallest of the named ranges that cover the address, and then the first.
@@ -103,8 +133,11 @@ spec fn is_owner(all: [Range], line: Int, address: Int) -> Bool {
 }
 
 // In `access` and `alerts`, a run's value is what each of its addresses counts for. In `owners`,
-// it's a position in `names`.
+// it's a position in `names`. In `deciders`, which only a first match has, it's the position in the
+// input of the rule that decides them.
 pub type Layers {
+  pub readonly policy: Policy,
+  pub readonly deciders: List<Run<u32>>,
   pub readonly access: List<Run<Counts>>,
   pub readonly alerts: List<Run<Counts>>,
   pub readonly owners: List<Run<u32>>,
@@ -112,12 +145,15 @@ pub type Layers {
 }
   claim is_layer(@access) and is_layer(@alerts) and is_layer(@owners)
 
-// Leaves out the addresses that aren't in the view.
-pub fn Layers.new(all: [Range], view: Span) -> Layers {
+// Leaves out the addresses that aren't in the view, except from `deciders`.
+pub fn Layers.new(all: [Range], view: Span, policy: Policy = :all_matches) -> Layers {
+  claim result.policy == policy
+  claim if policy is :first_match { are_deciders(result.deciders, all) }
+
   // However the ranges overlap, no address is lost or counted twice, and none is made up.
   claim every address: Int {
     every column: Column {
-      expected = if view.has(address) { true_count(all, address, column) } else { 0 }
+      expected = if view.has(address) { true_count(all, policy, address, column) } else { 0 }
       count_at(result.access, address, column) == (if column is :alerts { 0 } else { expected })
         and count_at(result.alerts, address, column)
           == (if column is :alerts { expected } else { 0 })
@@ -146,7 +182,8 @@ pub fn Layers.new(all: [Range], view: Span) -> Layers {
   for position, range in all {
     invariant every address: Int {
       every kind: Kind {
-        expected = if view.has(address) { covering(all[..position], kind, address) } else { 0 }
+        is_counted = view.has(address) and (policy is :all_matches or kind is :zone | :alert)
+        expected = if is_counted { covering(all[..position], kind, address) } else { 0 }
         depth(access_edges, kind, address) == (if kind is :alert { 0 } else { expected })
           and depth(alert_edges, kind, address) == (if kind is :alert { expected } else { 0 })
       }
@@ -162,8 +199,7 @@ pub fn Layers.new(all: [Range], view: Span) -> Layers {
 
     span = range.span.overlap(view) else continue
     edit edges = if range.kind is :alert { alert_edges } else { access_edges }
-    edges.push(Edge { at: span.start, kind: range.kind, step: 1 })
-    edges.push(Edge { at: span.end, kind: range.kind, step: -1 })
+    if policy is :all_matches or not range.is_rule() { add_edges(edit edges, range.kind, span) }
 
     if range.name is some(name) {
       owner = ids.get_or_insert(name, u32(ids.size))
@@ -173,12 +209,35 @@ pub fn Layers.new(all: [Range], view: Span) -> Layers {
     }
   }
 
+  // In a first match, a rule only counts where it decides.
+  deciders: List<Run<u32>> = if policy is :first_match { find_deciders(all) } else { [] }
+  for run in deciders {
+    if run.span.overlap(view) is some(span) {
+      add_edges(edit access_edges, all[run.value].kind, span)
+    }
+  }
+
   Layers {
+    policy,
+    deciders,
     access: flatten(access_edges),
     alerts: flatten(alert_edges),
     owners: settle_bids(bids),
     names: ids.keys(),
   }
+}
+
+fn find_deciders(all: [Range]) -> List<Run<u32>> {
+  claim are_deciders(result, all)
+
+  var bids = List<Bid>()
+  for position, range in all {
+    if range.is_rule() {
+      bids.push(Bid { span: range.span, rank: (0, position), owner: u32(position) })
+    }
+  }
+
+  settle_bids(bids)
 }
 
 pub fn Layers.totals(self) -> Counts {
@@ -202,6 +261,11 @@ pub fn touching<T: Plain>(runs: [Run<T>], span: Span) -> [Run<T>] {
 
 // Where a range begins, with a step of 1, or ends, with a step of -1.
 data Edge { at: Position, kind: Kind, step: i8 }
+
+fn add_edges(edit edges: List<Edge>, kind: Kind, span: Span) {
+  edges.push(Edge { at: span.start, kind, step: 1 })
+  edges.push(Edge { at: span.end, kind, step: -1 })
+}
 
 // How many ranges of each kind cover an address.
 data Depths { zone: Int = 0, allow: Int = 0, deny: Int = 0, alert: Int = 0 }
@@ -312,8 +376,8 @@ fn Depths.counts(self) -> Counts {
   }
 }
 
-// A named range. Where several cover an address, the lowest rank owns it: the smallest range, and
-// then the earliest line.
+// Where several bids cover an address, the lowest rank owns it. Among names that's the smallest
+// range, and then the earliest line. Among rules it's just the earliest line.
 data Bid { span: Span, rank: (Int, Int), owner: u32 }
 
 fn outranks(a: Bid, b: Bid) -> Bool { a.rank < b.rank }

@@ -4,7 +4,7 @@ import io
 import system { Stdout }
 import ./layers { Layers }
 import ./output
-import ./ranges { Range }
+import ./ranges { Policy, Range }
 import ./squares { Span, Square }
 import ./tiles { Zoom }
 
@@ -16,6 +16,7 @@ data Options {
   view: Text?,  // map only the square that holds this range (by default, all the ranges)
   zoom: Size?,  // the deepest zoom to draw (by default, the last with at most 1,024 tiles)
   counts: Bool,  // also write counts.csv, with the numbers for each pixel of the overview
+  first_match: Bool,  // let the first allow or deny line that covers an address decide it
 }
 
 Options is cli.Cli {
@@ -86,6 +87,7 @@ fn run(options: Options) {
 
   claim never uses files except [read_ranges, output.write_map]
 
+  policy: Policy = if options.first_match { :first_match } else { :all_matches }
   chosen = options.view.map(text => parse_view(text))
   found = read_ranges(options.files)
   extent = ranges.extent(found) else fail Failure.bad_input("there are no ranges to map")
@@ -95,7 +97,7 @@ fn run(options: Options) {
     fail Failure.bad_option("--zoom: the deepest zoom for {view} is {deepest}")
   }
 
-  flattened = Layers(found, view.span())
+  flattened = Layers(found, view.span(), policy)
   zooms = tiles.plan(flattened, view, options.zoom)
   output.write_map(options.out.path(), flattened, view, zooms, options.counts) catch e {
     fail match e {

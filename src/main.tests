@@ -200,3 +200,16 @@ test "--counts lists a range's whole and partial pixels" with scenarios {
       """
   })
 }
+
+test "with --first-match, the earlier file decides, in the totals and in counts.csv"
+    with scenarios {
+  (files, open, blocked) = each(("site base", 240, 16), ("base site", 256, 0))
+  with_tool(() => {
+    write_file("site", "deny 10.0.0.16/28\n")
+    write_file("base", "allow 10.0.0.0/24\ndeny 10.0.0.200\n")
+    expect run_command("{files} --first-match -o map --zoom 0 --counts").stdout.lines()[3..6]
+      == ["open         {open}", "blocked      {blocked}", "conflict     0"]
+    rows = read_file("map/counts.csv") else panic("there's no counts.csv")
+    expect rows.count("/32,1,0,0,0,0\n") == open and rows.count("/32,0,1,0,0,0\n") == blocked
+  })
+}

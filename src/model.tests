@@ -2,7 +2,7 @@
 import ./curve { Cell }
 import ./layers { Counts }
 import ./png { Color }
-import ./ranges { Kind, Range }
+import ./ranges { Kind, Policy, Range }
 import ./scale { Scale }
 import ./squares { Span, Square, address_count, area }
 
@@ -77,12 +77,28 @@ fn covering(all: [Range], address: Int) -> List<Range> {
   all.filter(range => range.span.start <= address < range.span.end)
 }
 
-pub fn counts_in(all: [Range], span: Span) -> Counts {
+// Reads the lines in order until an allow or a deny covers the address, and returns its position.
+pub fn decider_of(all: [Range], address: Int) -> Int? {
+  for position, range in all {
+    if range.kind is :zone | :alert { continue }
+    if range.span.start <= address < range.span.end { return position }
+  }
+
+  none
+}
+
+pub fn counts_in(all: [Range], span: Span, policy: Policy = :all_matches) -> Counts {
   var counts = Counts {}
   for address in span.start..span.end {
     kinds = covering(all, address).map(range => range.kind)
     counts.alerts += kinds.count(kind => kind is :alert)
-    match (kinds.has(:allow), kinds.has(:deny)) {
+    first = decider_of(all, address).map(position => all[position].kind)
+    verdicts = match policy {
+      :all_matches => (kinds.has(:allow), kinds.has(:deny))
+      :first_match => (first == Kind.allow, first == Kind.deny)
+    }
+
+    match verdicts {
       (true, true) => counts.conflict += 1
       (true, false) => counts.open += 1
       (false, true) => counts.blocked += 1

@@ -8,6 +8,11 @@ pub type Kind = zone | allow | deny | alert
 // `name` is the territory that the range belongs to, if it has one.
 pub data Range { kind: Kind, span: Span, name: Text? = none }
 
+pub fn Range.is_rule(self) -> Bool { @kind is :allow | :deny }
+
+// What happens to an address that several rules cover: they all count, or the first one decides.
+pub type Policy = all_matches | first_match
+
 pub table Problem | message: LogLine {
   bad_kind        | "a line has to start with zone, allow, deny or alert"
   bad_range       | "expected a range such as 10.0.0.7, 10.0.0.0/24 or 10.0.0.7-10.0.0.99"
