@@ -90,7 +90,7 @@ fn run(options: Options) {
   policy: Policy = if options.first_match { :first_match } else { :all_matches }
   chosen = options.view.map(text => parse_view(text))
   found = read_ranges(options.files)
-  extent = ranges.extent(found) else fail Failure.bad_input("there are no ranges to map")
+  extent = ranges.extent(found, policy) else fail Failure.bad_input("there are no ranges to map")
   view = (chosen else extent).enclosing_square()
   deepest = tiles.deepest_zoom(view)
   if options.zoom is some(zoom) and zoom > deepest {

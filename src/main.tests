@@ -78,8 +78,10 @@ test "with no files, the ranges come from standard input" with scenarios {
 
 test "empty input is refused even if the view is given" with scenarios {
   with_tool(() => {
-    expect run_command("-o map --view 10.0.0.0/24", input: each("", "# nothing"))
-      == refusal(1, "there are no ranges to map")
+    expect run_command(
+      "-o map --view 10.0.0.0/24{each("", " --first-match")}",
+      input: each("", "# nothing"),
+    ) == refusal(1, "there are no ranges to map")
     expect read_file_bytes("map/index.html") is none
   })
 }
@@ -211,5 +213,48 @@ test "with --first-match, the earlier file decides, in the totals and in counts.
       == ["open         {open}", "blocked      {blocked}", "conflict     0"]
     rows = read_file("map/counts.csv") else panic("there's no counts.csv")
     expect rows.count("/32,1,0,0,0,0\n") == open and rows.count("/32,0,1,0,0,0\n") == blocked
+  })
+}
+
+test "with --first-match, only a rule for all of IPv4 is left out of the view" with scenarios {
+  (lines, view) = each(
+    ("allow 10.0.0.0/24\ndeny 0.0.0.0/0", "10.0.0.0/24"),
+    ("allow 0.0.0.0-255.255.255.255 Internet\nalert 10.0.0.7", "10.0.0.7/32"),
+    ("deny 0.0.0.0/0\nallow 0.0.0.0/0", "0.0.0.0/0"),
+    ("allow 10.0.0.0/24\nzone 0.0.0.0/0", "0.0.0.0/0"),
+    ("allow 10.0.0.0/24\nalert 0.0.0.0/0", "0.0.0.0/0"),
+    ("allow 10.0.0.0/24\ndeny 0.0.0.1-255.255.255.255", "0.0.0.0/0"),
+  )
+  with_tool(() => {
+    expect run_command("--first-match -o map --zoom 0", input: lines).stdout.lines()[..2]
+      == ["view         {view}", "ranges       2 (0 outside the view)"]
+  })
+}
+
+const default_deny = """
+  zone 10.0.0.0/24 Lab
+  allow 10.0.0.5
+  allow 10.0.0.128/26 Web
+  deny 0.0.0.0/0
+  alert 10.0.0.5
+  alert 10.0.0.5 again
+  alert 10.0.0.190-10.0.0.193
+  """
+
+test "without --first-match, a catch-all deny widens the view and makes conflicts" with scenarios {
+  stdout = """
+    view         0.0.0.0/0
+    ranges       7 (0 outside the view)
+    territories  2
+    open         0
+    blocked      4,294,967,231
+    conflict     65
+    no rule      0
+    alerts       6
+    tiles        1 (zoom 0 to 0)
+
+    """
+  with_tool(() => {
+    expect run_command("-o map --zoom 0", input: default_deny) == CommandResult { stdout }
   })
 }

@@ -1,7 +1,7 @@
 // The input: a line for each range, as in `allow 10.0.4.0/24 Guest wifi`.
 import addr
 import unicode
-import ./squares { Span }
+import ./squares { Span, address_count, everything }
 
 pub type Kind = zone | allow | deny | alert
 
@@ -25,12 +25,21 @@ pub table Problem | message: LogLine {
   not_utf8        | "the name isn't UTF-8"
 }
 
-// Returns the span from the lowest address to the highest, or none if there are no ranges.
-pub fn extent(all: [Range]) -> Span? {
-  lowest = try all.min_by(range => range.span.start)
-  highest = try all.max_by(range => range.span.end)
-  Span { start: lowest.span.start, end: highest.span.end }
+// Returns the span from the lowest address to the highest, or none if there are no ranges. In a
+// first match, it leaves out a rule for all of IPv4, unless there's nothing else.
+pub fn extent(all: [Range], policy: Policy) -> Span? {
+  if all.is_empty() { return none }
+  var start = address_count, end = 0
+  for range in all {
+    if policy is :first_match and range.is_catch_all() { continue }
+    start = min(start, range.span.start)
+    end = max(end, range.span.end)
+  }
+
+  if start < end { Span { start, end } } else { everything.span() }
 }
+
+fn Range.is_catch_all(self) -> Bool { @is_rule() and @span == everything.span() }
 
 const blank = ascii_set(" \t")
 
