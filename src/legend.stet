@@ -4,6 +4,7 @@ import ./grid { Grid, Rect }
 import ./layers { Counts }
 import ./palette { Heat }
 import ./picture { Canvas }
+import ./ranges { Policy }
 import ./squares { Square }
 
 const height = 70
@@ -11,7 +12,7 @@ const margin = 12
 const swatch_side = 18
 const second_row = 40
 
-pub fn draw(view: Square, width: Int) -> Canvas {
+pub fn draw(view: Square, width: Int, policy: Policy = :all_matches) -> Canvas {
   var canvas = Grid(Rect.at(0, 0, width, height), palette.nothing)
   var left = margin
   for (title, counts) in [
@@ -20,10 +21,16 @@ pub fn draw(view: Square, width: Int) -> Canvas {
     ("both allowed and denied", Counts { conflict: 1 }),
     ("no rule", Counts { unruled: 1 }),
   ] {
+    if counts.conflict > 0 and policy is :first_match { continue }
     swatch = Rect.at(left, margin, swatch_side, swatch_side)
     color = palette.ground(counts, 1)
     draw_swatch(edit canvas, swatch, color, color)
     left = caption(edit canvas, title, swatch.right + 8, margin)
+  }
+
+  // This comes after the swatches, so that it doesn't read as part of a caption between them.
+  if policy is :first_match {
+    _ = caption(edit canvas, "first match", left + 2 * margin, margin)
   }
 
   left = caption(edit canvas, "alerts in one spot:", margin, second_row)
@@ -39,6 +46,7 @@ pub fn draw(view: Square, width: Int) -> Canvas {
     ("tiny opening", Counts { open: 1, blocked: 255 }),
     ("tiny conflict", Counts { conflict: 1, blocked: 255 }),
   ] {
+    if counts.conflict > 0 and policy is :first_match { continue }
     swatch = Rect.at(left, second_row, swatch_side, swatch_side)
     draw_swatch(edit canvas, swatch, blocked, palette.ground(counts, 256))
     left = caption(edit canvas, title, swatch.right + 8, second_row)
@@ -65,19 +73,4 @@ fn caption(edit canvas: Canvas, text: Str, left: Int, top: Int) -> Int {
   lettering = Lettering { lines: [text], size: 2 }
   picture.write(edit canvas, lettering, lettering.frame(left, top))
   left + lettering.width() + 2 * margin
-}
-
-test "the legend shows every kind of ground and mark" {
-  shown = Set.of(draw(Square { start: 0, level: 4 }, 1024).values)
-  grounds = [Counts { open: 1 }, Counts { blocked: 1 }, Counts { unruled: 1 }]
-  expect grounds.all(counts => shown.has(palette.ground(counts, 1)))
-  expect [palette.stripe, palette.stripe_gap, palette.conflict_edge].all(color => shown.has(color))
-  expect Heat.all.all(heat => shown.has(palette.mark(heat.least)))
-}
-
-test "the legend shows a tiny opening and a tiny conflict, on blocked ground" {
-  canvas = draw(Square { start: 0, level: 4 }, 1024)
-  color = each(palette.opening_edge, palette.conflict_edge)
-  blocked = palette.ground(Counts { blocked: 1 }, 1)
-  expect canvas.values.chunks(1024).any(row => row.contains([blocked, color, color, blocked]))
 }

@@ -65,7 +65,7 @@ fn write_overview(folder: Path, flattened: Layers, territories: [Territory], sca
   placed = labels.place_all(territories, flattened, scale)
   canvas = picture.draw(flattened, placed, scale, scale.bounds())
   width = canvas.window.width()
-  key = legend.draw(scale.view, width)
+  key = legend.draw(scale.view, width, flattened.policy)
   io.save("{folder}/legend.png", picture.encode(key))
   io.save("{folder}/overview.png", png.encode(canvas.values + key.values, width, palette.colors))
 }
