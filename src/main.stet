@@ -4,7 +4,9 @@ import io
 import system { Stdout }
 import ./layers { Layers }
 import ./output
-import ./ranges { Policy, Range }
+import ./ranges { Input, Origin, Policy, Range }
+import ./report { Report }
+import ./rules
 import ./squares { Span, Square }
 import ./tiles { Zoom }
 
@@ -26,26 +28,31 @@ Options is cli.Cli {
 // The ways that a run can fail. Each one holds the message for the user.
 type Failure = bad_input(Text) | bad_option(Text) | read_failed(Text) | write_failed(Text)
 
-fn read_ranges(files: [cli.File]) -> List<Range> {
+fn read_ranges(files: [cli.File]) -> Input {
   claim if succeeds { ranges.parse_line never failed and add_ranges never failed }
   claim never uses files except [files.read]
 
-  var found = List<Range>()
-  if files.is_empty() { add_ranges(none, "standard input", edit found) }
-  for file in files { add_ranges(file.path(), "{file}", edit found) }
-  found
+  var input = Input {}
+  if files.is_empty() { add_ranges(none, "standard input", edit input) }
+  for file in files { add_ranges(file.path(), "{file}", edit input) }
+  input
 }
 
-fn add_ranges(path: Path?, source: Str, edit found: List<Range>) {
+fn add_ranges(path: Path?, source: Str, edit input: Input) {
   // An input that can't be opened, or read to its end, is never skipped.
   claim if succeeds {
     io.reader_or_stdin never failed and io.Reader.each_line returned _
   }
 
+  file = input.files.size
+  input.files.push(source)
   var line_number = 0
   io.reader_or_stdin(path).each_line(line => {
     line_number += 1
-    if ranges.parse_line(line) is some(range) { found.push(range) }
+    if ranges.parse_line(line) is some(range) {
+      input.ranges.push(range)
+      input.origins.push(Origin { file, line_number })
+    }
   }) catch e {
     fail match e {
       ranges.Problem(problem) => Failure.bad_input("{source}:{line_number}: {problem.message}")
@@ -58,16 +65,29 @@ fn parse_view(text: Str) -> Span {
   ranges.parse_span(text) catch problem { fail Failure.bad_option("--view: {problem.message}") }
 }
 
-fn summary(view: Square, found: [Range], flattened: Layers, zooms: [Zoom]) -> Text {
+fn summary(
+  view: Square,
+  found: [Range],
+  flattened: Layers,
+  zooms: [Zoom],
+  judged: Report?,
+) -> Text {
   totals = flattened.totals().titled().map(((title, n)) => title.pad_end(13) + n.with_commas())
   hidden = found.count(range => range.span.overlap(view.span()) is none)
+  (open_alerts, dead_rules) = match judged {
+    some(known) =>
+      (" ({known.open_alerts().with_commas()} on open addresses)", "\n{known.dead_rules()}")
+    none => ("", "")
+  }
+
   """
     view         {view}
     ranges       {found.size.with_commas()} ({hidden.with_commas()} outside the view)
     territories  {flattened.names.size.with_commas()}
-    {totals.join("\n")}
+    {totals.join("\n")}{open_alerts}
     tiles        {zooms.sum(zoom => zoom.tiles.size).with_commas()} (zoom 0 to {zooms.size - 1})
     """
+    + dead_rules
 }
 
 fn run(options: Options) {
@@ -78,26 +98,32 @@ fn run(options: Options) {
 
   // Empty input is never mapped, since it would pass for a network with nothing open.
   claim before output.write_map(_, _, _, _, _) {
-    last read_ranges returned all and not all.is_empty()
+    last read_ranges returned all and not all.ranges.is_empty()
   }
 
   // The totals are only printed, and the run only succeeds, once the whole map is written.
-  claim before summary(_, _, _, _) { output.write_map returned _ }
+  claim before summary(_, _, _, _, _) { output.write_map returned _ }
   claim if succeeds { output.write_map returned _ }
 
   claim never uses files except [read_ranges, output.write_map]
 
   policy: Policy = if options.first_match { :first_match } else { :all_matches }
   chosen = options.view.map(text => parse_view(text))
-  found = read_ranges(options.files)
-  extent = ranges.extent(found, policy) else fail Failure.bad_input("there are no ranges to map")
+  input = read_ranges(options.files)
+  extent =
+    ranges.extent(input.ranges, policy) else fail Failure.bad_input("there are no ranges to map")
   view = (chosen else extent).enclosing_square()
   deepest = tiles.deepest_zoom(view)
   if options.zoom is some(zoom) and zoom > deepest {
     fail Failure.bad_option("--zoom: the deepest zoom for {view} is {deepest}")
   }
 
-  flattened = Layers(found, view.span(), policy)
+  flattened = Layers(input.ranges, view.span(), policy)
+  judged: Report? = match policy {
+    :first_match => Report { input, rules: rules.judge(input.ranges, flattened, view.span()) }
+    :all_matches => none
+  }
+
   zooms = tiles.plan(flattened, view, options.zoom)
   output.write_map(options.out.path(), flattened, view, zooms, options.counts) catch e {
     fail match e {
@@ -106,7 +132,7 @@ fn run(options: Options) {
     }
   }
 
-  Console.print(summary(view, found, flattened, zooms))
+  Console.print(summary(view, input.ranges, flattened, zooms, judged))
 }
 
 fn report_error(exit_code: u8, message: Str) -> u8 {

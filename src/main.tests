@@ -258,3 +258,195 @@ test "without --first-match, a catch-all deny widens the view and makes conflict
     expect run_command("-o map --zoom 0", input: default_deny) == CommandResult { stdout }
   })
 }
+
+const first_match = "--first-match --out map --zoom 0"
+
+test "with --first-match, a catch-all deny leaves the exceptions open" with scenarios {
+  stdout = """
+    view         10.0.0.0/24
+    ranges       7 (0 outside the view)
+    territories  2
+    open         65
+    blocked      191
+    conflict     0
+    no rule      0
+    alerts       6 (4 on open addresses)
+    tiles        1 (zoom 0 to 0)
+    dead rules   0 (0 overruled)
+
+    """
+  with_tool(() => {
+    write_file("rules.txt", default_deny)
+    expect run_command("rules.txt {first_match}") == CommandResult { stdout }
+  })
+}
+
+const edge_firewall = """
+  # edge firewall
+  allow 10.0.0.128/25
+
+  allow 10.0.0.64/26
+  deny 10.0.0.0/26
+  allow 10.0.0.100-10.0.0.200
+  deny 10.0.0.0/24 Quarantine
+  allow 10.0.0.63
+  deny 10.0.0.0-10.0.1.0
+  zone 10.0.0.0/22 Office
+  """
+
+test "earlier lines can kill a line together, and the lowest address overrules" with scenarios {
+  stdout = """
+    view         10.0.0.0/22
+    ranges       8 (0 outside the view)
+    territories  2
+    open         192
+    blocked      65
+    conflict     0
+    no rule      767
+    alerts       0 (0 on open addresses)
+    tiles        1 (zoom 0 to 0)
+    dead rules   3 (2 overruled)
+    rules.txt:7: deny is overruled by rules.txt:4
+    rules.txt:8: allow is overruled by rules.txt:5
+
+    """
+  with_tool(() => {
+    write_file("rules.txt", edge_firewall)
+    expect run_command("rules.txt {first_match}") == CommandResult { stdout }
+  })
+}
+
+test "each file numbers its own lines" with scenarios {
+  stdout = """
+    view         10.0.0.0/24
+    ranges       5 (0 outside the view)
+    territories  0
+    open         240
+    blocked      16
+    conflict     0
+    no rule      0
+    alerts       2 (1 on open addresses)
+    tiles        1 (zoom 0 to 0)
+    dead rules   1 (1 overruled)
+    base.txt:2: deny is overruled by base.txt:1
+
+    """
+  with_tool(() => {
+    write_file("site.txt", "deny 10.0.0.16/28\nalert 10.0.0.17\n")
+    write_file("base.txt", "allow 10.0.0.0/24\ndeny 10.0.0.200\nalert 10.0.0.200\n")
+    expect run_command("site.txt base.txt {first_match}") == CommandResult { stdout }
+  })
+}
+
+test "a line is judged over its whole range, whatever the view" with scenarios {
+  input = """
+    allow 10.0.0.0/24
+    deny 10.0.0.0/23
+    allow 192.168.0.0/24
+    deny 192.168.0.9
+    alert 10.0.0.1
+    alert 192.168.0.9
+    """
+  stdout = """
+    view         10.0.0.0/24
+    ranges       6 (3 outside the view)
+    territories  0
+    open         256
+    blocked      0
+    conflict     0
+    no rule      0
+    alerts       1 (1 on open addresses)
+    tiles        1 (zoom 0 to 0)
+    dead rules   1 (1 overruled)
+    standard input:4: deny is overruled by standard input:3
+
+    """
+  with_tool(() => {
+    expect run_command("{first_match} --view 10.0.0.0/24", input: input) == CommandResult { stdout }
+  })
+}
+
+test "after one catch-all, the others are dead" with scenarios {
+  input = """
+    allow 0.0.0.0-255.255.255.255
+    deny 0.0.0.0/0
+    allow 0.0.0.0/0
+    """
+  stdout = """
+    view         0.0.0.0/0
+    ranges       3 (0 outside the view)
+    territories  0
+    open         4,294,967,296
+    blocked      0
+    conflict     0
+    no rule      0
+    alerts       0 (0 on open addresses)
+    tiles        1 (zoom 0 to 0)
+    dead rules   2 (1 overruled)
+    standard input:2: deny is overruled by standard input:1
+
+    """
+  with_tool(() => {
+    expect run_command(first_match, input: input) == CommandResult { stdout }
+  })
+}
+
+test "with no rules, the dead ones are still counted" with scenarios {
+  input = """
+    zone 10.0.0.0/24 Lab
+    alert 10.0.0.9
+    """
+  stdout = """
+    view         10.0.0.0/24
+    ranges       2 (0 outside the view)
+    territories  1
+    open         0
+    blocked      0
+    conflict     0
+    no rule      256
+    alerts       1 (0 on open addresses)
+    tiles        1 (zoom 0 to 0)
+    dead rules   0 (0 overruled)
+
+    """
+  with_tool(() => {
+    expect run_command(first_match, input: input) == CommandResult { stdout }
+  })
+}
+
+test "only the first ten overruled lines are printed, in input order" with scenarios {
+  allows = List.filled_by(12, i => "allow 10.0.{12 - i}.0/24\n").join("")
+  input = "deny 10.0.0.0/16\n{allows}deny 10.0.0.7\n"
+  listed =
+    List.filled_by(10, i => "standard input:{i + 2}: allow is overruled by standard input:1\n")
+  totals = """
+    view         10.0.0.0/16
+    ranges       14 (0 outside the view)
+    territories  0
+    open         0
+    blocked      65,536
+    conflict     0
+    no rule      0
+    alerts       0 (0 on open addresses)
+    tiles        1 (zoom 0 to 0)
+    dead rules   13 (12 overruled)
+
+    """
+  with_tool(() => {
+    expect run_command(first_match, input: input)
+      == CommandResult { stdout: totals + listed.join("") }
+  })
+}
+
+test "counts have commas, and line numbers don't" with scenarios {
+  input =
+    "\n".repeat(999) + "allow 10.0.0.0/20\nalert 10.0.0.0/21\n" + "deny 10.0.0.1\n".repeat(1001)
+  with_tool(() => {
+    expect run_command(first_match, input: input).stdout.lines()[7..11] == [
+      "alerts       2,048 (2,048 on open addresses)",
+      "tiles        1 (zoom 0 to 0)",
+      "dead rules   1,001 (1,001 overruled)",
+      "standard input:1002: deny is overruled by standard input:1000",
+    ]
+  })
+}

@@ -8,6 +8,12 @@ pub type Kind = zone | allow | deny | alert
 // `name` is the territory that the range belongs to, if it has one.
 pub data Range { kind: Kind, span: Span, name: Text? = none }
 
+// Where a range was written. `file` is a position in the input's `files`.
+pub data Origin { file: Int, line_number: Int }
+
+// All that was read, in order. Each range has its origin at the same position.
+pub data Input { files: List<Text> = [], ranges: List<Range> = [], origins: List<Origin> = [] }
+
 pub fn Range.is_rule(self) -> Bool { @kind is :allow | :deny }
 
 // What happens to an address that several rules cover: they all count, or the first one decides.
