@@ -34,7 +34,7 @@ fn read_ranges(files: [cli.File]) -> Input {
 
   var input = Input {}
   if files.is_empty() { add_ranges(none, "standard input", edit input) }
-  for file in files { add_ranges(file.path(), "{file}", edit input) }
+  for file in files { add_ranges(file.path(), file.text(), edit input) }
   input
 }
 
@@ -92,12 +92,12 @@ fn summary(
 
 fn run(options: Options) {
   // A bad line or an unreadable file stops the run before it has written anything.
-  claim before output.write_map(_, _, _, _, _) {
+  claim before output.write_map(_, _, _, _, _, _) {
     ranges.parse_line never failed and add_ranges never failed
   }
 
   // Empty input is never mapped, since it would pass for a network with nothing open.
-  claim before output.write_map(_, _, _, _, _) {
+  claim before output.write_map(_, _, _, _, _, _) {
     last read_ranges returned all and not all.ranges.is_empty()
   }
 
@@ -125,7 +125,7 @@ fn run(options: Options) {
   }
 
   zooms = tiles.plan(flattened, view, options.zoom)
-  output.write_map(options.out.path(), flattened, view, zooms, options.counts) catch e {
+  output.write_map(options.out.path(), flattened, view, zooms, options.counts, judged) catch e {
     fail match e {
       output.NotEmpty(_) => Failure.bad_option("{options.out} isn't empty")
       io.Error(reason) => Failure.write_failed("the map is incomplete: {reason}")

@@ -450,3 +450,36 @@ test "counts have commas, and line numbers don't" with scenarios {
     ]
   })
 }
+
+const rules_header = "file,line,kind,status,addresses,alerts,overruled_by"
+
+test "rules.csv has a row for each allow and deny, with what it decides in the view"
+    with scenarios {
+  with_tool(() => {
+    write_file("edge", edge_firewall)
+    write_file("more", "alert 10.0.0.60-10.0.0.70\nalert 10.0.0.70\nallow 8.8.8.8\ndeny 0.0.0.0/0")
+    expect run_command("edge more {first_match} --view 10.0.0.0/24").exit_code == 0
+    expect read_file("map/rules.csv") == """
+      {rules_header}
+      edge,2,allow,live,128,0,
+      edge,4,allow,live,64,8,
+      edge,5,deny,live,64,4,
+      edge,6,allow,redundant,0,0,
+      edge,7,deny,overruled,0,0,edge:4
+      edge,8,allow,overruled,0,0,edge:5
+      edge,9,deny,live,0,0,
+      more,3,allow,live,0,0,
+      more,4,deny,live,0,0,
+
+      """
+  })
+}
+
+test "rules.csv comes only with --first-match, even if there are no rules" with scenarios {
+  with_tool(() => {
+    expect run_command("alerts {first_match}").exit_code == 0
+    expect read_file("map/rules.csv") == "{rules_header}\n"
+    expect run_command("rules -o plain --zoom 0").exit_code == 0
+    expect read_file("plain/rules.csv") is none
+  })
+}

@@ -8,6 +8,7 @@ import ./legend
 import ./palette
 import ./picture
 import ./png
+import ./report { Report }
 import ./scale { Scale }
 import ./squares { Square }
 import ./tiles { Zoom }
@@ -25,6 +26,7 @@ pub fn write_map(
   view: Square,
   zooms: [Zoom],
   with_counts: Bool = false,
+  judged: Report? = none,
 ) {
   proved require is_of_view(flattened, view) and every zoom in zooms { zoom.scale.view == view }
 
@@ -34,10 +36,22 @@ pub fn write_map(
     last io.list_names(folder) returned names and names.is_empty()
   }
 
-  claim never uses files except [io.make_folders, io.lock, io.list_names, io.save, io.sync_tree]
+  claim before io.save_with(_, _, _) {
+    last io.list_names(folder) returned names and names.is_empty()
+  }
+
+  claim never uses files except [
+    io.make_folders,
+    io.lock,
+    io.list_names,
+    io.save,
+    io.save_with,
+    io.sync_tree,
+  ]
 
   // A map that lacks a file is never reported as written.
-  claim if succeeds { io.save never failed }
+  claim if succeeds { io.save never failed and io.save_with never failed }
+  claim if succeeds and judged is not none { io.save_with returned _ }
 
   io.make_folders(folder)
   _lock = io.lock("{folder}/")
@@ -48,6 +62,10 @@ pub fn write_map(
   write_overview(folder, flattened, territories, overview)
   if with_counts {
     io.save("{folder}/counts.csv", counts_table.csv(flattened, overview))
+  }
+
+  if judged is some(known) {
+    io.save_with("{folder}/rules.csv", add => known.write_csv(add))
   }
 
   for number, zoom in zooms {

@@ -1,4 +1,5 @@
 // What a first match tells the user about their rules, which it cites by file and line number.
+import csv
 import system
 import ./ranges { Input }
 import ./rules { Rule }
@@ -19,17 +20,44 @@ pub fn Report.dead_rules(self) -> Text {
     :overruled(other) = rule.status else continue
     overruled += 1
     if overruled <= overruled_lines_printed {
-      listed.add("\n{@cite(rule.line)}: {rule.kind.name} is overruled by {@cite(other)}")
+      (dead_line, overruler) = (shown(@cite(rule.line)), shown(@cite(other)))
+      listed.add("\n{dead_line}: {rule.kind.name} is overruled by {overruler}")
     }
   }
 
   "dead rules   {dead.with_commas()} ({overruled.with_commas()} overruled){listed}"
 }
 
-fn Report.cite(self, line: Int) -> Text {
-  origin = @input.origins[line]
-  "{shown_name(@input.files[origin.file])}:{origin.line_number}"
+// Passes rules.csv to `add` a row at a time, since there may be millions.
+pub fn Report.write_csv<E>(self, add: fn([u8]) fails E) {
+  add("file,line,kind,status,addresses,alerts,overruled_by\n")
+  for rule in @rules {
+    origin = @input.origins[rule.line]
+    (status, overruler): (Text, Text) = match rule.status {
+      :live => ("live", "")
+      :redundant => ("redundant", "")
+      :overruled(other) => ("overruled", @cite(other))
+    }
+
+    cells: [Text; 7] = [
+      @input.files[origin.file],
+      "{origin.line_number}",
+      rule.kind.name,
+      status,
+      "{rule.share.addresses}",
+      "{rule.share.alerts}",
+      overruler,
+    ]
+    var row = ""
+    csv.add_exact_row(edit row, cells, ',', line_ending: :lf)
+    add(system.raw_name_bytes(row))  // A file's name needn't be UTF-8.
+  }
 }
 
-// A file's name as an error message has it, with any line break or control character escaped.
-fn shown_name(file: Str) -> Text { system.unquoted_line(file).unquoted() }
+fn Report.cite(self, line: Int) -> Text {
+  origin = @input.origins[line]
+  "{@input.files[origin.file]}:{origin.line_number}"
+}
+
+// Escapes the line breaks and control characters of a file's name, as an error message does.
+fn shown(text: Str) -> Text { system.unquoted_line(text).unquoted() }

@@ -62,3 +62,24 @@ mkfifo pipe
 expect_exit 141 sh -c '"$PROGRAM" in -o unread 3<> pipe > pipe 3<&-'
 test ! -s err
 diff -r map unread
+
+# A file's name is printed as in an error message, and quoted in rules.csv if CSV needs that.
+check_name() {
+  name=$(printf "$1")
+  rm -rf named
+  printf 'allow 10.0.0.0/24\ndeny 10.0.0.9\n' > "$name"
+  expect_exit 0 "$PROGRAM" "$name" --first-match -o named --zoom 0
+  test "$(tail -n 1 out)" = "$2:2: deny is overruled by $2:1"
+  printf "$3,1,allow,live,256,0,\n$3,2,deny,overruled,0,0,$4\n" > rows
+  tail -n +2 named/rules.csv | cmp - rows
+  echo 'permit' > "$name"
+  expect_exit 1 "$PROGRAM" "$name" --first-match -o refused
+  expect_text err "territories: $2:1: "
+}
+
+check_name 'a b' 'a b' 'a b' 'a b:1'
+check_name 'a,b' 'a,b' '"a,b"' '"a,b:1"'
+check_name 'a"b' 'a"b' '"a""b"' '"a""b:1"'
+check_name 'a\nb' 'a\x0ab' '"a\nb"' '"a\nb:1"'
+check_name 'a\rb' 'a\x0db' '"a\rb"' '"a\rb:1"'
+check_name 'a\377b' 'a\x{ff}b' 'a\377b' 'a\377b:1'
