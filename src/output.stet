@@ -74,7 +74,7 @@ pub fn write_map(
 
   // The page comes last, so a folder that has one has the whole map, even after a power cut.
   io.sync_tree(folder)
-  io.save("{folder}/index.html", viewer.page(flattened, view, zooms).text())
+  io.save("{folder}/index.html", viewer.page(flattened, view, zooms, judged).text())
 }
 
 fn write_overview(folder: Path, flattened: Layers, territories: [Territory], scale: Scale) {

@@ -60,4 +60,4 @@ fn Report.cite(self, line: Int) -> Text {
 }
 
 // Escapes the line breaks and control characters of a file's name, as an error message does.
-fn shown(text: Str) -> Text { system.unquoted_line(text).unquoted() }
+pub fn shown(text: Str) -> Text { system.unquoted_line(text).unquoted() }

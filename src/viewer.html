@@ -20,6 +20,9 @@ const map = JSON.parse(element("map").dataset.json);
 const frame = element("screen"), sheet = element("sheet");
 const drawn = map.tiles.map(tiles => new Set(tiles.map(([x, y]) => `${x}/${y}`)));
 const deepest = drawn.length - 1;
+if (map.deciders.length) {
+  element("legend").alt = "First match. Amber is open, blue is blocked, gray has no rule, and pink dots are alerts. A tiny opening is an orange speck.";
+}
 
 // Zooms are whole numbers, since shrinking a tile could drop a mark. Past the deepest, tiles are enlarged.
 const clampZoom = wanted => Math.max(0, Math.min(deepest + 2, wanted));
@@ -63,24 +66,37 @@ function addressAt(x, y) {
 }
 
 // Each run's distance and size become its start and end.
-for (const { runs } of map.tallies) {
+for (const { runs } of [...map.tallies, ...map.deciders]) {
   for (let i = 0, end = 0; i < runs.length; i += 3) {
     runs[i] += end;
     end = runs[i + 1] += runs[i];
   }
 }
 
-// Adds up the addresses from start to just before end, beginning with a search for their first run.
-function countIn(runs, start, end) {
-  let low = 0, high = runs.length / 3, count = 0;
+// Visits each run that has addresses from start to just before end, with how many it has and its value.
+function visitRuns(runs, start, end, visit) {
+  let low = 0, high = runs.length / 3;
   while (low < high) {
     const middle = (low + high) >> 1;
     if (runs[3 * middle + 1] <= start) low = middle + 1; else high = middle;
   }
   for (let i = 3 * low; i < runs.length && runs[i] < end; i += 3) {
-    count += (Math.min(runs[i + 1], end) - Math.max(runs[i], start)) * runs[i + 2];
+    visit(Math.min(runs[i + 1], end) - Math.max(runs[i], start), runs[i + 2]);
   }
+}
+
+function countIn(runs, start, end) {
+  let count = 0;
+  visitRuns(runs, start, end, (addresses, each) => { count += addresses * each; });
   return count;
+}
+
+function decidersOf(start, end) {
+  return map.deciders.flatMap(({ name, runs }) => {
+    const lines = new Set();
+    visitRuns(runs, start, end, (_, line) => lines.add(line));
+    return [...lines].sort((a, b) => a - b).map(line => `${name}:${line}`);
+  });
 }
 
 function describe(x, y) {
@@ -95,8 +111,10 @@ function describe(x, y) {
     const count = countIn(runs, start, end);
     return count ? `${title} ${count.toLocaleString("en-US")}` : [];
   });
-  const listed = (lead, items) => items.length ? lead + items.join(", ") : "";
-  return `${dotted}/${32 - bits}${listed(" ", names.slice(0, 5))}${names.length > 5 ? ", …" : ""}${listed(": ", counts)}`;
+  const listed = (lead, items, tail = "") => items.length ? lead + items.join(", ") + tail : "";
+  const firstFive = items => items.length > 5 ? [...items.slice(0, 5), "…"] : items;
+  const lines = decidersOf(start, end);
+  return `${dotted}/${32 - bits}${listed(" ", firstFive(names))}${listed(": ", counts)}${listed(" (", firstFive(lines), ")")}`;
 }
 
 let grip = null, scrolled = 0;

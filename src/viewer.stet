@@ -2,6 +2,8 @@
 import json { Json }
 import markup
 import ./layers { Counts, Layers, Run }
+import ./ranges { Input, Origin }
+import ./report { Report }
 import ./squares { Square }
 import ./tiles { Zoom }
 
@@ -16,11 +18,15 @@ data Manifest {
   owners: List<(Int, Int, u32)>,  // each run's start, its end and its position in `names`
   names: List<Text>,
   tallies: List<Tally>,
+  deciders: List<Source>,  // every file of a first match, in input order
 }
 
 // The runs that add to one of the totals, in order. There may be millions, so each is just three
 // short numbers: its distance from the run before, its size, and what each address counts for.
 data Tally { title: Text, runs: List<Int> }
+
+// The runs that a file's lines decide. They're written like a tally's, but end with a line number.
+data Source { name: Text, runs: List<Int> }
 
 Manifest is Json
 
@@ -43,7 +49,20 @@ fn add_runs(edit found: [Tally], layer: [Run<Counts>]) {
   }
 }
 
-pub fn page(flattened: Layers, view: Square, zooms: [Zoom]) -> Html {
+fn sources(deciders: [Run<u32>], input: Input) -> List<Source> {
+  var found = input.files.map(file => Source { name: report.shown(file), runs: [] })
+  var ends = List.filled(found.size, 0)
+  for run in deciders {
+    Origin { file, line_number } = input.origins[run.value]
+    found[file].runs.extend([run.span.start - ends[file], run.span.size(), line_number])
+    ends[file] = run.span.end
+  }
+
+  found
+}
+
+pub fn page(flattened: Layers, view: Square, zooms: [Zoom], judged: Report? = none) -> Html {
+  deciders = layers.touching(flattened.deciders, view.span())
   manifest = Manifest {
     left: view.cells().left,
     top: view.cells().top,
@@ -52,6 +71,7 @@ pub fn page(flattened: Layers, view: Square, zooms: [Zoom]) -> Html {
     owners: flattened.owners.map(run => (run.span.start, run.span.end, run.value)),
     names: flattened.names,
     tallies: tallies(flattened),
+    deciders: if judged is some(known) { sources(deciders, known.input) } else { [] },
   }
 
   """

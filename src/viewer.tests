@@ -33,3 +33,22 @@ test "each total has its own runs, measured from the one before" {
 }
 
 expect not page_with_zone("\"><script>steal()</script>").contains("<script>steal")
+
+test "each file has the runs that its lines decide, measured from the one before" {
+  input = Input {
+    files: ["site", "alerts", "two\nlines"],
+    ranges: [
+      Range { kind: :allow, span: Span { start: 150, end: 151 } },
+      Range { kind: :deny, span: Span { start: 90, end: 110 } },
+      Range { kind: :deny, span: Span { start: 100, end: 200 } },
+    ],
+    origins: [(0, 2), (0, 7), (2, 1)].map(((file, line_number)) => Origin { file, line_number }),
+  }
+
+  flattened = Layers(input.ranges, Span { start: 0, end: 256 }, :first_match)
+  expect sources(flattened.deciders, input) == [
+    Source { name: "site", runs: [90, 20, 7, 40, 1, 2] },
+    Source { name: "alerts", runs: [] },
+    Source { name: `two\x0alines`, runs: [110, 40, 1, 1, 49, 1] },
+  ]
+}

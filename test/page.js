@@ -62,6 +62,7 @@ function open(folder) {
   const box = ({ style }) => [style.left, style.top, style.width].map(parseFloat);
   const event = ([clientX, clientY], more) => ({ clientX, clientY, preventDefault() {}, ...more });
   return {
+    legend: elements.legend,
     side: () => box(sheet)[2],
     onScreen: (x, y) => [box(sheet)[0] + x, box(sheet)[1] + y],
     click: id => elements[id].onclick(),
@@ -91,28 +92,49 @@ function open(folder) {
 
 // What the page should say of a network: the owners of its addresses, in order of address, and their
 // counts. It's cut wherever a range starts or ends, so that each piece's addresses are all alike.
+// In a first match, each range has the `place` where it was written.
 function description(ranges, network) {
   const [text, prefix] = network.split("/"), start = parsed(text), end = start + 2 ** (32 - prefix);
   const inside = ranges.flatMap(range => [range.start, range.end]).filter(at => start < at && at < end);
   const cuts = [...new Set([start, ...inside])].sort((a, b) => a - b);
-  const owners = new Set(), counts = { open: 0, blocked: 0, conflict: 0, "no rule": 0, alerts: 0 };
+  const owners = new Set(), deciders = new Set(), counts = { open: 0, blocked: 0, conflict: 0, "no rule": 0, alerts: 0 };
   cuts.forEach((at, i) => {
     const size = (cuts[i + 1] ?? end) - at, covering = ranges.filter(range => range.start <= at && at < range.end);
     const all = kind => covering.filter(range => range.kind === kind);
     const [smallest] = all("zone").sort((a, b) => (a.end - a.start) - (b.end - b.start));
     if (smallest) owners.add(smallest.name);
-    if (all("allow").length) counts[all("deny").length ? "conflict" : "open"] += size;
+    const first = covering.find(range => range.place && (range.kind === "allow" || range.kind === "deny"));
+    deciders.add(first);
+    if (first) counts[first.kind === "allow" ? "open" : "blocked"] += size;
+    else if (all("allow").length) counts[all("deny").length ? "conflict" : "open"] += size;
     else if (all("deny").length) counts.blocked += size;
     else if (smallest) counts["no rule"] += size;
     counts.alerts += size * all("alert").length;
   });
   const names = owners.size > 5 ? [...[...owners].slice(0, 5), "…"] : [...owners];
   const numbers = Object.entries(counts).filter(([, count]) => count).map(([word, count]) => `${word} ${withCommas(count)}`);
-  return network + (names.length ? ` ${names.join(", ")}` : "") + (numbers.length ? `: ${numbers.join(", ")}` : "");
+  const places = ranges.filter(range => deciders.has(range)).map(range => range.place);
+  const cited = places.length ? ` (${places.slice(0, 5).join(", ")}${places.length > 5 ? ", …" : ""})` : "";
+  return network + (names.length ? ` ${names.join(", ")}` : "") + (numbers.length ? `: ${numbers.join(", ")}` : "") + cited;
 }
 
-function checkView(start, level) {
-  const folder = `map-${start}-${level}`, size = 4 ** level;
+// Shuffles the ranges into three files, with a comment before each line, and returns the files' names.
+function writeFiles(ranges, lineOf) {
+  ranges.forEach((_, i) => {
+    const other = below(i + 1);
+    [ranges[i], ranges[other]] = [ranges[other], ranges[i]];
+  });
+  const files = [`z "<b>&amp;'.txt`, "m, é.txt", "a.txt"], share = Math.ceil(ranges.length / files.length);
+  files.forEach((file, n) => {
+    const own = ranges.slice(n * share, (n + 1) * share);
+    own.forEach((range, i) => { range.place = `${file}:${2 * i + 2}`; });
+    fs.writeFileSync(file, own.map(range => `# next\n${lineOf(range)}\n`).join(""));
+  });
+  return files;
+}
+
+function checkView(start, level, isFirstMatch = false) {
+  const folder = `map-${start}-${level}-${isFirstMatch}`, size = 4 ** level;
   const some = (count, kind) => Array.from({ length: count }, (_, i) => {
     const first = start + below(size), length = 1 + below((start + size - first) / 2 ** below(2 * level));
     return { kind, start: first, end: first + length, name: kind === "zone" ? `"Zürich" <b>&amp; '${i % 15}'` : "" };
@@ -120,8 +142,13 @@ function checkView(start, level) {
   const wide = [...some(20, "zone"), ...some(8, "allow"), ...some(8, "deny"), ...some(4, "alert")];
   const alerts = [...new Set([start, start + size - 1, ...wide.flatMap(range => [range.start, range.end - 1])])];
   const ranges = [...wide, ...alerts.map(address => ({ kind: "alert", start: address, end: address + 1, name: "" }))];
-  const lines = ranges.map(range => `${range.kind} ${dotted(range.start)}-${dotted(range.end - 1)} ${range.name}`);
-  run(folder, lines, "--counts", "--zoom", "2");
+  const lineOf = range => `${range.kind} ${dotted(range.start)}-${dotted(range.end - 1)} ${range.name}`;
+  if (isFirstMatch) {
+    if (level % 2) ranges.push({ kind: "deny", start: 0, end: 2 ** 32, name: "" });
+    run(folder, [], ...writeFiles(ranges, lineOf), "--first-match", "--counts", "--zoom", "2");
+  } else {
+    run(folder, ranges.map(lineOf), "--counts", "--zoom", "2");
+  }
 
   // The page opens as wide as the overview, so counts.csv says what's at each pixel.
   const page = open(folder);
@@ -205,9 +232,35 @@ function aFlaggedHostSaysWhetherItIsOpen() {
   assert.equal(named("unused", ["deny 10.0.0.128/25"], 4, "--view", "10.0.0.0/24"), "10.0.0.5/32");
 }
 
+function thePointerCitesFiveLinesInInputOrder() {
+  const named = (folder, lines) => {
+    fs.writeFileSync("rules.txt", lines.join("\n"));
+    run(folder, [], "rules.txt", "--first-match", "--view", "10.0.0.0/8", "--zoom", "0");
+    const page = open(folder);
+    assert.match(page.legend.alt, /^First match\./);
+    assert.doesNotMatch(page.legend.alt, /hatched|conflict/);
+    return page.point(page.onScreen(0, 0));
+  };
+  const lab = ["zone 10.0.0.0/24 Lab", "allow 10.0.0.5", "alert 10.0.0.5", "alert 10.0.0.5", "allow 10.0.0.5", "", "", ""];
+  assert.equal(
+    named("cited", [...lab, "deny 0.0.0.0/0"]),
+    "10.0.0.0/28 Lab: open 1, blocked 15, alerts 2 (rules.txt:2, rules.txt:9)",
+  );
+  assert.equal(named("uncited", ["zone 10.0.0.0/24 Lab", "deny 10.0.0.16"]), "10.0.0.0/28 Lab: no rule 16");
+
+  // These are in falling order of address, and their numbers would sort wrongly as text.
+  const hosts = count => [...Array(997).fill(""), ...Array.from({ length: count }, (_, i) => `allow 10.0.0.${9 - i}`)];
+  const five = "rules.txt:998, rules.txt:999, rules.txt:1000, rules.txt:1001, rules.txt:1002";
+  assert.equal(named("five", hosts(5)), `10.0.0.0/28: open 5 (${five})`);
+  assert.equal(named("six", hosts(6)), `10.0.0.0/28: open 6 (${five}, …)`);
+}
+
 // The views are of every size, and the curve runs through them in all of its directions.
 for (let level = 0; level <= 16; level++) checkView(below(4 ** (16 - level)) * 4 ** level, level);
 checkView(2 ** 32 - 256, 4);
 zoomingKeepsTheAddressUnderThePointer();
 aCrowdedPixelNamesFiveTerritories();
 aFlaggedHostSaysWhetherItIsOpen();
+for (const level of [0, 1, 4, 9, 12, 15, 16]) checkView(below(4 ** (16 - level)) * 4 ** level, level, true);
+checkView(2 ** 32 - 1024, 5, true);
+thePointerCitesFiveLinesInInputOrder();
