@@ -209,12 +209,10 @@ pub fn Layers.new(all: [Range], view: Span, policy: Policy = :all_matches) -> La
     }
   }
 
-  // In a first match, a rule only counts where it decides.
-  deciders: List<Run<u32>> = if policy is :first_match { find_deciders(all) } else { [] }
-  for run in deciders {
-    if run.span.overlap(view) is some(span) {
-      add_edges(edit access_edges, all[run.value].kind, span)
-    }
+  var deciders = List<Run<u32>>()
+  if policy is :first_match {
+    deciders = find_deciders(all)
+    add_decided_edges(edit access_edges, deciders, all, view)
   }
 
   Layers {
@@ -232,12 +230,55 @@ fn find_deciders(all: [Range]) -> List<Run<u32>> {
 
   var bids = List<Bid>()
   for position, range in all {
+    invariant every bid in bids {
+      line = Int(bid.owner)
+      line < position
+        and all[line].is_rule()
+        and bid.span == all[line].span
+        and bid.rank == (0, line)
+    }
+
+    invariant every line in 0..position {
+      if all[line].is_rule() {
+        any bid in bids { bid.owner == line }
+      }
+    }
+
     if range.is_rule() {
       bids.push(Bid { span: range.span, rank: (0, position), owner: u32(position) })
     }
   }
 
   settle_bids(bids)
+}
+
+// In a first match, a rule only counts where it decides.
+fn add_decided_edges(edit edges: List<Edge>, deciders: [Run<u32>], all: [Range], view: Span) {
+  proved require are_deciders(deciders, all)
+  claim every address: Int {
+    every kind: Kind {
+      depth(edges, kind, address)
+        == depth(old edges, kind, address)
+          + Int(view.has(address) and decision(all, address) == kind)
+    }
+  }
+
+  for done, run in deciders {
+    invariant every address: Int {
+      every kind: Kind {
+        is_done = view.has(address) and value_at(deciders[..done], address) is not none
+        depth(edges, kind, address)
+          == depth(old edges, kind, address) + Int(is_done and decision(all, address) == kind)
+      }
+    }
+
+    prove every address in run.span.start..run.span.end {
+      value_at(deciders[..done], address) is none and value_at(deciders, address) == run.value
+    }
+
+    span = run.span.overlap(view) else continue
+    add_edges(edit edges, all[run.value].kind, span)
+  }
 }
 
 pub fn Layers.totals(self) -> Counts {

@@ -34,6 +34,8 @@ pub table Problem | message: LogLine {
 // Returns the span from the lowest address to the highest, or none if there are no ranges. In a
 // first match, it leaves out a rule for all of IPv4, unless there's nothing else.
 pub fn extent(all: [Range], policy: Policy) -> Span? {
+  claim (result is none) == all.is_empty()
+
   if all.is_empty() { return none }
   var start = address_count, end = 0
   for range in all {
