@@ -1,6 +1,6 @@
 // What each allow and deny line does in a first match. A line is known by its position in the
 // input.
-import ./layers { Layers, Run, touching }
+import ./layers { Layers, Run, are_deciders, decision, first_rule, is_layer, touching, value_at }
 import ./ranges { Kind, Range }
 import ./squares { Span }
 
@@ -14,13 +14,38 @@ pub data Rule { line: Int, kind: Kind, status: Status, share: Share }
 
 // Lists every allow and deny line, in input order.
 pub fn judge(all: [Range], flattened: Layers, view: Span) -> List<Rule> {
-  is_live = find_live(flattened.deciders, all.size)
+  proved require are_deciders(flattened.deciders, all)
+
+  claim every line, range in all {
+    if range.kind is :allow | :deny {
+      any rule in result { rule.line == line }
+    }
+  }
+
+  claim every j in 0..result.size {
+    every i in 0..j { result[i].line < result[j].line }
+  }
+
+  claim every rule in result { has_true_status(rule, all) }
+
+  is_live = find_live(flattened.deciders, all)
   shares = find_shares(flattened, view, all.size)
   opened = decided_as(:allow, flattened.deciders, all)
   blocked = decided_as(:deny, flattened.deciders, all)
 
   var rules = List<Rule>()
   for line, range in all {
+    invariant every rule in rules { rule.line < line and has_true_status(rule, all) }
+    invariant every j in 0..rules.size {
+      every i in 0..j { rules[i].line < rules[j].line }
+    }
+
+    invariant every earlier in 0..line {
+      if all[earlier].kind is :allow | :deny {
+        any rule in rules { rule.line == earlier }
+      }
+    }
+
     if not range.is_rule() { continue }
     status: Status = if is_live[line] {
       :live
@@ -34,21 +59,79 @@ pub fn judge(all: [Range], flattened: Layers, view: Span) -> List<Rule> {
   rules
 }
 
-fn find_live(deciders: [Run<u32>], line_count: Int) -> List<Bool> {
-  var is_live = List.filled(line_count, false)
-  for run in deciders { is_live[run.value] = true }
+// Whether a line decides any address, in the view or not.
+spec fn decides_any(all: [Range], line: Int) -> Bool {
+  any address: Int { first_rule(all, address) == line }
+}
+
+// Whether the rule is an allow or deny line, and is dead exactly if it decides no address anywhere.
+// A dead one is overruled by the line that decides the lowest of its addresses to go the other way.
+spec fn has_true_status(rule: Rule, all: [Range]) -> Bool {
+  range = all.get(rule.line) else return false
+  (rule.kind is :allow | :deny)
+    and rule.kind == range.kind
+    and (rule.status is :live) == decides_any(all, rule.line)
+    and match rule.status {
+      :live => true
+      :redundant => every address in range.span.start..range.span.end {
+        decision(all, address) == rule.kind
+      }
+      :overruled(other) => any lowest in range.span.start..range.span.end {
+        first_rule(all, lowest) == Int(other)
+          and decision(all, lowest) != rule.kind
+          and every address in range.span.start..lowest { decision(all, address) == rule.kind }
+      }
+    }
+}
+
+fn find_live(deciders: [Run<u32>], all: [Range]) -> List<Bool> {
+  proved require are_deciders(deciders, all)
+  claim result.size == all.size
+  claim every line in 0..all.size { result[line] == decides_any(all, line) }
+
+  prove every run in deciders { first_rule(all, run.span.start) == Int(run.value) }
+  var is_live = List.filled(all.size, false)
+  for done, run in deciders {
+    invariant is_live.size == all.size
+    invariant every line in 0..all.size {
+      is_live[line] == any earlier in deciders[..done] { earlier.value == line }
+    }
+
+    is_live[run.value] = true
+  }
+
   is_live
 }
 
 fn decided_as(kind: Kind, deciders: [Run<u32>], all: [Range]) -> List<Run<u32>> {
+  proved require are_deciders(deciders, all)
+  claim is_layer(result)
+  claim every address: Int {
+    value_at(result, address)
+      == if decision(all, address) == kind { value_at(deciders, address) } else { none }
+  }
+
   deciders.filter(run => all[run.value].kind == kind)
 }
 
 // `opposed` has just the runs that were decided the other way. So this is one search, however many
 // runs the dead line lies over.
 fn dead_status(span: Span, opposed: [Run<u32>]) -> Status {
-  lowest = opposed.get(opposed.partition_point(run => run.span.end <= span.start))
-  if lowest is some(run) and run.span.start < span.end { :overruled(run.value) } else { :redundant }
+  proved require is_layer(opposed)
+  claim match result {
+    :live => false
+    :redundant => every address in span.start..span.end { value_at(opposed, address) is none }
+    :overruled(other) => any lowest in span.start..span.end {
+      value_at(opposed, lowest) == other
+        and every address in span.start..lowest { value_at(opposed, address) is none }
+    }
+  }
+
+  run = opposed.get(opposed.partition_point(each => each.span.end <= span.start))
+    else return :redundant
+  if run.span.start >= span.end { return :redundant }
+  prove value_at(opposed, max(run.span.start, span.start)) == run.value
+  :overruled(run.value)
 }
 
 fn find_shares(flattened: Layers, view: Span, line_count: Int) -> List<Share> {
@@ -66,4 +149,32 @@ fn alerts_on(flattened: Layers, span: Span) -> Int {
   touching(flattened.alerts, span).sum(run => {
     run.value.alerts * (min(run.span.end, span.end) - max(run.span.start, span.start))
   })
+}
+
+// Deleting dead lines, one or all of them, changes nothing that the firewall does.
+pub proof fn dead_lines_can_go(all: [Range], is_kept: [Bool], address: Int) {
+  require is_kept.size == all.size
+  require every line in 0..all.size {
+    if decides_any(all, line) { is_kept[line] }
+  }
+
+  claim decision(kept(all, is_kept), address) == decision(all, address)
+
+  keeping_the_first_rule(all, is_kept, address)
+}
+
+spec fn kept(all: [Range], is_kept: [Bool]) -> [Range] {
+  last = all.last() else return []
+  before = kept(all[..all.size - 1], is_kept)
+  if is_kept.get(all.size - 1) == true { before + [last] } else { before }
+}
+
+proof fn keeping_the_first_rule(all: [Range], is_kept: [Bool], address: Int) {
+  require if first_rule(all, address) is some(line) { is_kept.get(line) == true }
+  claim decision(kept(all, is_kept), address) == decision(all, address)
+  decreases all.size
+
+  if all.size > 0 {
+    keeping_the_first_rule(all[..all.size - 1], is_kept, address)
+  }
 }
