@@ -1,6 +1,12 @@
 // What each allow and deny line does in a first match. A line is known by its position in the
 // input.
-import ./layers { Layers, Run, are_deciders, decision, first_rule, is_layer, touching, value_at }
+part proofs/rules
+
+import ./coverage { count_in }
+import ./layers {
+  Counts, Layers, Run, are_deciders, count_at, decision, first_rule, is_layer, touching, true_count,
+  value_at,
+}
 import ./ranges { Kind, Range }
 import ./squares { Span }
 
@@ -14,32 +20,30 @@ pub data Rule { line: Int, kind: Kind, status: Status, share: Share }
 
 // Lists every allow and deny line, in input order.
 pub fn judge(all: [Range], flattened: Layers, view: Span) -> List<Rule> {
-  proved require are_deciders(flattened.deciders, all)
-
-  claim every line, range in all {
-    if range.kind is :allow | :deny {
-      any rule in result { rule.line == line }
-    }
+  proved require are_deciders(flattened.deciders, all) and has_true_alerts(flattened, all, view)
+  claim are_the_rules(result, all)
+  claim every rule in result {
+    has_true_status(rule, all) and is_true_share(rule.share, all, rule.line, view)
   }
 
-  claim every j in 0..result.size {
-    every i in 0..j { result[i].line < result[j].line }
+  // The allow lines add up to the view's open addresses, and the deny lines to its blocked ones.
+  claim every kind: Kind {
+    result.sum(rule => if rule.kind == kind { rule.share.addresses } else { 0 })
+      == range_list(view.start, view.end).sum(address => Int(decision(all, address) == kind))
+  } by {
+    shares_add_up(result, all, kind, view.start, view.end)
   }
-
-  claim every rule in result { has_true_status(rule, all) }
 
   is_live = find_live(flattened.deciders, all)
-  shares = find_shares(flattened, view, all.size)
+  shares = find_shares(all, flattened, view)
   opened = decided_as(:allow, flattened.deciders, all)
   blocked = decided_as(:deny, flattened.deciders, all)
 
   var rules = List<Rule>()
   for line, range in all {
     invariant every rule in rules { rule.line < line and has_true_status(rule, all) }
-    invariant every j in 0..rules.size {
-      every i in 0..j { rules[i].line < rules[j].line }
-    }
-
+    invariant every rule in rules { is_true_share(rule.share, all, rule.line, view) }
+    invariant is_in_order(rules)
     invariant every earlier in 0..line {
       if all[earlier].kind is :allow | :deny {
         any rule in rules { rule.line == earlier }
@@ -57,6 +61,25 @@ pub fn judge(all: [Range], flattened: Layers, view: Span) -> List<Rule> {
   }
 
   rules
+}
+
+// Whether these are just the input's allow and deny lines, once each and in order.
+spec fn are_the_rules(rules: [Rule], all: [Range]) -> Bool {
+  is_in_order(rules)
+    and (every rule in rules {
+      (rule.kind is :allow | :deny) and all.get(rule.line)?.kind == rule.kind
+    })
+    and every line, range in all {
+      if range.kind is :allow | :deny {
+        any rule in rules { rule.line == line }
+      }
+    }
+}
+
+spec fn is_in_order(rules: [Rule]) -> Bool {
+  every j in 0..rules.size {
+    every i in 0..j { rules[i].line < rules[j].line }
+  }
 }
 
 // Whether a line decides any address, in the view or not.
@@ -134,9 +157,42 @@ fn dead_status(span: Span, opposed: [Run<u32>]) -> Status {
   :overruled(run.value)
 }
 
-fn find_shares(flattened: Layers, view: Span, line_count: Int) -> List<Share> {
-  var shares = List.filled(line_count, Share {})
-  for run in flattened.deciders {
+// Whether the share is what the input says, when it's added up one address at a time.
+spec fn is_true_share(share: Share, all: [Range], line: Int, view: Span) -> Bool {
+  addresses = range_list(view.start, view.end)
+  share.addresses == addresses.sum(address => Int(first_rule(all, address) == line))
+    and share.alerts == addresses.sum(address => {
+      if first_rule(all, address) == line {
+        true_count(all, :first_match, address, :alerts)
+      } else {
+        0
+      }
+    })
+}
+
+spec fn has_true_alerts(flattened: Layers, all: [Range], view: Span) -> Bool {
+  every address in view.start..view.end {
+    count_at(flattened.alerts, address, :alerts) == true_count(all, :first_match, address, :alerts)
+  }
+}
+
+fn find_shares(all: [Range], flattened: Layers, view: Span) -> List<Share> {
+  proved require are_deciders(flattened.deciders, all) and has_true_alerts(flattened, all, view)
+  claim result.size == all.size
+  claim every line, share in result { is_true_share(share, all, line, view) } by {
+    shares_follow_the_input(all, flattened, line, view)
+  }
+
+  var shares = List.filled(all.size, Share {})
+  for done, run in flattened.deciders {
+    invariant shares.size == all.size
+    invariant every line, share in shares {
+      share.addresses == addresses_of(flattened.deciders[..done], line, view.start, view.end)
+        and share.alerts
+          == alerts_of(flattened.deciders[..done], flattened.alerts, line, view.start, view.end)
+    }
+
+    proof one_more_decider(flattened.deciders, flattened.alerts, done, view.start, view.end)
     span = run.span.overlap(view) else continue
     shares[run.value].addresses += span.size()
     shares[run.value].alerts += alerts_on(flattened, span)
@@ -146,9 +202,18 @@ fn find_shares(flattened: Layers, view: Span, line_count: Int) -> List<Share> {
 }
 
 fn alerts_on(flattened: Layers, span: Span) -> Int {
-  touching(flattened.alerts, span).sum(run => {
-    run.value.alerts * (min(run.span.end, span.end) - max(run.span.start, span.start))
-  })
+  claim result == count_in(flattened.alerts, span.start, span.end, :alerts)
+
+  runs = touching(flattened.alerts, span)
+  var alerts = 0
+  for done, run in runs {
+    invariant alerts == count_in(runs[..done], span.start, span.end, :alerts)
+
+    proof coverage.one_more_run(runs, done, span.start, span.end, :alerts)
+    if run.span.overlap(span) is some(common) { alerts += run.value.alerts * common.size() }
+  }
+
+  alerts
 }
 
 // Deleting dead lines, one or all of them, changes nothing that the firewall does.
@@ -161,20 +226,4 @@ pub proof fn dead_lines_can_go(all: [Range], is_kept: [Bool], address: Int) {
   claim decision(kept(all, is_kept), address) == decision(all, address)
 
   keeping_the_first_rule(all, is_kept, address)
-}
-
-spec fn kept(all: [Range], is_kept: [Bool]) -> [Range] {
-  last = all.last() else return []
-  before = kept(all[..all.size - 1], is_kept)
-  if is_kept.get(all.size - 1) == true { before + [last] } else { before }
-}
-
-proof fn keeping_the_first_rule(all: [Range], is_kept: [Bool], address: Int) {
-  require if first_rule(all, address) is some(line) { is_kept.get(line) == true }
-  claim decision(kept(all, is_kept), address) == decision(all, address)
-  decreases all.size
-
-  if all.size > 0 {
-    keeping_the_first_rule(all[..all.size - 1], is_kept, address)
-  }
 }

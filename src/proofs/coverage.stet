@@ -2,7 +2,7 @@
 part of coverage
 
 // How many addresses from `start` to `end` are in the span.
-spec fn shared(span: Span, start: Int, end: Int) -> Int {
+pub spec fn shared(span: Span, start: Int, end: Int) -> Int {
   max(min(span.end, end) - max(span.start, start), 0)
 }
 
@@ -58,7 +58,7 @@ proof fn pixels_are_apart(a: Int, b: Int, pixel_size: Int) {
   claim are_a_pixel_apart(a, b, pixel_size)
 }
 
-proof fn one_more_run(runs: [Run<Counts>], at: Int, start: Int, end: Int, column: Column) {
+pub proof fn one_more_run(runs: [Run<Counts>], at: Int, start: Int, end: Int, column: Column) {
   require is_layer(runs) and 0 <= at < runs.size and start <= end
   claim count_in(runs[..at + 1], start, end, column)
     == count_in(runs[..at], start, end, column)
