@@ -131,6 +131,21 @@ def every_address_has_its_color():
         assert tile_color("rules", 0, address, 8) in expected
 
 
+def a_first_match_is_outlined_and_never_hatched():
+    base = 0xC0A80000
+    allowed, hole = range(base + 1000, base + 40_001), range(base + 30_003, base + 31_000)
+    rules = [("deny", hole[0], hole[-1], ""), ("allow", allowed[0], allowed[-1], ""), ("deny", 0, LAST, "")]
+    run("first", rules, "--first-match", "--zoom", "0")
+    openings = {tuple(pixel_of(address, 8, 8)) for address in allowed if address not in hole}
+    for x, y in itertools.product(range(256), repeat=2):
+        expected = BLOCKED if (x, y) not in openings else OPEN if openings.issuperset(around(x, y)) else OPEN_EDGE
+        assert color("first/tiles/0/0/0.png", x, y) == expected, (x, y)
+    for path in ["first/overview.png", "first/legend.png"]:
+        _, rows, palette = read_png(path)
+        shown = {palette[3 * index:3 * index + 3].hex() for index in set(rows)}
+        assert OPEN_EDGE in shown and shown.isdisjoint({STRIPE, STRIPE_GAP, CONFLICT_EDGE}), path
+
+
 def lone_conflicts_can_be_seen():
     holes = random.sample(range(10 << 24, 11 << 24), 200)
     network = ("deny", 10 << 24, (11 << 24) - 1, "Everything that the company has, all blocked")
@@ -252,6 +267,7 @@ a_huge_name_is_cheap_and_whole()
 no_shape_of_name_is_costly()
 lone_alerts_show_at_every_zoom()
 every_address_has_its_color()
+a_first_match_is_outlined_and_never_hatched()
 lone_conflicts_can_be_seen()
 a_lone_open_address_can_be_seen()
 a_wrapped_label_is_whole_and_inside_at_every_zoom()
