@@ -59,4 +59,5 @@ None.
 - A control character in a file's name is escaped in the totals and under the pointer, as it is in an
   error message. rules.csv has the name as it was given, and its rows end with LF.
 - rules.csv is as much a part of a finished map as any picture. With no rules, it has just its header.
+- A file that's given twice is read twice, so with `--first-match` its rules are dead the second time.
 - A run that fails or is killed while writing leaves its partial folder, with no index.html.
