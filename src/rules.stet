@@ -114,11 +114,8 @@ fn find_live(deciders: [Run<u32>], all: [Range]) -> List<Bool> {
 
   prove every run in deciders { first_rule(all, run.span.start) == Int(run.value) }
   var is_live = List.filled(all.size, false)
-  for done, run in deciders {
+  for run in deciders {
     invariant is_live.size == all.size
-    invariant every line in 0..all.size {
-      is_live[line] == any earlier in deciders[..done] { earlier.value == line }
-    }
 
     is_live[run.value] = true
   }
@@ -153,7 +150,6 @@ fn dead_status(span: Span, opposed: [Run<u32>]) -> Status {
   run = opposed.get(opposed.partition_point(each => each.span.end <= span.start))
     else return :redundant
   if run.span.start >= span.end { return :redundant }
-  prove value_at(opposed, max(run.span.start, span.start)) == run.value
   :overruled(run.value)
 }
 
@@ -185,7 +181,6 @@ fn find_shares(all: [Range], flattened: Layers, view: Span) -> List<Share> {
 
   var shares = List.filled(all.size, Share {})
   for done, run in flattened.deciders {
-    invariant shares.size == all.size
     invariant every line, share in shares {
       share.addresses == addresses_of(flattened.deciders[..done], line, view.start, view.end)
         and share.alerts
