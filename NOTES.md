@@ -1,7 +1,9 @@
 # Notes
 
 ## Open questions
-None.
+- What should happen to a name that has no clear place in its territory, as when alerts cover it all?
+  The owner wants every name kept, but rules 3, 4, 5, 8 and 12 leave nowhere to draw it. So it's left
+  out at that zoom, with no message. The pointer still names it, and a deeper zoom may have room.
 
 ## Rules that must always hold
 1. Every address has one place on the map, and consecutive addresses are side by side.
@@ -24,6 +26,8 @@ None.
     So the allow rows of rules.csv add up to `open`, and the deny rows to `blocked`.
 11. A line is called dead exactly when it decides no address anywhere. Deleting every dead line
     leaves the same addresses open and blocked.
+12. Every label that's drawn can be read whole, at every zoom: nothing cuts or covers any of its
+    letters.
 
 ## Other rules
 - A `zone` with no name is named after its range. An `allow` or `deny` with no name only adds color,
@@ -39,18 +43,24 @@ None.
 - Overlapping ranges of one kind count an address once, except that each alert counts.
 - A pixel is hatched if even one of its addresses is in conflict. The outermost pixels of a hatched
   area are its bright outline, so one that's under three pixels wide is all outline. Labels and
-  borders leave a pixel of bare ground around that outline, which can cut into a letter.
+  borders leave a pixel of bare ground around that outline.
 - An open pixel is in its area's outline if any of the eight around it has no open address, or is
-  outside the picture. That outline takes the place of a border, and can cut into a letter. The bare
-  pixel around a conflict's outline stays bare, even if it's open. Inside an open area's outline, the
-  ground keeps its shade, and a label may lie over it.
+  outside the picture. That outline takes the place of a border. The bare pixel around a conflict's
+  outline stays bare, even if it's open. Inside an open area's outline, the ground keeps its shade,
+  and a label may lie over it.
 - A mark spreads two pixels past its flagged addresses. It hides the ground under it.
-- A label tries five places, and prefers one with no marks or mixed ground.
+- A label's usual place is one of five down the middle of a room in its territory, by preference one
+  with no marks or mixed ground. It stays there unless it would be cut: that is, unless a mark, its
+  ring, an outline or the bare pixel around a conflict's outline would be on any pixel of its plate.
+- A label that would be cut moves to a clear place anywhere in its territory. It takes the largest
+  size that has one, up to its usual size, and then the fewest lines. The two larger sizes keep their
+  usual distance from the border.
 - Only pixels that are wholly in a territory are outlined, so one smaller than a pixel has no border
   of its own until a deeper zoom.
 - A territory has at most one label at each zoom. Names wrap between words and are never shortened.
-  The search for room starts from its six largest squares, so it can miss a place that would fit.
-- A name has no limit on its length. A huge one still gets a label at each zoom where it all fits.
+  The search for its usual place starts from its six largest squares, so it can miss one that would
+  fit. A name with no usual place gets no label.
+- A name has no limit on its length. A huge one gets its label by the same rules.
 - The count of territories is the count of names in the view, even one whose addresses all belong to
   other territories.
 - With `--first-match`, only a single `allow` or `deny` line of all of IPv4 is left out of the default
