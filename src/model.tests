@@ -1,6 +1,10 @@
 // Generated ranges for the tests, and a slow model that looks at one address at a time.
 import ./curve { Cell }
+import ./font { Lettering }
+import ./grid { Grid }
+import ./labels { Label }
 import ./layers { Counts }
+import ./palette
 import ./png { Color }
 import ./ranges { Kind, Policy, Range }
 import ./scale { Scale }
@@ -123,6 +127,27 @@ pub fn counts_by_piece(all: [Range], span: Span) -> Counts {
 pub fn owner_of(all: [Range], address: Int) -> Text? {
   named = covering(all, address).filter(range => range.name is not none)
   named.sorted_by(range => range.span.end - range.span.start).first()?.name
+}
+
+// A label with no letters, whose plate is the whole picture. It shows what would cut any other.
+pub fn veil(scale: Scale) -> Label {
+  Label { lettering: Frozen.of(Lettering { lines: [], size: 1 }), plate: scale.bounds() }
+}
+
+// The top left pixel of each rectangle of this size that has nothing but a plate's colors.
+pub fn whole_places(veiled: Grid<u8>, width: Int, height: Int) -> Set<(Int, Int)> {
+  var found = Set<(Int, Int)>()
+  for left in 0..veiled.window.right - width + 1 {
+    var whole_rows = 0
+    for y in 0..veiled.window.bottom {
+      is_whole =
+        veiled.row(left, y, width).all(color => palette.plate_offset <= color < palette.ink)
+      whole_rows = if is_whole { whole_rows + 1 } else { 0 }
+      if whole_rows >= height { found.add((left, y + 1 - height)) }
+    }
+  }
+
+  found
 }
 
 // The contrast ratio of WCAG 2, from 1 to 21. It asks for 3 in a graphic that has to be seen.

@@ -132,7 +132,7 @@ pub inline fn Scale.square_pixels(self, square: Square) -> Rect {
 }
 
 // Returns the cells that these pixels show any part of.
-fn Scale.cells(self, pixels: Rect) -> Rect {
+pub fn Scale.cells(self, pixels: Rect) -> Rect {
   claim every x in pixels.left..pixels.right {
     every y in pixels.top..pixels.bottom {
       every address: u32 {
