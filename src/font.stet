@@ -110,6 +110,43 @@ pub fn wrap(text: Str, size: Int, width: Int) -> Lettering {
   Lettering { lines, size }
 }
 
+// The width and height of some lettering, in dots.
+pub data Shape { width: Int, height: Int }
+
+// Lists the shapes that the text can be wrapped to within a limit: the narrowest for each number of
+// lines, from the fewest lines. It doesn't build the lines, since a huge name has many shapes.
+pub fn shapes(text: Str, limit: Shape) -> List<Shape> {
+  // Where each word starts, and where one more would, if they were all on one line.
+  var starts: List<Int> = [0]
+  for word in text.words() {
+    starts.push(starts[starts.size - 1] + (word.char_count() + 1) * advance)
+  }
+
+  var found = List<Shape>(), width = limit.width
+  while wrapped_shape(starts, width) is some(shape) and 0 < shape.height <= limit.height {
+    if found.last()?.height == shape.height { found.pop() }
+    found.push(shape)
+    width = shape.width - 1
+  }
+
+  found
+}
+
+// Breaks the lines where `wrap` would. It returns none if a word is too wide.
+fn wrapped_shape(starts: [Int], width: Int) -> Shape? {
+  gap = advance + 1  // from the end of a word to the start of the next
+  var widest = 0, lines = 0, first = 0
+  while first < starts.size - 1 {
+    words = starts[first + 1..].partition_point(next => next - gap - starts[first] <= width)
+    if words == 0 { return none }
+    widest = max(widest, starts[first + words] - gap - starts[first])
+    lines += 1
+    first += words
+  }
+
+  Shape { width: widest, height: lines * line_height - 1 }
+}
+
 // Whether the lines have all of the text's words, in order, and nothing else.
 pub spec fn spells(lettering: Lettering, text: Str) -> Bool {
   opaque

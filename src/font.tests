@@ -30,3 +30,35 @@ test "lettering that just fits a space is within its capacity" (text: Text, widt
   lettering = wrap(text, each(1..=3), Int(width))
   expect letter_count(text) <= capacity(lettering.frame(0, 0), lettering.size)
 }
+
+fn shape_of(lettering: Lettering) -> Shape {
+  Shape { width: lettering.width(), height: lettering.height() }
+}
+
+expect shapes("Guest wifi east", Shape { width: 100, height: 100 }).map(shape => shape.width)
+  == [89, 53, 29]
+
+expect shapes("Guest wifi east", Shape { width: 88, height: 28 })
+  == [Shape { width: 53, height: 19 }]
+
+expect shapes("Guest wifi east", Shape { width: 28, height: 100 }) == []
+
+type WordSize = Int where 1 <= it <= 9
+
+test "the shapes are the narrowest wrappings" (
+  first: WordSize,
+  rest: List<WordSize>,
+  width: u8,
+  height: u8,
+) {
+  text = ([first] + rest).map(letters => "é".repeat(letters)).join(each(" ", " \t"))
+  var narrowest = Map<Int, Shape>()
+  for tried in reverse 0..=Int(width) {
+    shape = shape_of(wrap(text, 1, tried))
+    if shape.width <= tried and shape.height <= height { narrowest[shape.height] = shape }
+  }
+
+  found = shapes(text, Shape { width, height })
+  expect found == narrowest.values()
+  expect found.map(shape => shape_of(wrap(text, 1, shape.width))) == found
+}
