@@ -52,9 +52,10 @@
 - A label's usual place is one of five down the middle of a room in its territory, by preference one
   with no marks or mixed ground. It stays there unless it would be cut: that is, unless a mark, its
   ring, an outline or the bare pixel around a conflict's outline would be on any pixel of its plate.
-- A label that would be cut moves to a clear place anywhere in its territory. It takes the largest
-  size that has one, up to its usual size, and then the fewest lines. The two larger sizes keep their
-  usual distance from the border.
+- A label that would be cut moves to a clear place anywhere in its territory. It tries its usual
+  size and then the smaller ones, each with the fewest lines first. The two larger sizes keep their
+  usual distance from the border, and give up after a few hundred places for each wrapping. The
+  smallest size never gives up, so the name is kept if any wrapping has a clear place.
 - Only pixels that are wholly in a territory are outlined, so one smaller than a pixel has no border
   of its own until a deeper zoom.
 - A territory has at most one label at each zoom. Names wrap between words and are never shortened.

@@ -20,6 +20,10 @@ pub fn Rect.grown(self, margin: Int) -> Rect {
   }
 }
 
+pub fn Rect.moved(self, right: Int, down: Int) -> Rect {
+  Rect.at(@left + right, @top + down, @width(), @height())
+}
+
 pub fn Rect.has(self, x: Int, y: Int) -> Bool { @left <= x < @right and @top <= y < @bottom }
 
 pub fn Rect.holds(self, inner: Rect) -> Bool {
@@ -44,6 +48,27 @@ pub fn Rect.joined(self, other: Rect) -> Rect {
     top: min(@top, other.top),
     right: max(@right, other.right),
     bottom: max(@bottom, other.bottom),
+  }
+}
+
+// Returns the four parts that are left around a hole, some of which may be empty. The first two
+// cuts run the short way across, so that the parts don't turn into slivers.
+pub fn Rect.around(self, hole: Rect) -> [Rect; 4] {
+  cut = @overlap(hole) else panic("the hole is in the rectangle")
+  if @width() * cut.height() >= @height() * cut.width() {
+    [
+      Rect { ..self, right: cut.left },
+      Rect { ..self, left: cut.right },
+      Rect { ..cut, top: @top, bottom: cut.top },
+      Rect { ..cut, top: cut.bottom, bottom: @bottom },
+    ]
+  } else {
+    [
+      Rect { ..self, bottom: cut.top },
+      Rect { ..self, top: cut.bottom },
+      Rect { ..cut, left: @left, right: cut.left },
+      Rect { ..cut, left: cut.right, right: @right },
+    ]
   }
 }
 

@@ -1,16 +1,18 @@
 // Chooses where each territory's name goes, and how large it is.
 import parallel
+import ./clearings { Search }
 import ./curve { Cell }
-import ./font { Lettering, spells }
+import ./font { Lettering, Shape, spells }
 import ./grid { Rect }
-import ./layers { Layers, value_at }
+import ./layers { Layers, Run, value_at }
+import ./obstacles { Addresses, Obstacles }
 import ./palette
 import ./rooms
 import ./scale { Scale, has_address }
 import ./squares { Span, Square }
 
 // `rooms` are in cells, so they serve for every zoom.
-pub data Territory { name: Text, rooms: List<Rect> }
+pub data Territory { name: Text, addresses: Addresses, rooms: List<Rect> }
 
 // All that a label draws is inside `plate`, which is a dot larger than its lettering all round.
 // The tiles that it touches share one copy of the lettering.
@@ -23,6 +25,10 @@ pub spec fn Label.holds_its_lettering(self) -> Bool {
 }
 
 const largest_size = 3
+
+// Searching all of a vast, crowded territory is slow. It's only worth that at the smallest size,
+// where the name would otherwise be lost.
+const tries_for_large_lettering = 256
 
 pub fn territories(flattened: Layers) -> List<Territory> {
   claim are_territories(result, flattened)
@@ -40,11 +46,17 @@ pub fn territories(flattened: Layers) -> List<Territory> {
 
   parallel.filled_by(spans.size, i => Territory {
     name: flattened.names[i],
+    addresses: spans[i].map(span => Run { span, value: true }),
     rooms: rooms.find(spans[i]),
   })
 }
 
-pub fn place_all(all: [Territory], flattened: Layers, scale: Scale) -> List<Label> {
+pub fn place_all(
+  all: [Territory],
+  flattened: Layers,
+  obstacles: Obstacles,
+  scale: Scale,
+) -> List<Label> {
   proved require are_territories(all, flattened) and is_of_view(flattened, scale.view)
 
   // Each label is one territory's name, and its plate shows that territory's addresses alone.
@@ -66,11 +78,54 @@ pub fn place_all(all: [Territory], flattened: Layers, scale: Scale) -> List<Labe
     a_plate_in_a_room_fits(plate, room, flattened, scale, owner)
   }
 
-  parallel.map(all, territory => place(territory, flattened, scale)).filter_map(label => label)
+  parallel
+    .map(all, territory => place(territory, flattened, obstacles, scale))
+    .filter_map(label => label)
 }
 
-// Returns the largest label that fits, or none if the whole name doesn't fit anywhere.
-fn place(territory: Territory, flattened: Layers, scale: Scale) -> Label? {
+// A label only leaves its usual place if it would be cut there. If it would be cut everywhere, it's
+// left out, since it may neither hide a mark or an outline nor be drawn in part.
+fn place(territory: Territory, flattened: Layers, obstacles: Obstacles, scale: Scale) -> Label? {
+  usual = try usual_label(territory, flattened, scale)
+  if obstacles.cut_places(usual.plate, scale) is none { return usual }
+  moved_label(territory, usual.lettering.size, obstacles, scale)
+}
+
+// Tries every wrapping at every size up to `usual_size`, all over the territory.
+fn moved_label(
+  territory: Territory,
+  usual_size: Int,
+  obstacles: Obstacles,
+  scale: Scale,
+) -> Label? {
+  search = try Search.of(territory.addresses, scale)
+  shapes = font.shapes(territory.name, Shape {
+    width: search.bounds.width(),
+    height: search.bounds.height(),
+  })
+
+  for size in reverse 1..=usual_size {
+    enough_tries: Int? = if size == 1 { none } else { tries_for_large_lettering }
+    for shape in shapes {
+      (width, height) = ((shape.width + 2) * size, (shape.height + 2) * size)
+      space = search.find(obstacles, width, height, margin(size), enough_tries) else continue
+      lettering =
+        fit(territory.name, size, space) else panic("the name wraps to each of its shapes")
+      return Label { lettering: Frozen.of(lettering), plate: plates(lettering, space)[0] }
+    }
+  }
+
+  none
+}
+
+// The outermost pixels of a territory are left for its border. Large lettering also needs space
+// around it.
+fn margin(size: Int) -> Int {
+  if size == 1 { 1 } else { 4 * size }
+}
+
+// Returns the largest label that fits in a room, or none if the whole name fits in none of them.
+fn usual_label(territory: Territory, flattened: Layers, scale: Scale) -> Label? {
   // The plate is in one of the territory's rooms, clear of the border, and holds all the lettering.
   claim if result is some(label) {
     (any room in territory.rooms { is_clear_of_the_walls(label.plate, room, scale) })
@@ -82,8 +137,7 @@ fn place(territory: Territory, flattened: Layers, scale: Scale) -> Label? {
   letters = font.letter_count(territory.name)
   for size in reverse 1..=largest_size {
     for room in territory.rooms {
-      // The outermost pixels are left for the border. Large lettering also needs space around it.
-      space = scale.pixels(room).grown(if size == 1 { -1 } else { -4 * size })
+      space = scale.pixels(room).grown(-margin(size))
       if letters > font.capacity(space, size) { continue }  // This saves wrapping a huge name.
       lettering = fit(territory.name, size, space) else continue
       plate = clearest_plate(plates(lettering, space), flattened, scale)

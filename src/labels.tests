@@ -1,7 +1,7 @@
 import ./curve { Cell }
 import ./model { Sample, Scene, view }
 import ./picture
-import ./ranges { Range }
+import ./ranges { Kind, Policy, Range }
 import ./scale { Bits }
 import ./squares { Square, everything }
 
@@ -14,7 +14,7 @@ expect fit("Lab two", 1, Rect.at(0, 0, 19, 21))?.lines == ["Lab", "two"]
 // The label of a territory that fills the view, with some other ranges.
 fn lab_label(others: [Range], bits: Bits) -> Label? {
   flattened = Layers([Range { kind: :zone, span: view.span(), name: "Lab" }] + others, view.span())
-  place(territories(flattened)[0], flattened, Scale { view, bits })
+  place(territories(flattened)[0], flattened, Obstacles(flattened), Scale { view, bits })
 }
 
 expect [4, 5, 6, 7, 8].map(bits => lab_label([], bits)?.lettering.size) == [none, 1, 2, 3, 3]
@@ -37,7 +37,7 @@ test "a label only changes pixels of its own territory" (samples: List<Sample>, 
   corner = view.cells()
 
   for territory in territories(flattened) {
-    label = place(territory, flattened, scale) else continue
+    label = place(territory, flattened, Obstacles(flattened), scale) else continue
     labeled = picture.draw(flattened, [label], scale, scale.bounds())
     var changed = Set<Cell>()
     for i, pixel in labeled.values {
@@ -58,12 +58,12 @@ test "a label only changes pixels of its own territory" (samples: List<Sample>, 
 
 // Draws each label, expects all of it inside its own territory, and returns its lines by name.
 fn checked_labels(all: [Range], scale: Scale) -> Map<Text, List<Text>> {
-  // Marks and conflicts may cover letters, so the labels are drawn on an empty map.
+  // The labels are drawn on an empty map, so that every pixel with a color is a label's.
   empty = Layers([], scale.view.span())
   flattened = Layers(all, scale.view.span())
   var found = Map<Text, List<Text>>()
   for territory in territories(flattened) {
-    label = place(territory, flattened, scale) else continue
+    label = place(territory, flattened, Obstacles(flattened), scale) else continue
     canvas = picture.draw(empty, [label], scale, scale.bounds())
     for i, pixel in canvas.values {
       if pixel == palette.nothing { continue }
@@ -104,7 +104,8 @@ test "a label never covers a pixel in which one address is someone else's" {
   scale = Scale { view: Square { start: 0x0a00_0000, level: 12 }, bits: 6 }
   network = Range { kind: :zone, span: scale.view.span(), name: "A b C d E" }
   flattened = Layers([network], network.span)
-  plate = place(territories(flattened)[0], flattened, scale)?.plate else panic("the name fits")
+  plate = place(territories(flattened)[0], flattened, Obstacles(flattened), scale)?.plate
+    else panic("the name fits")
 
   // Try the first and the last address of each of the plate's corners.
   pixel =
@@ -113,4 +114,116 @@ test "a label never covers a pixel in which one address is someone else's" {
   expect checked_labels([network, Range { kind: :allow, span: hole, name: "Printer" }], scale)
       .keys()
     == ["A b C d E"]
+}
+
+// Compares each label with the picture, in which it tries every wrapping at every pixel.
+fn check_against_the_picture(all: [Range], policy: Policy, scale: Scale) {
+  flattened = Layers(all, scale.view.span(), policy)
+  veiled = picture.draw(flattened, [model.veil(scale)], scale, scale.bounds())
+  side = 1 << scale.bits
+  owners = List.filled_by(side * side, i => {
+    pixel = model.addresses_at(scale, i % side, i / side)
+    names = model.pieces(all, pixel).map(piece => model.owner_of(all, piece.start))
+    if names.all(name => name == names[0]) { names[0] } else { none }
+  })
+
+  for territory in territories(flattened) {
+    placed = place(territory, flattened, Obstacles(flattened), scale)
+    usual = usual_label(territory, flattened, scale) else {
+      expect placed is none
+      continue
+    }
+
+    if is_whole(usual.plate, veiled) {
+      expect placed == usual
+    } else if placed is some(label) {
+      size = label.lettering.size
+      expect is_whole(label.plate, veiled) and size <= usual.lettering.size
+      expect is_all_of(territory.name, label.plate.grown([1, 8, 12][size - 1]), owners, side)
+    } else {
+      for lettering in Set.of(
+        List.filled_by(side, width => font.wrap(territory.name, 1, width).lines)
+      ) {
+        frame = Lettering { lines: lettering, size: 1 }.frame(0, 0).grown(1)
+        for (x, y) in model.whole_places(veiled, frame.width(), frame.height()) {
+          plate = Rect.at(x, y, frame.width(), frame.height())
+          expect not is_all_of(territory.name, plate.grown(1), owners, side)
+        }
+      }
+    }
+  }
+}
+
+fn is_whole(plate: Rect, veiled: picture.Canvas) -> Bool {
+  model.whole_places(veiled, plate.width(), plate.height()).has((plate.left, plate.top))
+}
+
+fn is_all_of(name: Str, rect: Rect, owners: [Text?], side: Int) -> Bool {
+  if not Rect.at(0, 0, side, side).holds(rect) { return false }
+  for y in rect.top..rect.bottom {
+    if owners[y * side + rect.left..y * side + rect.right].any(owner => owner != name) {
+      return false
+    }
+  }
+
+  true
+}
+
+test "a label is never cut, only moves if it would be, and is kept if it has a clear place" (
+  scene: Scene,
+  policy: Policy,
+  specks: List<(Kind, u32)>,
+) {
+  whole = scene.view().span()
+  hosts = specks.map(((kind, at)) => {
+    // This spreads small numbers out.
+    start = whole.start + Int(at *% 2_654_435_761) % whole.size()
+    Range { kind, span: Span { start, end: start + 1 } }
+  })
+
+  network = Range { kind: :zone, span: whole, name: "My big lab" }
+  check_against_the_picture(scene.ranges() + hosts + [network], policy, Scale {
+    view: scene.view(),
+    bits: 6,
+  })
+}
+
+// Flags every pixel of a picture of 10.0.0.0/18, except in and around the spot.
+fn label_among_alerts(names: [Range], spot: Rect) -> Label? {
+  scale = Scale { view: Square { start: 0x0a00_0000, level: 7 }, bits: 7 }
+  var all = copy names
+  for i in 0..128 * 128 {
+    if spot.grown(palette.ring_reach).has(i % 128, i / 128) { continue }
+    all.push(Range { kind: :alert, span: model.addresses_at(scale, i % 128, i / 128) })
+  }
+
+  model.placed(Layers(all, scale.view.span()), scale).first().map(label => label)
+}
+
+fn zone(start: Int, size: Int, name: Str) -> Range {
+  Range {
+    kind: :zone,
+    span: Span { start: 0x0a00_0000 + start, end: 0x0a00_0000 + start + size },
+    name,
+  }
+}
+
+test "a label finds the one spot that's clear, or is left out if that's a pixel too small" {
+  (width, height, lines) =
+    each((61, 11, "My big lab"), (37, 21, "My big|lab"), (19, 31, "My|big|lab"))
+  spot = Rect.at(each(1, 50, 127 - width), each(1, 59, 127 - height), width, height)
+  names = [zone(0, 128 * 128, "My big lab")]
+  label = label_among_alerts(names, spot) else panic("there's room")
+  expect label.plate == spot and label.lettering.lines.join("|") == lines
+
+  // The spot shrinks from the middle of the picture, since no alert can lie beyond its edge.
+  narrower = Rect.at(spot.left + Int(spot.left > 1), spot.top, width - 1, height)
+  lower = Rect.at(spot.left, spot.top + Int(spot.top > 1), width, height - 1)
+  expect [narrower, lower].all(small => label_among_alerts(names, small) is none)
+}
+
+test "a label can move beyond its territory's rooms" {
+  names = [0, 2, 4, 6, 8, 10, 15].map(square => zone(1024 * square, 1024, "Lab"))
+  spot = Rect.at(10, 100, 19, 11)  // This is in the last of the seven squares.
+  expect label_among_alerts(names, spot)?.plate == spot
 }

@@ -3,7 +3,8 @@ import ./curve { Cell }
 import ./font { Lettering }
 import ./grid { Grid }
 import ./labels { Label }
-import ./layers { Counts }
+import ./layers { Counts, Layers }
+import ./obstacles { Obstacles }
 import ./palette
 import ./png { Color }
 import ./ranges { Kind, Policy, Range }
@@ -127,6 +128,11 @@ pub fn counts_by_piece(all: [Range], span: Span) -> Counts {
 pub fn owner_of(all: [Range], address: Int) -> Text? {
   named = covering(all, address).filter(range => range.name is not none)
   named.sorted_by(range => range.span.end - range.span.start).first()?.name
+}
+
+// All the labels of a picture, from the real code.
+pub fn placed(flattened: Layers, scale: Scale) -> List<Label> {
+  labels.place_all(labels.territories(flattened), flattened, Obstacles(flattened), scale)
 }
 
 // A label with no letters, whose plate is the whole picture. It shows what would cut any other.

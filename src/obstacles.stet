@@ -68,13 +68,27 @@ pub fn places_near<T: Plain>(
   }
 
   probe = Probe { sought, cells, pixel_level: scale.pixel_level(), first: curve.address_at(middle) }
-  found = scale.pixels((try probe.find(runs, scale.view)).cells()).grown(reach)
+  found = scale.pixels((try probe.find_in_view(runs, scale.view)).cells()).grown(reach)
   Rect { ..found, left: found.left - plate.width() + 1, top: found.top - plate.height() + 1 }
 }
 
 // It looks outward from the address `first`, since what's in the middle of a plate rules out the
 // most places around it.
 data Probe { sought: Sought, cells: Rect, pixel_level: Level, first: u32 }
+
+// It's much quicker to start from a square of about the cells' size, and widen that as needed. But
+// if all of one is as sought, a larger one may be too, and would rule out more.
+fn Probe.find_in_view<T: Plain>(self, runs: [Run<T>], view: Square) -> Square? {
+  for level in u64(@cells.width()).bit_width()..view.level by 2 {
+    nearby = Square.around(@first, level)
+    match @find(runs, nearby) {
+      some(found) => if found != nearby { return found } else { break }
+      none => if nearby.cells().holds(@cells) { return none }
+    }
+  }
+
+  @find(runs, view)
+}
 
 // Returns a part of the square that overlaps the cells, and whose pixels are all as sought.
 fn Probe.find<T: Plain>(self, runs: [Run<T>], square: Square) -> Square? {

@@ -5,6 +5,7 @@ import ./counts_table
 import ./labels { Territory, are_territories, is_of_view }
 import ./layers { Layers }
 import ./legend
+import ./obstacles { Obstacles }
 import ./palette
 import ./picture
 import ./png
@@ -58,8 +59,9 @@ pub fn write_map(
   if not io.list_names(folder).is_empty() { fail NotEmpty {} }
 
   territories = labels.territories(flattened)
+  obstacles = Obstacles(flattened)
   overview = Scale { view, bits: overview_bits }
-  write_overview(folder, flattened, territories, overview)
+  write_overview(folder, flattened, territories, obstacles, overview)
   if with_counts {
     io.save("{folder}/counts.csv", counts_table.csv(flattened, overview))
   }
@@ -69,7 +71,7 @@ pub fn write_map(
   }
 
   for number, zoom in zooms {
-    write_zoom("{folder}/tiles/{number}", flattened, territories, zoom)
+    write_zoom("{folder}/tiles/{number}", flattened, territories, obstacles, zoom)
   }
 
   // The page comes last, so a folder that has one has the whole map, even after a power cut.
@@ -77,10 +79,16 @@ pub fn write_map(
   io.save("{folder}/index.html", viewer.page(flattened, view, zooms, judged).text())
 }
 
-fn write_overview(folder: Path, flattened: Layers, territories: [Territory], scale: Scale) {
+fn write_overview(
+  folder: Path,
+  flattened: Layers,
+  territories: [Territory],
+  obstacles: Obstacles,
+  scale: Scale,
+) {
   proved require are_territories(territories, flattened) and is_of_view(flattened, scale.view)
 
-  placed = labels.place_all(territories, flattened, scale)
+  placed = labels.place_all(territories, flattened, obstacles, scale)
   canvas = picture.draw(flattened, placed, scale, scale.bounds())
   width = canvas.window.width()
   key = legend.draw(scale.view, width, flattened.policy)
@@ -88,10 +96,16 @@ fn write_overview(folder: Path, flattened: Layers, territories: [Territory], sca
   io.save("{folder}/overview.png", png.encode(canvas.values + key.values, width, palette.colors))
 }
 
-fn write_zoom(folder: Path, flattened: Layers, territories: [Territory], zoom: Zoom) {
+fn write_zoom(
+  folder: Path,
+  flattened: Layers,
+  territories: [Territory],
+  obstacles: Obstacles,
+  zoom: Zoom,
+) {
   proved require are_territories(territories, flattened) and is_of_view(flattened, zoom.scale.view)
 
-  by_tile = tiles.sort_labels(labels.place_all(territories, flattened, zoom.scale))
+  by_tile = tiles.sort_labels(labels.place_all(territories, flattened, obstacles, zoom.scale))
   for x in Set.of(zoom.tiles.map(tile => tile.x)) {
     io.make_folders("{folder}/{x}", durable: false)
   }

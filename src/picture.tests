@@ -103,7 +103,7 @@ test "any window matches the whole picture" (samples: List<Sample>, bits: SmallB
   (left, top) = (Int(at[0]) % side, Int(at[1]) % side)
   window = Rect.at(left, top, 1 + Int(at[2]) % (side - left), 1 + Int(at[3]) % (side - top))
 
-  placed = labels.place_all(labels.territories(flattened), flattened, scale)
+  placed = model.placed(flattened, scale)
   whole = draw(flattened, placed, scale, scale.bounds())
   part = draw(flattened, placed, scale, window)
   for y in window.top..window.bottom {
@@ -143,7 +143,7 @@ test "a lone conflict stands out, even on a label or a border" {
   scale = Scale { view: Square { start: 0x0a00_0000, level: 12 }, bits: 5 }
   network = Range { kind: around, span: scale.view.span(), name: "Lab" }
   flattened = Layers([network], network.span)
-  placed = labels.place_all(labels.territories(flattened), flattened, scale)
+  placed = model.placed(flattened, scale)
   expect placed.size == 1
 
   corner = scale.view.cells()
@@ -162,7 +162,7 @@ test "a lone open address isn't hidden by a label" {
   scale = Scale { view: Square { start: 0x0a00_0000, level: 12 }, bits: 5 }
   network = Range { kind: :zone, span: scale.view.span(), name: "Lab" }
   flattened = Layers([network], network.span)
-  [label] = labels.place_all(labels.territories(flattened), flattened, scale) else panic("it fits")
+  [label] = model.placed(flattened, scale) else panic("it fits")
 
   for y in label.plate.top..label.plate.bottom {
     for x in label.plate.left..label.plate.right {

@@ -25,7 +25,7 @@ test "a mark at a tile's corner is in all four tiles, down to the deepest zoom" 
 test "the tiles join up to make the whole picture" (samples: List<Sample>) {
   flattened = Layers(model.ranges_of(samples), view.span())
   zoom = plan(flattened, view, 1)[1]
-  placed = labels.place_all(labels.territories(flattened), flattened, zoom.scale)
+  placed = model.placed(flattened, zoom.scale)
   by_tile = sort_labels(placed)
 
   var joined = Grid(zoom.scale.bounds(), palette.nothing)

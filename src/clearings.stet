@@ -1,0 +1,74 @@
+// Searches the whole of a territory for a place where nothing would cut a label's plate.
+import parallel
+import ./grid { Rect }
+import ./layers { Run }
+import ./obstacles { Obstacles, places_near }
+import ./scale { Scale }
+
+// One territory at one zoom. `squares` are its whole pixels, with the largest square first.
+pub type Search { runs: [Run<Bool>], squares: List<Rect>, pub readonly bounds: Rect, scale: Scale }
+
+// Returns none if no pixel is wholly the territory's.
+pub fn Search.of(runs: [Run<Bool>], scale: Scale) -> Search? {
+  whole = runs.filter_map(run => run.span.whole_squares(scale.pixel_level()))
+  var squares = whole.flat_map(span => span.squares()).map(square => scale.pixels(square.cells()))
+  squares.sort_by_int(square => -square.width())
+
+  var bounds = try squares.first()
+  for square in squares { bounds = bounds.joined(square) }
+  Search { runs, squares, bounds, scale }
+}
+
+// Returns a plate of this size that nothing would cut, at least `margin` pixels inside the
+// territory. It finds one if there is one, unless it gives up after `enough_tries`.
+//
+// Each round tries the middle of every rectangle of untried places. Whatever is in the way rules
+// out many at once, and the next round tries the parts around those.
+pub fn Search.find(
+  self,
+  obstacles: Obstacles,
+  width: Int,
+  height: Int,
+  margin: Int,
+  enough_tries: Int? = none,
+) -> Rect? {
+  var untried = @places(width, height, margin), tries = 0
+  while not untried.is_empty() {
+    plates = untried.map(places => {
+      Rect.at(
+        (places.left + places.right - 1) / 2,
+        (places.top + places.bottom - 1) / 2,
+        width,
+        height,
+      )
+    })
+
+    ruled_out = parallel.map(plates, plate => {
+      places_near(@runs, :any_gap, plate, margin, @scale) else obstacles.cut_places(plate, @scale)
+    })
+
+    var rest = List<Rect>()
+    for i, plate in plates {
+      hole = ruled_out[i] else return plate
+      for part in untried[i].around(hole) {
+        if part.width() > 0 and part.height() > 0 { rest.push(part) }
+      }
+    }
+
+    tries += plates.size
+    if enough_tries is some(enough) and tries >= enough { break }
+    untried = rest
+  }
+
+  none
+}
+
+// Returns the places to start from, as top left pixels. The territory has to reach some way around
+// a plate's middle, so that can't be in one of its small squares.
+fn Search.places(self, width: Int, height: Int, margin: Int) -> List<Rect> {
+  reach = (min(width, height) - 1) / 2 + margin
+  large = @squares[..@squares.partition_point(square => 2 * square.width() - 1 > reach)]
+  inside = @bounds.grown(-margin)
+  allowed = Rect { ..inside, right: inside.right - width + 1, bottom: inside.bottom - height + 1 }
+  large.filter_map(square => square.moved(-width / 2, -height / 2).overlap(allowed))
+}
