@@ -9,6 +9,7 @@ import ipaddress
 import itertools
 import os
 import random
+import re
 import struct
 import subprocess
 import zlib
@@ -18,6 +19,7 @@ MARKS = {"ff2d6f", "ff7ab8", "ffc9f0", "ffffff"}
 OPEN_EDGE = "ff9c14"
 INK = "e8ecf2"
 LAST = 2**32 - 1
+PROJECT = os.path.dirname(os.path.dirname(os.path.abspath(__file__)))
 
 
 def run(folder, ranges, *options):
@@ -227,6 +229,125 @@ def no_shape_of_name_is_costly():
         check_cost(folder, line, piece, times, *options)
 
 
+def glyph_table():
+    with open(f"{PROJECT}/src/font.txt") as file:
+        sheet = file.read().splitlines()
+    return {tuple(row[i % 16 * 6:][:5] for row in sheet[i // 16 * 10:][:9]): chr(32 + i) for i in range(95)}
+
+
+def read_plate(rows, size, glyphs):
+    """The words on a plate whose dots are this size, or None unless it's all whole letters."""
+    dots = [row[::size] for row in rows[::size]]
+    enlarged = ["".join(dot * size for dot in row) for row in dots for _ in range(size)]
+    if enlarged != rows or len(dots) % 10 != 1 or len(dots[0]) % 6 != 1:
+        return None
+    words = []
+    for top in range(1, len(dots), 10):
+        for indent in [1, 4]:  # A line is centered, so it may start half a letter in.
+            lefts = range(indent, len(dots[0]) - 5, 6)
+            letters = [glyphs.get(tuple(row[left:left + 5] for row in dots[top:top + 9])) for left in lefts]
+            if None not in letters and "".join(letters).strip():
+                words += "".join(letters).split()
+                break
+        else:
+            return None
+    return " ".join(words) or None
+
+
+def labels_in(folder, zoom=None):
+    """Reads each label of the overview or a zoom, and returns its text, or None if it's cut, and its plate."""
+    def rows_of(path, side):
+        if not os.path.exists(path):
+            return [bytes(side)] * side
+        width, rows, _ = read_png.__wrapped__(path)
+        return [rows[y * (width + 1) + 1:][:side] for y in range(side)]
+
+    picture = rows_of(f"{folder}/overview.png", 1024) if zoom is None else [
+        b"".join(parts) for y in range(1 << zoom)
+        for parts in zip(*(rows_of(f"{folder}/tiles/{zoom}/{x}/{y}.png", 256) for x in range(1 << zoom)))]
+
+    # The last third of the colors before the ink are the plates'.
+    ink = read_png(f"{folder}/legend.png")[2].index(bytes.fromhex(INK)) // 3
+    symbols = (" " * (ink // 3 * 2) + "." * (ink // 3) + "#").ljust(256).encode()
+    plates, above = [], {}
+    for y, row in enumerate(picture):
+        here = {}
+        for run in re.finditer("[.#]+", row.translate(symbols).decode()):
+            if run.span() not in above:
+                plates.append((run.start(), y, []))
+                above[run.span()] = plates[-1][2]
+            here[run.span()] = above[run.span()]
+            here[run.span()].append(run[0])
+        above = here
+
+    glyphs = glyph_table()
+    return [(read_plate(rows, 3, glyphs) or read_plate(rows, 2, glyphs) or read_plate(rows, 1, glyphs),
+             (x, y, len(rows[0]), len(rows))) for x, y, rows in plates]
+
+
+def names_in(folder, zoom=None):
+    found = labels_in(folder, zoom)
+    assert all(name for name, _ in found), (folder, zoom, found)
+    return sorted(name for name, _ in found)
+
+
+def run_text(folder, text, *options):
+    """Returns the printed totals, without their titles."""
+    done = subprocess.run([os.environ["PROGRAM"], "-o", folder, *options], input=text, text=True,
+                          stdout=subprocess.PIPE, check=True)
+    return "; ".join(line[13:] for line in done.stdout.splitlines()[:9])
+
+
+def the_demo_has_all_its_names_whole():
+    with open(f"{PROJECT}/demo/company.txt") as file:
+        demo = file.read()
+    names = ["Branch offices", "Data center", "Databases", "Factory floor", "Finance", "Guest wifi", "Head office",
+             "Public web servers", "Research lab", "Unassigned", "VPN pool", "Vendor access"]
+    for folder, options, totals in [
+        ("demo", [], "6,657; 42,162; 2,225; 14,492; 93"),
+        ("demo-first", ["--first-match"], "7,169; 43,875; 0; 14,492; 93 (68 on open addresses)"),
+    ]:
+        assert f"10.20.0.0/16; 59 (0 outside the view); 12; {totals}; " in run_text(folder, demo, *options)
+        for zoom in [None, 1, 2, 3, 4]:
+            assert names_in(folder, zoom) == names, (folder, zoom)
+        # The other five have no clear place in 256 pixels.
+        assert names_in(folder, 0) == ["Branch offices", "Data center", "Factory floor", "Guest wifi", "Head office",
+                                       "Unassigned", "VPN pool"]
+
+
+def a_cut_label_moves():
+    hosts = [f"10.0.0.{host}\n" for host in [234, 218, 128, 143, 149]]
+    for name, text, options, totals in [
+        ("Payments", "zone 10.0.0.0/24 Payments\ndeny 10.0.0.0/24\n" + "".join(f"alert {host}" for host in hosts),
+         [], "10.0.0.0/24; 7 (0 outside the view); 1; 0; 256; 0; 0; 5"),
+        ("Cameras", "zone 10.0.0.0/24 Cameras\n" + "".join(f"allow {host}" for host in hosts) + "deny 0.0.0.0/0\n",
+         ["--first-match"], "10.0.0.0/24; 7 (0 outside the view); 1; 5; 251; 0; 0; 0 (0 on open addresses)"),
+        ("Research lab", "zone 10.1.0.0/16 Research lab\nallow 10.1.0.0/16\ndeny 10.1.64.0-10.1.191.255\n",
+         [], "10.1.0.0/16; 3 (0 outside the view); 1; 32,768; 0; 32,768; 0; 0"),
+    ]:
+        assert run_text(name, text, "--zoom", "0", *options) == f"{totals}; 1 (zoom 0 to 0)"
+        assert names_in(name) == names_in(name, 0) == [name]
+
+
+def labels_that_nothing_cuts_stay():
+    text = ("zone 10.2.0.0/17 Head office\nzone 10.2.128.0/17 Guest wifi\n"
+            "deny 10.2.0.0/17\nallow 10.2.128.0/17\nalert 10.2.0.9\n")
+    totals = "10.2.0.0/16; 5 (0 outside the view); 2; 32,768; 32,768; 0; 0; 1; 1 (zoom 0 to 0)"
+    assert run_text("uncut", text, "--zoom", "0") == totals
+    _, rows, palette = read_png("uncut/overview.png")
+    assert zlib.crc32(rows + palette) == 0xaf7bad51  # from before labels could move
+
+
+def a_crowded_territory_is_searched_quickly():
+    """A million alerts leave one gap, which the name fits only at the deepest zoom."""
+    gap = range(0x9876_0000, 0x9877_0000)  # This is 32 pixels wide at zoom 5.
+    alerts = [f"alert {ipaddress.IPv4Address(address)}\n" for address in range(0, 2**32, 4096) if address not in gap]
+    usual_seconds, _ = cost_of("nameless", ["deny 0.0.0.0/0\n"] + alerts)
+    seconds, _ = cost_of("crowded", ["deny 0.0.0.0/0 The net\n"] + alerts)
+    assert seconds < 5 * usual_seconds + 1, (seconds, usual_seconds)
+    assert [names_in("crowded", zoom) for zoom in range(6)] == [[]] * 5 + [["The net"]]
+
+
 def check_rows(folder, allowed, alerts):
     """Checks a sample of the rows, for a map of all of IPv4 whose allowed ranges are in order."""
     starts = [a for a, _ in allowed]
@@ -271,4 +392,8 @@ a_first_match_is_outlined_and_never_hatched()
 lone_conflicts_can_be_seen()
 a_lone_open_address_can_be_seen()
 a_wrapped_label_is_whole_and_inside_at_every_zoom()
+the_demo_has_all_its_names_whole()
+a_cut_label_moves()
+labels_that_nothing_cuts_stay()
+a_crowded_territory_is_searched_quickly()
 a_million_ranges_add_up()
