@@ -1,15 +1,22 @@
 // Searches the whole of a territory for a place where nothing would cut a label's plate.
 import parallel
 import ./grid { Rect }
-import ./layers { Run }
-import ./obstacles { Obstacles, places_near }
+import ./layers { Layers, Run, is_layer }
+import ./obstacles { Obstacles, is_clear, places_near, shows_none }
 import ./scale { Scale }
 
 // One territory at one zoom. `squares` are its whole pixels, with the largest square first.
-pub type Search { runs: [Run<Bool>], squares: List<Rect>, pub readonly bounds: Rect, scale: Scale }
+pub type Search {
+  pub readonly runs: [Run<Bool>],
+  pub readonly scale: Scale,
+  pub readonly bounds: Rect,
+  squares: List<Rect>,
+}
 
 // Returns none if no pixel is wholly the territory's.
 pub fn Search.of(runs: [Run<Bool>], scale: Scale) -> Search? {
+  claim if result is some(search) { search.runs == runs and search.scale == scale }
+
   whole = runs.filter_map(run => run.span.whole_squares(scale.pixel_level()))
   var squares = whole.flat_map(span => span.squares()).map(square => scale.pixels(square.cells()))
   squares.sort_by_int(square => -square.width())
@@ -32,8 +39,19 @@ pub fn Search.find(
   margin: Int,
   enough_tries: Int? = none,
 ) -> Rect? {
+  claim if result is some(plate) and is_layer(@runs) {
+    @scale.bounds().holds(plate.grown(margin))
+      and shows_none(@runs, :any_gap, plate.grown(margin), @scale)
+  }
+
+  claim every flattened: Layers {
+    if result is some(plate) and obstacles.are_of(flattened) { is_clear(plate, flattened, @scale) }
+  }
+
   var untried = @places(width, height, margin), tries = 0
   while not untried.is_empty() {
+    invariant every places in untried { are_in_the_picture(places, width, height, margin, @scale) }
+
     plates = untried.map(places => {
       Rect.at(
         (places.left + places.right - 1) / 2,
@@ -66,9 +84,22 @@ pub fn Search.find(
 // Returns the places to start from, as top left pixels. The territory has to reach some way around
 // a plate's middle, so that can't be in one of its small squares.
 fn Search.places(self, width: Int, height: Int, margin: Int) -> List<Rect> {
+  claim every places in result { are_in_the_picture(places, width, height, margin, @scale) }
+
   reach = (min(width, height) - 1) / 2 + margin
   large = @squares[..@squares.partition_point(square => 2 * square.width() - 1 > reach)]
-  inside = @bounds.grown(-margin)
+  inside = @scale.bounds().grown(-margin)
   allowed = Rect { ..inside, right: inside.right - width + 1, bottom: inside.bottom - height + 1 }
   large.filter_map(square => square.moved(-width / 2, -height / 2).overlap(allowed))
+}
+
+spec fn are_in_the_picture(
+  places: Rect,
+  width: Int,
+  height: Int,
+  margin: Int,
+  scale: Scale,
+) -> Bool {
+  margin <= places.left < places.right <= (1 << scale.bits) - margin - width + 1
+    and margin <= places.top < places.bottom <= (1 << scale.bits) - margin - height + 1
 }

@@ -4,8 +4,8 @@ import ./clearings { Search }
 import ./curve { Cell }
 import ./font { Lettering, Shape, spells }
 import ./grid { Rect }
-import ./layers { Layers, Run, value_at }
-import ./obstacles { Addresses, Obstacles }
+import ./layers { Layers, Run, is_layer, value_at }
+import ./obstacles { Addresses, Obstacles, is_clear, shows_none }
 import ./palette
 import ./rooms
 import ./scale { Scale, has_address }
@@ -34,7 +34,15 @@ pub fn territories(flattened: Layers) -> List<Territory> {
   claim are_territories(result, flattened)
 
   var spans = List.filled(flattened.names.size, List<Span>())
-  for run in flattened.owners {
+  for done, run in flattened.owners {
+    invariant every found in spans {
+      every j, span in found {
+        done > 0
+          and span.end <= flattened.owners[done - 1].span.end
+          and every i in 0..j { found[i].end <= span.start }
+      }
+    }
+
     invariant every owner, found in spans {
       every span in found {
         every address in span.start..span.end { is_owned_by(flattened, address, owner) }
@@ -58,6 +66,10 @@ pub fn place_all(
   scale: Scale,
 ) -> List<Label> {
   proved require are_territories(all, flattened) and is_of_view(flattened, scale.view)
+  proved require obstacles.are_of(flattened)
+
+  // No label is where a mark or an outline would cut it.
+  claim every label in result { is_clear(label.plate, flattened, scale) }
 
   // Each label is one territory's name, and its plate shows that territory's addresses alone.
   claim every label in result {
@@ -78,6 +90,12 @@ pub fn place_all(
     a_plate_in_a_room_fits(plate, room, flattened, scale, owner)
   }
 
+  prove every owner, territory in all {
+    every plate: Rect {
+      if is_well_inside(plate, territory.addresses, scale) { fits(plate, flattened, scale, owner) }
+    }
+  }
+
   parallel
     .map(all, territory => place(territory, flattened, obstacles, scale))
     .filter_map(label => label)
@@ -86,6 +104,18 @@ pub fn place_all(
 // A label only leaves its usual place if it would be cut there. If it would be cut everywhere, it's
 // left out, since it may neither hide a mark or an outline nor be drawn in part.
 fn place(territory: Territory, flattened: Layers, obstacles: Obstacles, scale: Scale) -> Label? {
+  proved require obstacles.are_of(flattened) and is_layer(territory.addresses)
+  claim if result is some(label) {
+    is_clear(label.plate, flattened, scale)
+      and label.holds_its_lettering()
+      and spells(label.lettering, territory.name)
+  }
+
+  claim if result is some(label) {
+    is_well_inside(label.plate, territory.addresses, scale)
+      or any room in territory.rooms { is_clear_of_the_walls(label.plate, room, scale) }
+  }
+
   usual = try usual_label(territory, flattened, scale)
   if obstacles.cut_places(usual.plate, scale) is none { return usual }
   moved_label(territory, usual.lettering.size, obstacles, scale)
@@ -98,6 +128,19 @@ fn moved_label(
   obstacles: Obstacles,
   scale: Scale,
 ) -> Label? {
+  proved require is_layer(territory.addresses)
+  claim if result is some(label) {
+    is_well_inside(label.plate, territory.addresses, scale)
+      and label.holds_its_lettering()
+      and spells(label.lettering, territory.name)
+  }
+
+  claim every flattened: Layers {
+    if result is some(label) and obstacles.are_of(flattened) {
+      is_clear(label.plate, flattened, scale)
+    }
+  }
+
   search = try Search.of(territory.addresses, scale)
   shapes = font.shapes(territory.name, Shape {
     width: search.bounds.width(),
@@ -222,7 +265,11 @@ spec fn is_room_of(room: Rect, flattened: Layers, owner: Int) -> Bool {
 pub spec fn are_territories(all: [Territory], flattened: Layers) -> Bool {
   all.size == flattened.names.size and every owner, territory in all {
     territory.name == flattened.names[owner]
-      and every room in territory.rooms { is_room_of(room, flattened, owner) }
+      and (every room in territory.rooms { is_room_of(room, flattened, owner) })
+      and is_layer(territory.addresses)
+      and every run in territory.addresses {
+        every address in run.span.start..run.span.end { is_owned_by(flattened, address, owner) }
+      }
   }
 }
 
@@ -240,6 +287,11 @@ spec fn fits(plate: Rect, flattened: Layers, scale: Scale, owner: Int) -> Bool {
         }
       }
     }
+}
+
+spec fn is_well_inside(plate: Rect, addresses: [Run<Bool>], scale: Scale) -> Bool {
+  opaque
+  scale.bounds().holds(plate.grown(1)) and shows_none(addresses, :any_gap, plate.grown(1), scale)
 }
 
 spec fn is_clear_of_the_walls(plate: Rect, room: Rect, scale: Scale) -> Bool {

@@ -87,6 +87,7 @@ fn write_overview(
   scale: Scale,
 ) {
   proved require are_territories(territories, flattened) and is_of_view(flattened, scale.view)
+  proved require obstacles.are_of(flattened)
 
   placed = labels.place_all(territories, flattened, obstacles, scale)
   canvas = picture.draw(flattened, placed, scale, scale.bounds())
@@ -104,6 +105,7 @@ fn write_zoom(
   zoom: Zoom,
 ) {
   proved require are_territories(territories, flattened) and is_of_view(flattened, zoom.scale.view)
+  proved require obstacles.are_of(flattened)
 
   by_tile = tiles.sort_labels(labels.place_all(territories, flattened, obstacles, zoom.scale))
   for x in Set.of(zoom.tiles.map(tile => tile.x)) {
