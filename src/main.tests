@@ -483,3 +483,23 @@ test "rules.csv comes only with --first-match, even if there are no rules" with 
     expect read_file("plain/rules.csv") is none
   })
 }
+
+test "an open gateway is counted" with scenarios {
+  input = "zone 10.0.0.0/8 Company\nzone 10.77.0.0/16 Warehouse\nallow 10.77.0.1\ndeny 0.0.0.0/0\n"
+  stdout = """
+    view         10.0.0.0/8
+    ranges       4 (0 outside the view)
+    territories  2
+    open         1
+    blocked      16,777,215
+    conflict     0
+    no rule      0
+    alerts       0 (0 on open addresses)
+    tiles        1 (zoom 0 to 0)
+    dead rules   0 (0 overruled)
+
+    """
+  with_tool(() => {
+    expect run_command(first_match, input: input) == CommandResult { stdout }
+  })
+}

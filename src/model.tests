@@ -56,6 +56,16 @@ fn Scene.address(self, offset: Int, nudge: Int) -> Int {
   (@view().start + offset * area(@level - 4) + nudge).clamp(0, address_count - 1)
 }
 
+pub fn parsed(input: Str) -> List<Range> {
+  input.lines().filter_map(line => ranges.parse_line(line))
+}
+
+// The top left pixel of those that show an address.
+pub fn pixel_of(scale: Scale, address: u32) -> (Int, Int) {
+  (cell, cells) = (curve.cell_of(address), 1 << scale.view.level)
+  (((Int(cell.x) % cells) << scale.bits) / cells, ((Int(cell.y) % cells) << scale.bits) / cells)
+}
+
 // The addresses that a pixel shows. It uses none of Scale's own arithmetic.
 pub fn addresses_at(scale: Scale, x: Int, y: Int) -> Span {
   (cells, pixels) = (1 << scale.view.level, 1 << scale.bits)

@@ -157,6 +157,20 @@ test "a lone conflict stands out, even on a label or a border" {
   }
 }
 
+test "an open gateway stands out on its subnet's border" {
+  all = model.parsed("""
+    zone 10.0.0.0/8 Company
+    zone 10.77.0.0/16 Warehouse
+    allow 10.77.0.1
+    deny 0.0.0.0/0
+    """)
+  scale = Scale { view: Square { start: 0x0a00_0000, level: 12 }, bits: each(8..13) }
+  flattened = Layers(all, scale.view.span(), :first_match)
+  (x, y) = model.pixel_of(scale, 0x0a4d_0001)
+  canvas = draw(flattened, model.placed(flattened, scale), scale, Rect.at(x, y, 1, 1).grown(1))
+  expect stands_out(canvas, x, y)
+}
+
 // The label has nowhere else to go, and this tries every place under it.
 test "a lone open address isn't hidden by a label" {
   scale = Scale { view: Square { start: 0x0a00_0000, level: 12 }, bits: 5 }
