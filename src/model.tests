@@ -15,7 +15,7 @@ import ./squares { Span, Square, address_count, area }
 pub const view = Square { start: 0x0a00_0100, level: 4 }
 
 type Offset = Int where -20 <= it < 276
-type Name = red | green | blue
+pub type Name = red | green | blue
 pub data Sample { kind: Kind, a: Offset, b: Offset?, name: Name? }
 
 pub fn ranges_of(samples: [Sample]) -> List<Range> {
@@ -125,11 +125,11 @@ pub fn counts_in(all: [Range], span: Span, policy: Policy = :all_matches) -> Cou
 }
 
 // Like `counts_in`, for a span that's too long to count one address at a time.
-pub fn counts_by_piece(all: [Range], span: Span) -> Counts {
+pub fn counts_by_piece(all: [Range], span: Span, policy: Policy = :all_matches) -> Counts {
   var counts = Counts {}
   for piece in pieces(all, span) {
     first = Span { start: piece.start, end: piece.start + 1 }
-    counts = counts.plus(counts_in(all, first), piece.size())
+    counts = counts.plus(counts_in(all, first, policy), piece.size())
   }
 
   counts

@@ -3,7 +3,7 @@ import ./labels
 import ./layers { Counts }
 import ./model { Sample, Scene, view }
 import ./png { Color }
-import ./ranges { Kind, Range }
+import ./ranges { Kind, Policy, Range }
 import ./scale { Bits }
 import ./squares { Span, Square, everything }
 
@@ -32,16 +32,18 @@ fn most_alerts_near(counts: [Counts], side: Int, x: Int, y: Int, reach: Int) -> 
 }
 
 // How many of a pixel and the eight around it pass the test.
-fn count_near(counts: [Counts], side: Int, x: Int, y: Int, passes: fn(Counts) -> Bool) -> Int {
+fn count_near<T: Plain>(pixels: [T], side: Int, x: Int, y: Int, passes: fn(T) -> Bool) -> Int {
   var found = 0
   for near_y in max(y - 1, 0)..min(y + 2, side) {
     for near_x in max(x - 1, 0)..min(x + 2, side) {
-      if passes(counts[near_y * side + near_x]) { found += 1 }
+      if passes(pixels[near_y * side + near_x]) { found += 1 }
     }
   }
 
   found
 }
+
+fn is_orange(color: u8) -> Bool { palette.opening_edge <= color < palette.conflict_edge }
 
 // Works out each pixel by itself, from the ranges.
 fn plain_picture(samples: [Sample], scale: Scale) -> List<u8> {
@@ -51,7 +53,7 @@ fn plain_picture(samples: [Sample], scale: Scale) -> List<u8> {
   counts = spans.map(span => model.counts_in(all, span))
   owners = spans.map(span => sole_owner(all, span))
 
-  List.filled_by(side * side, i => {
+  bordered = List.filled_by(side * side, i => {
     (x, y) = (i % side, i / side)
     alerts = most_alerts_near(counts, side, x, y, 1)
     if alerts > 0 { return palette.mark(alerts) }
@@ -77,6 +79,13 @@ fn plain_picture(samples: [Sample], scale: Scale) -> List<u8> {
 
     if owners[i] is none or is_inland { ground } else { ground + palette.border_offset }
   })
+
+  List.filled_by(side * side, i => {
+    is_border = palette.border_offset <= bordered[i] < palette.plate_offset
+    touches_orange = count_near(bordered, side, i % side, i / side, color => is_orange(color)) > 0
+    gives_way = is_border and counts[i].open == 0 and touches_orange
+    if gives_way { palette.ground(counts[i], spans[i].size()) } else { bordered[i] }
+  })
 }
 
 test "the picture is the plain one" (samples: List<Sample>, bits: SmallBits) {
@@ -94,6 +103,23 @@ test "a pixel inside the hatch stays hatched, even if it has an open address too
   canvas = draw(Layers(model.ranges_of(samples), view.span()), [], scale, scale.bounds())
   expect canvas.at(1, 1) == palette.stripe
   expect canvas.values == plain_picture(samples, scale)
+}
+
+test "a border stays where a mark or a conflict has taken the outline beside it" {
+  scale = Scale { view, bits: 4 }
+  samples = [
+    Sample { kind: :allow, a: 0, b: 127, name: none },
+    Sample { kind: :zone, a: 128, b: 255, name: :red },
+    Sample { kind: each(:alert, :deny), a: each(0..128), b: none, name: none },
+  ]
+  flattened = Layers(model.ranges_of(samples), view.span())
+  expected = plain_picture(samples, scale)
+
+  // Each column is drawn alone, so what decides a pixel is outside its window.
+  for x in 0..16 {
+    expect draw(flattened, [], scale, Rect.at(x, 0, 1, 16)).values
+      == List.filled_by(16, y => expected[16 * y + x])
+  }
 }
 
 test "any window matches the whole picture" (samples: List<Sample>, bits: SmallBits, at: [u8; 4]) {
@@ -196,9 +222,7 @@ fn is_open_in_model(all: [Range], scale: Scale, x: Int, y: Int) -> Bool {
 }
 
 // An opening's outline counts, so that the pixels beside it are tested too.
-fn is_plain_ground(color: u8) -> Bool {
-  color < palette.stripe or palette.opening_edge <= color < palette.conflict_edge
-}
+fn is_plain_ground(color: u8) -> Bool { color < palette.stripe or is_orange(color) }
 
 // A label that's placed by hand, since the search would move it off mixed ground.
 fn wide_label() -> Label {
@@ -266,6 +290,26 @@ test "the edge of any open area is plain to see, unless a mark or a conflict is 
       opened = Layers([Range { kind: :allow, span: spans[i] }], scale.view.span())
       whole = draw(opened, [], scale, Rect.at(x, y, 1, 1)).at(x, y)
       expect strength(color) < strength(whole)
+    }
+  }
+}
+
+test "an opening's outline stands out from whatever is drawn on the shut pixels that it touches" (
+  scene: Scene,
+  policy: Policy,
+) {
+  scale = Scale { view: scene.view(), bits: 6 }
+  all = scene.ranges() + [Range { kind: :zone, span: scale.view.span(), name: "Lab" }]
+  flattened = Layers(all, scale.view.span(), policy)
+  canvas = draw(flattened, model.placed(flattened, scale), scale, scale.bounds())
+  for i, color in canvas.values {
+    (x, y) = (i % 64, i / 64)
+    faint = count_near(canvas.values, 64, x, y, near => {
+      is_orange(near) and model.contrast(palette.colors[near], palette.colors[color]) < 3.0
+    })
+
+    if faint > 0 {
+      expect model.counts_by_piece(all, model.addresses_at(scale, x, y), policy).open > 0
     }
   }
 }
