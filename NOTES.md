@@ -19,8 +19,8 @@
    files or mixes its pictures with another's.
 7. The counts under the pointer are exactly those of the addresses that it names, whatever is drawn
    over them.
-8. Even a single open address can be seen at every zoom, unless a mark or a conflict is on it or
-   beside it.
+8. Even a single open address can be seen at every zoom, on a border too, unless a mark or a conflict
+   is on it or beside it.
 9. On a zone, allow or deny line, a second range that stands as its own word never passes for a name.
 10. With `--first-match`, every address that a rule covers is decided by exactly one line, the first.
     So the allow rows of rules.csv add up to `open`, and the deny rows to `blocked`.
@@ -48,6 +48,8 @@
   outside the picture. That outline takes the place of a border. The bare pixel around a conflict's
   outline stays bare, even if it's open. Inside an open area's outline, the ground keeps its shade,
   and a label may lie over it.
+- A pixel with no open address that touches an open area's outline, at a side or a corner, has no
+  border. Where a mark or a conflict has taken that outline's place, the border stays.
 - A mark spreads two pixels past its flagged addresses. It hides the ground under it.
 - A label's usual place is one of five down the middle of a room in its territory, by preference one
   with no marks or mixed ground. It stays there unless it would be cut: that is, unless a mark, its

@@ -75,6 +75,13 @@ pub fn ground(counts: Counts, capacity: Int) -> u8 {
 // The color that open ground has at the edge of its area.
 pub fn edge_of(open: u8) -> u8 { opening_edge - 1 + open / first_open }
 
+pub fn is_opening_edge(color: u8) -> Bool { (opening_edge <= color) & (color < conflict_edge) }
+
+// Whether it's a border's color, on ground that has nothing open and no conflict.
+pub fn is_shut_border(color: u8) -> Bool {
+  (border_offset <= color) & (color < border_offset + first_open)
+}
+
 // The first share is for none of a pixel, the last is for all of it, and the others are thirds.
 fn share(count: Int, capacity: Int) -> Int {
   require 0 <= count <= capacity

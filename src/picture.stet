@@ -16,9 +16,9 @@ pub type Canvas = Grid<u8>
 
 const nobody = u32.max_value()  // the owner of a pixel that isn't wholly in one territory
 
-// How far around a window to look for runs. Marks and outlines need only two pixels, but a tile's
-// edge is much quicker to trace in squares of four.
-const margin = 4
+// How far around a canvas to look for runs. Marks and outlines need only two pixels. But a tile's
+// edge is much quicker to trace in squares of four, and its canvas has one pixel more all round.
+const margin = 3
 
 pub fn draw(flattened: Layers, labels: [Label], scale: Scale, window: Rect) -> Canvas {
   // Every pixel that shows a flagged address ends up in a mark's dot, whatever else is there.
@@ -29,6 +29,17 @@ pub fn draw(flattened: Layers, labels: [Label], scale: Scale, window: Rect) -> C
 
   // Where an open pixel touches one with nothing open, and none with a conflict, it has the color
   // of an opening's outline or a mark's.
+  claim are_openings_outlined(result, flattened.access, scale)
+
+  // No border on ground with nothing open touches an opening's outline.
+  claim are_borders_apart(result)
+
+  part_borders_from_openings(draw_layers(flattened, labels, scale, window.grown(1)), window)
+}
+
+fn draw_layers(flattened: Layers, labels: [Label], scale: Scale, window: Rect) -> Canvas {
+  claim result.window == window and are_marked(result, flattened.alerts, scale)
+  claim are_outlined(result, flattened.access, scale)
   claim are_openings_outlined(result, flattened.access, scale)
 
   patches = coverage.in_window(flattened.access, scale, window.grown(margin))
@@ -105,6 +116,53 @@ simd fn outline_row(edit row: [u8], above: [u32], owners: [u32], below: [u32]) {
   }
 }
 
+// A border is about as bright as an opening's outline, and would hide a small one. So where a pixel
+// with nothing open touches that outline, it goes back to bare ground. This follows the marks,
+// since an outline that they cover needs no room. `drawn` has to reach a pixel beyond the window.
+fn part_borders_from_openings(drawn: Canvas, window: Rect) -> Canvas {
+  claim result.window == window and are_parted(result, drawn, window.bottom)
+
+  var canvas = Grid(window, palette.nothing)
+  canvas.edit_rows(window, (left, y, edit row) => {
+    invariant are_parted(canvas, drawn, y)
+
+    proof grid.rows_are_apart(window, y)
+    part_borders_in_row(
+      edit row,
+      drawn.row(left - 1, y - 1, row.size + 2),
+      drawn.row(left - 1, y, row.size + 2),
+      drawn.row(left - 1, y + 1, row.size + 2),
+    )
+  })
+
+  canvas
+}
+
+simd fn part_borders_in_row(edit row: [u8], above: [u8], drawn: [u8], below: [u8]) {
+  require above.size == row.size + 2, drawn.size == row.size + 2, below.size == row.size + 2
+
+  // Most rows have no border, and are only copied.
+  var has_border = false
+  for x in 0..row.size {
+    row[x] = drawn[x + 1]
+    has_border |= palette.is_shut_border(drawn[x + 1])
+  }
+
+  if not has_border { return }
+  for x in 0..row.size {
+    var touches_outline = false
+    for near in 0..3 {
+      touches_outline |= palette.is_opening_edge(above[x + near])
+        | palette.is_opening_edge(drawn[x + near])
+        | palette.is_opening_edge(below[x + near])
+    }
+
+    here = drawn[x + 1]
+    gives_way = touches_outline & palette.is_shut_border(here)
+    row[x] = here - if gives_way { palette.border_offset } else { 0 }
+  }
+}
+
 // Only plain ground has a darker copy. Anything else would turn into a mark's color, or none at
 // all.
 fn draw_label(edit canvas: Canvas, label: Label) {
@@ -134,6 +192,43 @@ pub fn write(edit canvas: Canvas, lettering: Lettering, frame: Rect) {
   }
 
   for dot in lettering.dots(frame, canvas.window) { canvas.fill(dot, palette.ink) }
+}
+
+spec fn is_border_on_shut_ground(color: u8) -> Bool {
+  color >= palette.border_offset and look_of(color - palette.border_offset) == :shut
+}
+
+spec fn touches_an_outline(canvas: Canvas, x: Int, y: Int) -> Bool {
+  [y - 1, y, y + 1].any(near_y => [x - 1, x, x + 1].any(near_x => {
+    canvas.value(near_x, near_y) is some(color)
+      and palette.opening_edge <= color < palette.conflict_edge
+  }))
+}
+
+spec fn are_borders_apart(canvas: Canvas) -> Bool {
+  every x in canvas.window.left..canvas.window.right {
+    every y in canvas.window.top..canvas.window.bottom {
+      if canvas.value(x, y) is some(color) and is_border_on_shut_ground(color) {
+        not touches_an_outline(canvas, x, y)
+      }
+    }
+  }
+}
+
+// Whether, above `bottom`, the canvas is what was drawn, but for the borders that give way.
+spec fn are_parted(canvas: Canvas, drawn: Canvas, bottom: Int) -> Bool {
+  every x in canvas.window.left..canvas.window.right {
+    every y in canvas.window.top..bottom {
+      drawn.value(x, y) is some(before)
+        and canvas.value(x, y) is some(color)
+        and color
+          == if is_border_on_shut_ground(before) and touches_an_outline(drawn, x, y) {
+            before - palette.border_offset
+          } else {
+            before
+          }
+    }
+  }
 }
 
 spec fn is_same_outside(canvas: Canvas, before: Canvas, rect: Rect) -> Bool {

@@ -335,7 +335,7 @@ def labels_that_nothing_cuts_stay():
     totals = "10.2.0.0/16; 5 (0 outside the view); 2; 32,768; 32,768; 0; 0; 1; 1 (zoom 0 to 0)"
     assert run_text("uncut", text, "--zoom", "0") == totals
     _, rows, palette = read_png("uncut/overview.png")
-    assert zlib.crc32(rows + palette) == 0xaf7bad51  # from before labels could move
+    assert zlib.crc32(rows + palette) == 0xe6efea60  # with each label in its usual place
 
 
 def a_crowded_territory_is_searched_quickly():
