@@ -17,7 +17,7 @@ const parsed = text => text.split(".").reduce((sum, part) => 256 * sum + Number(
 const withCommas = count => String(count).replace(/\B(?=(\d{3})+$)/g, ",");
 
 function run(folder, lines, ...options) {
-  execFileSync(process.env.PROGRAM, ["-o", folder, ...options], { input: lines.join("\n") });
+  return execFileSync(process.env.PROGRAM, ["-o", folder, ...options], { input: lines.join("\n"), encoding: "utf8" });
 }
 
 // The textbook construction, which shares nothing with the page's.
@@ -232,6 +232,19 @@ function aFlaggedHostSaysWhetherItIsOpen() {
   assert.equal(named("unused", ["deny 10.0.0.128/25"], 4, "--view", "10.0.0.0/24"), "10.0.0.5/32");
 }
 
+function oneHostCanBeNamedOnAMapOfAllOfIPv4() {
+  const named = host => {
+    const lines = ["zone 10.0.0.0/8 Company", "zone 192.168.0.0/16 Lab", `allow ${host}`, "deny 0.0.0.0/0", "alert 10.0.0.5"];
+    assert.match(run(host, lines, "--first-match"), /^tiles +1,365 \(zoom 0 to 5\)$/m);
+    const page = open(host);
+    for (let i = 0; i < 20; i++) page.click("in");
+    page.drag(page.onScreen(...cellOf(parsed("10.0.0.5")).map(n => Math.floor(n * page.side() / 65536))), [600, 450]);
+    return page.point([600, 450]);
+  };
+  assert.equal(named("10.0.0.5"), "10.0.0.5/32 Company: open 1, alerts 1 (standard input:3)");
+  assert.equal(named("10.0.0.6"), "10.0.0.5/32 Company: blocked 1, alerts 1 (standard input:4)");
+}
+
 function thePointerCitesFiveLinesInInputOrder() {
   const named = (folder, lines) => {
     fs.writeFileSync("rules.txt", lines.join("\n"));
@@ -264,3 +277,4 @@ aFlaggedHostSaysWhetherItIsOpen();
 for (const level of [0, 1, 4, 9, 12, 15, 16]) checkView(below(4 ** (16 - level)) * 4 ** level, level, true);
 checkView(2 ** 32 - 1024, 5, true);
 thePointerCitesFiveLinesInInputOrder();
+oneHostCanBeNamedOnAMapOfAllOfIPv4();
