@@ -186,6 +186,27 @@ function checkView(start, level, isFirstMatch = false) {
   assert.equal(page.side(), 4096);
 }
 
+// The page zooms until an address is four pixels wide, or two steps past its tiles if that's farther.
+function anyAddressCanBeNamed(level, zoom) {
+  const folder = `deep-${level}-${zoom}`, size = 4 ** level, start = below(4 ** (16 - level)) * size;
+  const hosts = [start, start + size - 1, ...Array.from({ length: 8 }, () => start + below(size))];
+  const ranges = hosts.flatMap((host, i) => [i % 2 ? "allow" : "deny", "alert"].map(kind => ({ kind, start: host, end: host + 1 })));
+  const printed = run(folder, ranges.map(range => `${range.kind} ${dotted(range.start)}`), ...zoom === null ? [] : ["--zoom", zoom]);
+  const deepest = Number(printed.match(/zoom 0 to (\d+)/)[1]), page = open(folder);
+  for (let i = 0; i < 20; i++) page.click("in");
+  assert.equal(page.side(), Math.max(4 * 2 ** level, 1024 * 2 ** deepest), folder);
+
+  const width = page.side() / 2 ** level;
+  for (const address of [...hosts, ...hosts.map(host => Math.max(host - 1, start)), start + below(size)]) {
+    for (const offset of [0, width - 1]) {
+      const pointer = [below(WIDTH), below(HEIGHT)];
+      page.drag(page.onScreen(...cellOf(address).map(n => n % 2 ** level * width + offset)), pointer);
+      assert.equal(page.point(pointer), description(ranges, `${dotted(address)}/32`));
+      if (hosts.includes(address)) assert.ok(MARKS.includes(page.colorAt(pointer)), `${dotted(address)} has no mark`);
+    }
+  }
+}
+
 function zoomingKeepsTheAddressUnderThePointer() {
   run("still", ["zone 192.168.7.0/24 Lab"]);
   const page = open("still"), pointer = page.onScreen(352, 736), named = page.point(pointer);
@@ -277,4 +298,7 @@ aFlaggedHostSaysWhetherItIsOpen();
 for (const level of [0, 1, 4, 9, 12, 15, 16]) checkView(below(4 ** (16 - level)) * 4 ** level, level, true);
 checkView(2 ** 32 - 1024, 5, true);
 thePointerCitesFiveLinesInInputOrder();
+for (let level = 0; level <= 16; level++) {
+  for (const zoom of [0, 1 + below(Math.max(level - 4, 2)), null]) anyAddressCanBeNamed(level, zoom);
+}
 oneHostCanBeNamedOnAMapOfAllOfIPv4();
