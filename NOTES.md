@@ -28,6 +28,7 @@
     leaves the same addresses open and blocked.
 12. Every label that's drawn can be read whole, at every zoom: nothing cuts or covers any of its
     letters.
+13. The pointer can name any single address of the view.
 
 ## Other rules
 - A `zone` with no name is named after its range. An `allow` or `deny` with no name only adds color,
@@ -63,6 +64,8 @@
 - A territory has at most one label at each zoom. Names wrap between words and are never shortened.
   The search for its usual place starts from its six largest squares, so it can miss one that would
   fit. A name with no usual place gets no label.
+- The page zooms two steps past its deepest tiles, or until an address is four pixels wide if that's
+  farther.
 - A name has no limit on its length. A huge one gets its label by the same rules.
 - The count of territories is the count of names in the view, even one whose addresses all belong to
   other territories.

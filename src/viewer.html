@@ -24,9 +24,11 @@ if (map.deciders.length) {
   element("legend").alt = "First match. Amber is open, blue is blocked, gray has no rule, and pink dots are alerts. A tiny opening is an orange speck.";
 }
 
-// Zooms are whole numbers, since shrinking a tile could drop a mark. Past the deepest, tiles are enlarged.
-const clampZoom = wanted => Math.max(0, Math.min(deepest + 2, wanted));
-let zoom = clampZoom(Math.round(Math.log2(Math.min(frame.clientWidth, frame.clientHeight) / 256)));
+// Zooms are whole numbers, since shrinking a tile could drop a mark. Past the deepest, tiles are enlarged:
+// by up to two steps to fill the screen, and on request until an address is four pixels wide.
+const enlarged = deepest + 2, closest = Math.max(enlarged, map.level + 2 - 8);
+const clampZoom = wanted => Math.max(0, Math.min(closest, wanted));
+let zoom = clampZoom(Math.min(enlarged, Math.round(Math.log2(Math.min(frame.clientWidth, frame.clientHeight) / 256))));
 const side = () => 256 * 2 ** zoom;
 let sheetX = (frame.clientWidth - side()) >> 1, sheetY = (frame.clientHeight - side()) >> 1;
 let images = new Map();

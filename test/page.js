@@ -162,7 +162,8 @@ function checkView(start, level, isFirstMatch = false) {
   // At every zoom, an alert's mark is under the pointer when the page names its address. There's one
   // at each end of every range, where a pixel's addresses differ.
   for (let i = 0; i < 3; i++) page.click("out");
-  for (let bits = 8; bits <= 12; bits++, page.click("in")) {
+  const lastBits = Math.max(12, level + 2);
+  for (let bits = 8; bits <= lastBits; bits++, page.click("in")) {
     assert.equal(page.side(), 2 ** bits);
     const hostBits = 2 * Math.max(level - bits, 0);
     for (const address of alerts) {
@@ -183,7 +184,7 @@ function checkView(start, level, isFirstMatch = false) {
 
     for (const outside of [[-1, 0], [0, -1], [side, 0], [0, side]]) assert.equal(page.point(page.onScreen(...outside)), "");
   }
-  assert.equal(page.side(), 4096);
+  assert.equal(page.side(), 2 ** lastBits);
 }
 
 // The page zooms until an address is four pixels wide, or two steps past its tiles if that's farther.
