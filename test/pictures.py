@@ -17,6 +17,7 @@ import zlib
 OPEN, BLOCKED, STRIPE, STRIPE_GAP, CONFLICT_EDGE = "c77c1e", "1f4e8c", "f2c14e", "4a2d73", "fffb66"
 MARKS = {"ff2d6f", "ff7ab8", "ffc9f0", "ffffff"}
 OPEN_EDGE = "ff9c14"
+NO_RULE = "2e3440"
 INK = "e8ecf2"
 LAST = 2**32 - 1
 PROJECT = os.path.dirname(os.path.dirname(os.path.abspath(__file__)))
@@ -329,6 +330,16 @@ def a_cut_label_moves():
         assert names_in(name) == names_in(name, 0) == [name]
 
 
+def a_label_hides_no_gap_between_denies():
+    text = "zone 10.0.0.0/12 Payments\ndeny 10.0.0.0-10.3.16.242\ndeny 10.3.16.244-10.15.255.255\n"
+    text += "".join(f"alert 10.{host}\n" for host in ["14.169.90", "13.170.86", "8.0.0", "8.255.14", "9.84.16"])
+    totals = "10.0.0.0/12; 8 (0 outside the view); 1; 0; 1,048,575; 0; 1; 5; 1 (zoom 0 to 0)"
+    assert run_text("gap", text, "--zoom", "0") == totals
+    assert names_in("gap") == ["Payments"]
+    shown = color("gap/overview.png", *pixel_of(int(ipaddress.IPv4Address("10.3.16.243")), 10, 10))
+    assert shown == NO_RULE, shown
+
+
 def labels_that_nothing_cuts_stay():
     text = ("zone 10.2.0.0/17 Head office\nzone 10.2.128.0/17 Guest wifi\n"
             "deny 10.2.0.0/17\nallow 10.2.128.0/17\nalert 10.2.0.9\n")
@@ -394,6 +405,7 @@ a_lone_open_address_can_be_seen()
 a_wrapped_label_is_whole_and_inside_at_every_zoom()
 the_demo_has_all_its_names_whole()
 a_cut_label_moves()
+a_label_hides_no_gap_between_denies()
 labels_that_nothing_cuts_stay()
 a_crowded_territory_is_searched_quickly()
 a_million_ranges_add_up()
