@@ -5,7 +5,7 @@ import ./curve { Cell }
 import ./font { Lettering, Shape, spells }
 import ./grid { Rect }
 import ./layers { Layers, Run, is_layer, value_at }
-import ./obstacles { Addresses, Obstacles, is_clear, shows_none }
+import ./obstacles { Addresses, Obstacles, hides_a_gap, is_clear, shows_none }
 import ./palette
 import ./rooms
 import ./scale { Scale, has_address }
@@ -70,6 +70,9 @@ pub fn place_all(
 
   // No label is where a mark or an outline would cut it.
   claim every label in result { is_clear(label.plate, flattened, scale) }
+
+  // No label lies over both a blocked address and one with no rule.
+  claim every label in result { not hides_a_gap(label.plate, flattened, scale) }
 
   // Each label is one territory's name, and its plate shows that territory's addresses alone.
   claim every label in result {

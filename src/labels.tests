@@ -1,4 +1,6 @@
 import ./curve { Cell }
+import ./grid { Grid }
+import ./layers { Counts }
 import ./model { Sample, Scene, view }
 import ./picture
 import ./ranges { Kind, Policy, Range }
@@ -120,6 +122,7 @@ test "a label never covers a pixel in which one address is someone else's" {
 fn check_against_the_picture(all: [Range], policy: Policy, scale: Scale) {
   flattened = Layers(all, scale.view.span(), policy)
   veiled = picture.draw(flattened, [model.veil(scale)], scale, scale.bounds())
+  counts = model.counts_grid(all, policy, scale)
   side = 1 << scale.bits
   owners = List.filled_by(side * side, i => {
     pixel = model.addresses_at(scale, i % side, i / side)
@@ -134,18 +137,18 @@ fn check_against_the_picture(all: [Range], policy: Policy, scale: Scale) {
       continue
     }
 
-    if is_whole(usual.plate, veiled) {
+    if is_clear_in_model(usual.plate, veiled, counts) {
       expect placed == usual
     } else if placed is some(label) {
       size = label.lettering.size
-      expect is_whole(label.plate, veiled) and size <= usual.lettering.size
+      expect is_clear_in_model(label.plate, veiled, counts) and size <= usual.lettering.size
       expect is_all_of(territory.name, label.plate.grown([1, 8, 12][size - 1]), owners, side)
     } else {
       for lettering in Set.of(
         List.filled_by(side, width => font.wrap(territory.name, 1, width).lines)
       ) {
         frame = Lettering { lines: lettering, size: 1 }.frame(0, 0).grown(1)
-        for (x, y) in model.whole_places(veiled, frame.width(), frame.height()) {
+        for (x, y) in model.clear_places(veiled, counts, frame.width(), frame.height()) {
           plate = Rect.at(x, y, frame.width(), frame.height())
           expect not is_all_of(territory.name, plate.grown(1), owners, side)
         }
@@ -154,8 +157,8 @@ fn check_against_the_picture(all: [Range], policy: Policy, scale: Scale) {
   }
 }
 
-fn is_whole(plate: Rect, veiled: picture.Canvas) -> Bool {
-  model.whole_places(veiled, plate.width(), plate.height()).has((plate.left, plate.top))
+fn is_clear_in_model(plate: Rect, veiled: picture.Canvas, counts: Grid<Counts>) -> Bool {
+  model.clear_places(veiled, counts, plate.width(), plate.height()).has((plate.left, plate.top))
 }
 
 fn is_all_of(name: Str, rect: Rect, owners: [Text?], side: Int) -> Bool {
@@ -186,6 +189,64 @@ test "a label is never cut, only moves if it would be, and is kept if it has a c
     view: scene.view(),
     bits: 6,
   })
+}
+
+const lab = Square { start: 0x0a00_0000, level: 7 }
+
+// Spreads small numbers over the lab's addresses.
+fn spread(at: u16) -> Int { Int(at) * 10_007 % 16_384 }
+
+// A zone of 16,384 addresses that's denied, but for its gaps.
+fn denied_but_for(gaps: [u16], others: [(Kind, u16)]) -> List<Range> {
+  var all: List<Range> = [zone(0, 16_384, "My big lab")], start = 0
+  for end in gaps.map(at => spread(at)).sorted() + [16_384] {
+    if start < end {
+      all.push(Range { kind: :deny, span: zone(start, end - start, "").span })
+    }
+
+    start = end + 1
+  }
+
+  all + others.map(((kind, at)) => Range { kind, span: zone(spread(at), 1, "").span })
+}
+
+test "a label avoids the gaps among denies, and is kept if it can" (
+  gaps: List<u16>,
+  others: List<(Kind, u16)>,
+  policy: Policy,
+) {
+  check_against_the_picture(denied_but_for(gaps, others), policy, Scale { view: lab, bits: 6 })
+}
+
+test "a gap counts even where every pixel is open or hatched" {
+  kinds: List<Kind> = each([Kind.allow], [Kind.allow, Kind.deny])
+  var all: List<Range> = [zone(0, 16_384, "Lab")]
+  for pixel in 0..1024 {
+    all.extend(kinds.map(kind => Range { kind, span: zone(16 * pixel, 1, "").span }))
+  }
+
+  scale = Scale { view: lab, bits: 5 }
+  expect model.placed(Layers(all, lab.span()), scale).size == 1
+  all.push(Range { kind: :deny, span: zone(8200, 1, "").span })
+  expect model.placed(Layers(all, lab.span()), scale).is_empty()
+}
+
+test "a label that moves isn't steered by gaps that it doesn't end up on" (
+  gaps: List<u16>,
+  others: List<(Kind, u16)>,
+  bits: LabelBits,
+) {
+  scale = Scale { view: lab, bits }
+  all = denied_but_for(gaps, others)
+  flattened = Layers(all, lab.span())
+  [territory, ..] = territories(flattened) else panic("the zone has a name")
+
+  // Without zones, the marks and outlines are the same, but no address counts as having no rule.
+  gapless = Obstacles(Layers(all.filter(range => range.kind is not :zone), lab.span()))
+  label = moved_label(territory, largest_size, gapless, scale) else return
+  under = scale.visible(flattened.access, label.plate)
+  if under.any(run => run.value.blocked > 0) and under.any(run => run.value.unruled > 0) { return }
+  expect moved_label(territory, largest_size, Obstacles(flattened), scale) == label
 }
 
 // Flags every pixel of a picture of 10.0.0.0/18, except in and around the spot.

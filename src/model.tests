@@ -1,7 +1,7 @@
 // Generated ranges for the tests, and a slow model that looks at one address at a time.
 import ./curve { Cell }
 import ./font { Lettering }
-import ./grid { Grid }
+import ./grid { Grid, Rect }
 import ./labels { Label }
 import ./layers { Counts, Layers }
 import ./obstacles { Obstacles }
@@ -150,8 +150,26 @@ pub fn veil(scale: Scale) -> Label {
   Label { lettering: Frozen.of(Lettering { lines: [], size: 1 }), plate: scale.bounds() }
 }
 
-// The top left pixel of each rectangle of this size that has nothing but a plate's colors.
-pub fn whole_places(veiled: Grid<u8>, width: Int, height: Int) -> Set<(Int, Int)> {
+// The counts of each pixel of a picture.
+pub fn counts_grid(all: [Range], policy: Policy, scale: Scale) -> Grid<Counts> {
+  var counts = Grid(scale.bounds(), Counts {})
+  side = 1 << scale.bits
+  for i in 0..side * side {
+    counts.values[i] = counts_by_piece(all, addresses_at(scale, i % side, i / side), policy)
+  }
+
+  counts
+}
+
+// Whether the plate lies over both a blocked address and one with no rule.
+pub fn is_over_a_gap(plate: Rect, counts: Grid<Counts>) -> Bool {
+  under = counts.cropped(plate).values
+  under.any(pixel => pixel.blocked > 0) and under.any(pixel => pixel.unruled > 0)
+}
+
+// The top left pixel of each rectangle of this size that has nothing but a plate's colors, and
+// isn't over a gap.
+pub fn clear_places(veiled: Grid<u8>, counts: Grid<Counts>, width: Int, height: Int) -> Set<(Int, Int)> {
   var found = Set<(Int, Int)>()
   for left in 0..veiled.window.right - width + 1 {
     var whole_rows = 0
@@ -159,7 +177,8 @@ pub fn whole_places(veiled: Grid<u8>, width: Int, height: Int) -> Set<(Int, Int)
       is_whole =
         veiled.row(left, y, width).all(color => palette.plate_offset <= color < palette.ink)
       whole_rows = if is_whole { whole_rows + 1 } else { 0 }
-      if whole_rows >= height { found.add((left, y + 1 - height)) }
+      plate = Rect.at(left, y + 1 - height, width, height)
+      if whole_rows >= height and not is_over_a_gap(plate, counts) { found.add((left, plate.top)) }
     }
   }
 

@@ -188,6 +188,14 @@ pub spec fn is_clear(plate: Rect, flattened: Layers, scale: Scale) -> Bool {
       or (no_pixel_has(flattened.access, :conflict, near, scale) and (is_shut or is_open)))
 }
 
+// Whether the plate lies over both a blocked address and one with no rule. A gap among denies has
+// no outline, so nothing would show through the letters.
+pub spec fn hides_a_gap(plate: Rect, flattened: Layers, scale: Scale) -> Bool {
+  opaque
+  not no_pixel_has(flattened.access, :blocked, plate, scale)
+    and not no_pixel_has(flattened.access, :unruled, plate, scale)
+}
+
 spec fn no_pixel_has(layer: [Run<Counts>], column: Column, pixels: Rect, scale: Scale) -> Bool {
   every address: u32 {
     if scale.is_in_window(pixels, address) { count_at(layer, address, column) <= 0 }

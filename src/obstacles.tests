@@ -18,27 +18,29 @@ expect cuts_beside([:deny]) == [false, false, false, false, false]
 
 type Side = Int where 1 <= it <= 9
 
-// Tries a plate at every place in a small picture, and compares with what's drawn there.
+// Tries a plate at every place in a small picture, and compares with what's drawn and counted
+// there.
 fn check_every_place(all: [Range], scale: Scale, width: Side, height: Side) {
   flattened = Layers(all.map(range => Range { ..range, name: none }), scale.view.span())
   obstacles = Obstacles(flattened)
-  whole = model.whole_places(
+  clear = model.clear_places(
     picture.draw(flattened, [model.veil(scale)], scale, scale.bounds()),
+    model.counts_grid(all, :all_matches, scale),
     width,
     height,
   )
   for y in 1..32 - height {
     for x in 1..32 - width {
       found = obstacles.cut_places(Rect.at(x, y, width, height), scale)
-      expect (found is none) == whole.has((x, y))
+      expect (found is none) == clear.has((x, y))
       if found is some(places) {
-        expect places.has(x, y) and not whole.any(place => places.has(place.0, place.1))
+        expect places.has(x, y) and not clear.any(place => places.has(place.0, place.1))
       }
     }
   }
 }
 
-test "just the places that are cut in the picture are ruled out" (
+test "just the places that are cut in the picture, or over a gap, are ruled out" (
   scene: Scene,
   width: Side,
   height: Side,
