@@ -11,7 +11,7 @@
    counted twice, at any zoom.
 3. Even a single flagged address leaves a visible mark, at every zoom, and nothing covers it.
 4. A label is drawn only if it fits wholly inside its own territory, and it never hides a gap in the
-   firewall.
+   firewall. No label lies over both a blocked address and one with no rule.
 5. Without `--first-match`, an address that is both allowed and denied is hatched, and is never shown
    as simply blocked. Even one pixel of conflict can be seen, and no label or border hides it. Only
    an alert's mark can.
@@ -53,11 +53,13 @@
   border. Where a mark or a conflict has taken that outline's place, the border stays.
 - A mark spreads two pixels past its flagged addresses. It hides the ground under it.
 - A label's usual place is one of five down the middle of a room in its territory, by preference one
-  with no marks or mixed ground. It stays there unless it would be cut: that is, unless a mark, its
-  ring, an outline or the bare pixel around a conflict's outline would be on any pixel of its plate.
-- A label that would be cut moves to a clear place anywhere in its territory. It tries its usual
-  size and then the smaller ones, each with the fewest lines first. The two larger sizes keep their
-  usual distance from the border, and give up after a few hundred places for each wrapping. The
+  with no marks or mixed ground. It stays there if that's clear.
+- A place isn't clear if a mark, its ring, an outline or the bare pixel around a conflict's outline
+  would be on any pixel of the plate. Nor is it if the plate's pixels have both a blocked address and
+  one with no rule, even where those pixels are drawn as open or hatched.
+- A label whose usual place isn't clear moves to one that is, anywhere in its territory. It tries its
+  usual size and then the smaller ones, each with the fewest lines first. The two larger sizes keep
+  their usual distance from the border, and give up after a few hundred places for each wrapping. The
   smallest size never gives up, so the name is kept if any wrapping has a clear place.
 - Only pixels that are wholly in a territory are outlined, so one smaller than a pixel has no border
   of its own until a deeper zoom.

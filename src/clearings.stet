@@ -1,4 +1,4 @@
-// Searches the whole of a territory for a place where nothing would cut a label's plate.
+// Searches the whole of a territory for a place where a label's plate is clear of obstacles.
 import parallel
 import ./grid { Rect }
 import ./layers { Layers, Run, is_layer }
@@ -26,7 +26,7 @@ pub fn Search.of(runs: [Run<Bool>], scale: Scale) -> Search? {
   Search { runs, squares, bounds, scale }
 }
 
-// Returns a plate of this size that nothing would cut, at least `margin` pixels inside the
+// Returns a plate of this size that is clear, and at least `margin` pixels inside the
 // territory. It finds one if there is one, unless it gives up after `enough_tries`.
 //
 // Each round tries the middle of every rectangle of untried places. Whatever is in the way rules
@@ -62,7 +62,8 @@ pub fn Search.find(
     })
 
     ruled_out = parallel.map(plates, plate => {
-      places_near(@runs, :any_gap, plate, margin, @scale) else obstacles.cut_places(plate, @scale)
+      places_near(@runs, :any_gap, plate, margin, @scale)
+        else obstacles.unclear_places(plate, @scale)
     })
 
     var rest = List<Rect>()

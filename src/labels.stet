@@ -5,7 +5,7 @@ import ./curve { Cell }
 import ./font { Lettering, Shape, spells }
 import ./grid { Rect }
 import ./layers { Layers, Run, is_layer, value_at }
-import ./obstacles { Addresses, Obstacles, hides_a_gap, is_clear, shows_none }
+import ./obstacles { Addresses, Obstacles, is_clear, shows_none }
 import ./palette
 import ./rooms
 import ./scale { Scale, has_address }
@@ -68,11 +68,9 @@ pub fn place_all(
   proved require are_territories(all, flattened) and is_of_view(flattened, scale.view)
   proved require obstacles.are_of(flattened)
 
-  // No label is where a mark or an outline would cut it.
+  // No label is where a mark or an outline would cut it, or over both a blocked address and one
+  // with no rule.
   claim every label in result { is_clear(label.plate, flattened, scale) }
-
-  // No label lies over both a blocked address and one with no rule.
-  claim every label in result { not hides_a_gap(label.plate, flattened, scale) }
 
   // Each label is one territory's name, and its plate shows that territory's addresses alone.
   claim every label in result {
@@ -104,8 +102,8 @@ pub fn place_all(
     .filter_map(label => label)
 }
 
-// A label only leaves its usual place if it would be cut there. If it would be cut everywhere, it's
-// left out, since it may neither hide a mark or an outline nor be drawn in part.
+// A label only leaves its usual place if that isn't clear. If no place is, it's left out, since it
+// may neither hide a mark, an outline or a gap nor be drawn in part.
 fn place(territory: Territory, flattened: Layers, obstacles: Obstacles, scale: Scale) -> Label? {
   proved require obstacles.are_of(flattened) and is_layer(territory.addresses)
   claim if result is some(label) {
@@ -120,7 +118,7 @@ fn place(territory: Territory, flattened: Layers, obstacles: Obstacles, scale: S
   }
 
   usual = try usual_label(territory, flattened, scale)
-  if obstacles.cut_places(usual.plate, scale) is none { return usual }
+  if obstacles.unclear_places(usual.plate, scale) is none { return usual }
   moved_label(territory, usual.lettering.size, obstacles, scale)
 }
 

@@ -226,9 +226,11 @@ test "a gap counts even where every pixel is open or hatched" {
   }
 
   scale = Scale { view: lab, bits: 5 }
-  expect model.placed(Layers(all, lab.span()), scale).size == 1
-  all.push(Range { kind: :deny, span: zone(8200, 1, "").span })
-  expect model.placed(Layers(all, lab.span()), scale).is_empty()
+  denied = zone(8200, 1, "").span
+  (x, y) = model.pixel_of(scale, u32(denied.start))
+  expect model.placed(Layers(all, lab.span()), scale).map(label => label.plate.has(x, y)) == [true]
+  all.push(Range { kind: :deny, span: denied })
+  expect model.placed(Layers(all, lab.span()), scale).map(label => label.plate.has(x, y)) == [false]
 }
 
 test "a label that moves isn't steered by gaps that it doesn't end up on" (

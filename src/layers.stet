@@ -296,8 +296,9 @@ pub fn touching<T: Plain>(runs: [Run<T>], span: Span) -> [Run<T>] {
     }
   }
 
-  rest = runs[runs.partition_point(run => run.span.end <= span.start)..]
-  rest[..rest.partition_point(run => run.span.start < span.end)]
+  // Both searches are of the whole list, so the second mostly reads what the first has cached.
+  first = runs.partition_point(run => run.span.end <= span.start)
+  runs[first..runs.partition_point(run => run.span.start < span.end)]
 }
 
 // Where a range begins, with a step of 1, or ends, with a step of -1.

@@ -169,7 +169,12 @@ pub fn is_over_a_gap(plate: Rect, counts: Grid<Counts>) -> Bool {
 
 // The top left pixel of each rectangle of this size that has nothing but a plate's colors, and
 // isn't over a gap.
-pub fn clear_places(veiled: Grid<u8>, counts: Grid<Counts>, width: Int, height: Int) -> Set<(Int, Int)> {
+pub fn clear_places(
+  veiled: Grid<u8>,
+  counts: Grid<Counts>,
+  width: Int,
+  height: Int,
+) -> Set<(Int, Int)> {
   var found = Set<(Int, Int)>()
   for left in 0..veiled.window.right - width + 1 {
     var whole_rows = 0

@@ -1,5 +1,5 @@
-// Finds what would cut into a label's plate, without drawing anything. An answer rules out many
-// places at once, so a search needn't try every pixel.
+// Finds what would cut into a label's plate or be hidden by it, without drawing anything. An answer
+// rules out many places at once, so a search needn't try every pixel.
 import ./curve { Cell, Level }
 import ./grid { Rect }
 import ./layers {
@@ -9,8 +9,15 @@ import ./palette
 import ./scale { Scale, has_address }
 import ./squares { Square, area }
 
-// The addresses that get a mark or an outline. They serve for every zoom.
-pub type Obstacles { flagged: Addresses, open: Addresses, conflicts: Addresses }
+// The addresses that get a mark or an outline, and those on either side of a gap's edge. They serve
+// for every zoom.
+pub type Obstacles {
+  flagged: Addresses,
+  open: Addresses,
+  conflicts: Addresses,
+  blocked: Addresses,
+  unruled: Addresses,
+}
 
 // A layer that only says which addresses are in it. Its runs never touch.
 pub type Addresses = List<Run<Bool>>
@@ -22,6 +29,8 @@ pub fn Obstacles.new(flattened: Layers) -> Obstacles {
     flagged: addresses_with(flattened.alerts, counts => counts.alerts),
     open: addresses_with(flattened.access, counts => counts.open),
     conflicts: addresses_with(flattened.access, counts => counts.conflict),
+    blocked: addresses_with(flattened.access, counts => counts.blocked),
+    unruled: addresses_with(flattened.access, counts => counts.unruled),
   }
 }
 
@@ -47,11 +56,20 @@ fn addresses_with(layer: [Run<Counts>], count: fn(Counts) -> Int) -> Addresses {
   found
 }
 
-// Returns none if no mark or outline would be on the plate. Otherwise it returns some places where
-// a plate of this size would be cut, including this one. A place is a plate's top left pixel.
-pub fn Obstacles.cut_places(self, plate: Rect, scale: Scale) -> Rect? {
+// Returns none if the plate is clear. Otherwise it returns some places where a plate of this size
+// wouldn't be, including this one. A place is a plate's top left pixel.
+pub fn Obstacles.unclear_places(self, plate: Rect, scale: Scale) -> Rect? {
   claim every flattened: Layers {
     if result is none and @are_of(flattened) { is_clear(plate, flattened, scale) }
+  }
+
+  // Gaps come last, so that they only steer a search that would have ended on one.
+  @cut_places(plate, scale) else @places_over_a_gap(plate, scale)
+}
+
+fn Obstacles.cut_places(self, plate: Rect, scale: Scale) -> Rect? {
+  claim every flattened: Layers {
+    if result is none and @are_of(flattened) { is_uncut(plate, flattened, scale) }
   }
 
   if places_near(@flagged, :any_address, plate, palette.ring_reach, scale) is some(marked) {
@@ -66,6 +84,15 @@ pub fn Obstacles.cut_places(self, plate: Rect, scale: Scale) -> Rect? {
   // An opening's outline lies only on the open side.
   open = try places_near(@open, :any_address, plate, 0, scale)
   in_both(open, try places_near(@open, :no_address, plate, 1, scale))
+}
+
+fn Obstacles.places_over_a_gap(self, plate: Rect, scale: Scale) -> Rect? {
+  claim every flattened: Layers {
+    if result is none and @are_of(flattened) { not hides_a_gap(plate, flattened, scale) }
+  }
+
+  unruled = try places_near(@unruled, :any_address, plate, 0, scale)
+  in_both(unruled, try places_near(@blocked, :any_address, plate, 0, scale))
 }
 
 fn in_both(a: Rect, b: Rect) -> Rect { a.overlap(b) else panic("both have the plate's own place") }
@@ -84,6 +111,7 @@ pub fn places_near(
 ) -> Rect? {
   claim if is_layer(runs) and result is none { shows_none(runs, sought, plate.grown(reach), scale) }
 
+  if runs.is_empty() and sought is :any_address { return none }
   cells = scale.cells(plate.grown(reach))
   middle = Cell {
     x: u16((cells.left + cells.right - 1) / 2),
@@ -176,9 +204,14 @@ fn Probe.find(self, runs: [Run<Bool>], square: Square) -> Square? {
   none
 }
 
+pub spec fn is_clear(plate: Rect, flattened: Layers, scale: Scale) -> Bool {
+  opaque
+  is_uncut(plate, flattened, scale) and not hides_a_gap(plate, flattened, scale)
+}
+
 // Whether no mark or outline can be on the plate. A mark spreads two pixels from its alert, and an
 // outline needs two kinds of ground side by side.
-pub spec fn is_clear(plate: Rect, flattened: Layers, scale: Scale) -> Bool {
+spec fn is_uncut(plate: Rect, flattened: Layers, scale: Scale) -> Bool {
   opaque
   near = plate.grown(1)
   is_shut = no_pixel_has(flattened.access, :open, plate, scale)
@@ -190,7 +223,7 @@ pub spec fn is_clear(plate: Rect, flattened: Layers, scale: Scale) -> Bool {
 
 // Whether the plate lies over both a blocked address and one with no rule. A gap among denies has
 // no outline, so nothing would show through the letters.
-pub spec fn hides_a_gap(plate: Rect, flattened: Layers, scale: Scale) -> Bool {
+spec fn hides_a_gap(plate: Rect, flattened: Layers, scale: Scale) -> Bool {
   opaque
   not no_pixel_has(flattened.access, :blocked, plate, scale)
     and not no_pixel_has(flattened.access, :unruled, plate, scale)
@@ -215,6 +248,8 @@ pub spec fn Obstacles.are_of(self, flattened: Layers) -> Bool {
   are_counted(@flagged, flattened.alerts, :alerts)
     and are_counted(@open, flattened.access, :open)
     and are_counted(@conflicts, flattened.access, :conflict)
+    and are_counted(@blocked, flattened.access, :blocked)
+    and are_counted(@unruled, flattened.access, :unruled)
 }
 
 spec fn are_counted(addresses: [Run<Bool>], layer: [Run<Counts>], column: Column) -> Bool {

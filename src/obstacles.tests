@@ -31,7 +31,7 @@ fn check_every_place(all: [Range], scale: Scale, width: Side, height: Side) {
   )
   for y in 1..32 - height {
     for x in 1..32 - width {
-      found = obstacles.cut_places(Rect.at(x, y, width, height), scale)
+      found = obstacles.unclear_places(Rect.at(x, y, width, height), scale)
       expect (found is none) == clear.has((x, y))
       if found is some(places) {
         expect places.has(x, y) and not clear.any(place => places.has(place.0, place.1))
