@@ -165,6 +165,76 @@ test "any other # starts a comment" with scenarios {
   })
 }
 
+test "a split range is refused, even with a thin space" with scenarios {
+  message = "write one range with no spaces, as FIRST-LAST or ADDRESS/PREFIX (/32 for one address)"
+  with_tool(() => {
+    write_file("rules.txt", "zone 10.0.0.0/24 Lab\nalert 10.0.0.1 -\u{2009}10.0.0.9\n")
+    expect run_command("rules.txt -o map --zoom 0") == refusal(1, "rules.txt:2: {message}")
+  })
+}
+
+test "pasted spaces make no territory of their own" with scenarios {
+  input = """
+    zone 10.0.0.0/24 Head office
+    zone 10.0.1.0/24 Head  office\u{a0}
+    \u{3000}
+    \u{202f}zone\u{a0}10.0.2.0/24\u{2003}Head\toffice
+    allow 10.0.0.0/25 \u{a0}
+    deny 10.0.1.0/26 \u{a0}#4711
+    """
+  stdout = """
+    view         10.0.0.0/22
+    ranges       5 (0 outside the view)
+    territories  1
+    open         128
+    blocked      64
+    conflict     0
+    no rule      576
+    alerts       0
+    tiles        1 (zoom 0 to 0)
+
+    """
+  with_tool(() => {
+    expect run_command("-o map --zoom 0", input: input) == CommandResult { stdout }
+  })
+}
+
+test "a name with an em space has the map of one with a plain space" with scenarios {
+  stdout = """
+    view         10.0.0.0/16
+    ranges       1 (0 outside the view)
+    territories  1
+    open         0
+    blocked      0
+    conflict     0
+    no rule      256
+    alerts       0
+    tiles        1 (zoom 0 to 0)
+
+    """
+  with_tool(() => {
+    for (folder, space) in [("plain", " "), ("pasted", "\u{2003}")] {
+      input = "zone 10.0.0.0/24 Research{space}lab\n"
+      expect run_command("-o {folder} --zoom 0 --view 10.0.0.0/16", input: input)
+        == CommandResult { stdout }
+    }
+
+    for file in ["overview.png", "tiles/0/0/0.png", "index.html"] {
+      is_same = read_file_bytes("pasted/{file}")
+        == (read_file_bytes("plain/{file}") else panic("it's written"))
+      expect is_same
+    }
+  })
+}
+
+test "a line separator isn't taken for a space" with scenarios {
+  with_tool(() => {
+    write_file("rules.txt", "zone 10.0.0.0/24 Lab\u{2028}east\n")
+    expect run_command("rules.txt -o map --zoom 0")
+      == refusal(1, "rules.txt:1: lines have to end with LF or CR LF")
+  })
+}
+
 test "a folder that's in use is left alone" with scenarios {
   with_tool(() => {
     write_file("map/overview.png", "mine")
