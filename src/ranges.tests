@@ -160,3 +160,68 @@ test "whatever breaks a line, the range after the break isn't dropped" (address:
 
 // Converting a file's line ends twice leaves a spare CR, which hides nothing.
 expect parse_line("deny 10.0.4.0/24\r") == Range { kind: :deny, span: network }
+
+// Unicode's White_Space characters, apart from those that break a line.
+const spaces =
+  " \t\u{a0}\u{1680}\u{2000}\u{2001}\u{2002}\u{2003}\u{2004}\u{2005}\u{2006}\u{2007}".char_list()
+    + "\u{2008}\u{2009}\u{200a}\u{202f}\u{205f}\u{3000}".char_list()
+
+// One space or more.
+data Gap { first: u8, more: List<u8> }
+
+fn Gap.text(self) -> Text {
+  ([@first] + @more).map(pick => "{spaces[Int(pick) % spaces.size]}").join("")
+}
+
+type Outcome = accepted(Range?) | refused(Problem)
+
+fn outcome(line: [u8]) -> Outcome {
+  :accepted(parse_line(line) catch problem { return :refused(problem) })
+}
+
+test "any run of spaces, anywhere on a line, means what one plain space does" (
+  kind: Kind,
+  rest: List<(u8, Gap?)>,
+  around: [Gap?; 3],
+) {
+  words: [[u8]] = [
+    "Lab",
+    "voilà",
+    "-",
+    "to",
+    "9",
+    "/24",
+    "mask",
+    "10.0.4.9",
+    "#",
+    "#1",
+    "\r",
+    "\u{2028}",
+    [0xe2, 0x80],
+    [0xa0],
+  ]
+  start = each("", "10.0.4.0", "10.0.4.0/24")
+  pieces: List<([u8], Gap?)> = [("", around[0]), (kind.name, around[1]), (start, around[2])]
+  var plain = List<u8>(), pasted = List<u8>()
+  for (word, gap) in pieces + rest.map(((pick, gap)) => (words[Int(pick) % words.size], gap)) {
+    plain.extend(word)
+    pasted.extend(word)
+    if gap is some(run) {
+      plain.push(' ')
+      pasted.extend(run.text())
+    }
+  }
+
+  expect outcome(pasted) == outcome(plain)
+}
+
+test "a name keeps its words, with one plain space between them" (words: List<(Char, Gap)>) {
+  var line = "zone 10.0.4.0/24 A", name = "A"
+  for (letter, gap) in words {
+    if letter.is_space() or letter == '#' { continue }
+    line.add("{gap.text()}{letter}")
+    name.add(" {letter}")
+  }
+
+  expect parse_line(line)?.name == name
+}
