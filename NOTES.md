@@ -37,9 +37,10 @@
   what looks like the rest of a range, such as `to 10.0.0.9`, `- 9` or `mask 255.255.255.0`, which
   would otherwise pass for a name. That has its own message, which asks for one range with no
   spaces. After a `/32`, any remark is allowed, and any name that could follow a network.
-- Any Unicode space ends a word of a name. A word begins with an address if it starts with four
-  numbers that would be read as one, whatever comes next. So `0.4.0.10.in-addr.arpa` is refused, and
-  `10.0.1.256` and `1.02.3.4` aren't.
+- A space is any of Unicode's White_Space characters that isn't a line break. One with no width, such
+  as U+200B, isn't among those, and is read like a letter.
+- A word begins with an address if it starts with four numbers that would be read as one, whatever
+  comes next. So `0.4.0.10.in-addr.arpa` is refused, and `10.0.1.256` and `1.02.3.4` aren't.
 - Lines end with LF or CR LF. Any other line break inside a line, such as CR alone, is refused.
 - Overlapping ranges of one kind count an address once, except that each alert counts.
 - A pixel is hatched if even one of its addresses is in conflict. The outermost pixels of a hatched

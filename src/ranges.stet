@@ -1,6 +1,5 @@
 // The input: a line for each range, as in `allow 10.0.4.0/24 Guest wifi`.
 import addr
-import unicode
 import ./squares { Span, address_count, everything }
 
 pub type Kind = zone | allow | deny | alert
@@ -49,15 +48,14 @@ pub fn extent(all: [Range], policy: Policy) -> Span? {
 
 fn Range.is_catch_all(self) -> Bool { @is_rule() and @span == everything.span() }
 
-const blank = ascii_set(" \t")
-
 // An editor may show these as the end of a line. The range after one would pass for a name, a
 // remark or a comment.
 const other_breaks: List<Text> = ["\r", "\u{b}", "\u{c}", "\u{85}", "\u{2028}", "\u{2029}"]
 
 // Returns none for a line that's blank or only a comment.
 pub fn parse_line(line: [u8]) -> Range? fails Problem {
-  text = line.trim()
+  spaced = with_plain_spaces(line)
+  text = spaced.trim()
   if other_breaks.any(other => text.contains(other)) { fail :line_break }
   head = text.cut('#').0.trim_end()  // Only a name can go on past a #.
   (first_word, after_kind) = cut_word(head)
@@ -75,6 +73,34 @@ pub fn parse_line(line: [u8]) -> Range? fails Problem {
   Range { kind, span, name }
 }
 
+// Turns each run of Unicode spaces into one plain space, which is then the only kind that the rest
+// has to know. It keeps line breaks, and bytes that aren't UTF-8, which a remark may have.
+fn with_plain_spaces(line: [u8]) -> List<u8> {
+  var spaced = List<u8>(), at = 0
+  spaced.reserve(line.size)
+  while at < line.size {
+    if space_at(line, at) is some(size) {
+      if spaced.last() != ' ' { spaced.push(' ') }
+      at += size
+    } else {
+      end = line.skip(at + 1, visible_ascii)
+      spaced.extend(line[at..end])
+      at = end
+    }
+  }
+
+  spaced
+}
+
+const visible_ascii = ascii_set_where(c => c is '!'..='~')
+
+// Returns the size in bytes of the space that starts here, if one does.
+fn space_at(line: [u8], at: Int) -> Int? {
+  (character, size) = try line.decode_char(at)
+  is_space = character.is_space() and not other_breaks.any(other => line[at..].starts_with(other))
+  if is_space { size } else { none }
+}
+
 // Returns the name that the text begins with. It ends at the first # that has no digit after it.
 fn cut_name(text: [u8]) -> [u8] {
   var end = text.find_or_end('#')
@@ -85,10 +111,9 @@ fn cut_name(text: [u8]) -> [u8] {
   text[..end].trim_end()
 }
 
-// Such a word may be a second range, or what's left of a line that ran into this one. A no-break
-// space sets a word apart as well as any other.
+// Such a word may be a second range, or what's left of a line that ran into this one.
 fn has_address_word(name: Str) -> Bool {
-  name.has('.') and unicode.words(name).any(word => begins_with_address(word))
+  name.has('.') and name.words().any(word => begins_with_address(word))
 }
 
 fn begins_with_address(word: [u8]) -> Bool {
@@ -109,7 +134,7 @@ const dashes: List<Text> = [
 ]
 
 const masks: List<Text> = ["/", "mask:", "mask", "netmask"]
-const links = dashes + masks + [" ", "\t", "\u{a0}", ",", ";", "=", "and", "subnet"]
+const links = dashes + masks + [" ", ",", ";", "=", "and", "subnet"]
 
 const dotted_digits = ascii_set("0123456789.")
 
@@ -137,10 +162,10 @@ fn continues_range(rest: [u8], kind: Kind) -> Bool {
   number.count(byte => byte == '.') >= 3 or (has_dash and (kind is not :alert or after.is_empty()))
 }
 
-// Returns the first word, and what follows the blanks after it.
+// Returns the first word, and what follows the space after it.
 fn cut_word(text: [u8]) -> ([u8], [u8]) {
-  end = text.find_in(blank) else text.size
-  (text[..end], text[text.skip(end, blank)..])
+  (word, rest) = text.cut(' ')
+  (word, rest else "")
 }
 
 pub fn parse_span(text: [u8]) -> Span fails Problem {

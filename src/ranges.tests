@@ -125,8 +125,11 @@ test "a name reads back whole, whatever comment follows it" (picks: List<u8>, ki
   pieces = [" #1", "#2", " #03b", " east", "\t#9", " é", " 7"]
   name = "B" + picks.map(pick => pieces[pick % 7]).join("")
   comment = each("", "#", " #", "#old", " # 2", "##1", " #-1", " #٣", " # was #1 at 10.0.9.0/24")
-  expect parse_line("{kind} 10.0.4.0/24 {name}{comment}")
-    == Range { kind, span: network, name: if kind is :alert { none } else { name } }
+  expect parse_line("{kind} 10.0.4.0/24 {name}{comment}") == Range {
+    kind,
+    span: network,
+    name: if kind is :alert { none } else { name.replace("\t", " ") },
+  }
 }
 
 test "outside a name, a # starts a comment even before a digit" (kind: Kind) {
