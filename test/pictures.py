@@ -117,6 +117,13 @@ def lone_alerts_show_at_every_zoom():
     check_marks("lone", alerts, 12)
 
 
+def the_default_zoom_passes_crowded_ones():
+    """The marks spread into about 1,200 tiles at zooms 6 to 8, but have just 400 at the deeper ones."""
+    text = "".join(f"alert {first}.{second}.0.2\n" for first in range(1, 201) for second in [16, 80])
+    totals = run_text("deep", text)
+    assert totals == "0.0.0.0/0; 400 (0 outside the view); 0; 0; 0; 0; 0; 400; 6,130 (zoom 0 to 12)", totals
+
+
 def every_address_has_its_color():
     base = 0xC0A80000
     allowed, denied = range(base + 1000, base + 40_001), range(base + 30_003, base + 65_536)
@@ -398,6 +405,7 @@ random.seed(1)
 a_huge_name_is_cheap_and_whole()
 no_shape_of_name_is_costly()
 lone_alerts_show_at_every_zoom()
+the_default_zoom_passes_crowded_ones()
 every_address_has_its_color()
 a_first_match_is_outlined_and_never_hatched()
 lone_conflicts_can_be_seen()
