@@ -29,7 +29,12 @@ pub fn Tile.window(self) -> Rect {
 pub fn deepest_zoom(view: Square) -> Int { max(view.level + 4 - side_bits, 2) }
 
 // Lists the tiles of each zoom, from 0 onward.
-pub fn plan(flattened: Layers, view: Square, chosen_zoom: Int?) -> List<Zoom> {
+pub fn plan(
+  flattened: Layers,
+  view: Square,
+  chosen_zoom: Int?,
+  budget: Int = default_tile_budget,
+) -> List<Zoom> {
   // No zoom leaves out a tile that shows an alert, or an address that's in any other range.
   claim every number, zoom in result {
     zoom.scale.view == view
@@ -68,7 +73,7 @@ pub fn plan(flattened: Layers, view: Square, chosen_zoom: Int?) -> List<Zoom> {
     }
 
     tiles = parallel.filter(candidates, tile => not is_blank(tile, flattened, scale))
-    if chosen_zoom is none and tiles.size > default_tile_budget { break }
+    if chosen_zoom is none and tiles.size > budget { break }
     zooms.push(Zoom { scale, tiles })
   }
 

@@ -2,7 +2,7 @@ import ./curve { Cell }
 import ./grid { Grid }
 import ./model { Sample, view }
 import ./picture
-import ./ranges { Range }
+import ./ranges { Kind, Range }
 import ./squares { everything }
 
 fn tile_counts(range: Range, chosen_zoom: Int?) -> List<Int> {
@@ -20,6 +20,34 @@ test "a mark at a tile's corner is in all four tiles, down to the deepest zoom" 
   middle = Square.around(curve.address_at(Cell { x: 32_768, y: 32_768 }), 0).span()
   expect tile_counts(Range { kind: :alert, span: middle }, none) == [1] + List.filled(12, 4)
   expect tile_counts(Range { kind: :allow, span: middle }, none) == List.filled(13, 1)
+}
+
+type Budget = Int where 1 <= it <= 12
+type Nudge = Int where -9 <= it <= 9
+type HostLevel = Int where 0 <= it <= 4
+
+// A few addresses near a corner that tiles share, so that a mark spreads across it at some zooms.
+data Speck { kind: Kind, corner: (u8, u8), nudges: (Nudge, Nudge), level: HostLevel }
+
+fn Speck.range(self) -> Range {
+  cell = Cell {
+    x: u16((Int(@corner.0) % 15 + 1) * 4096 + @nudges.0),
+    y: u16((Int(@corner.1) % 15 + 1) * 4096 + @nudges.1),
+  }
+
+  Range { kind: @kind, span: Square.around(curve.address_at(cell), @level).span() }
+}
+
+test "the default zoom is the deepest that's within the budget" (
+  specks: List<Speck>,
+  budget: Budget,
+) {
+  flattened = Layers(specks.map(speck => speck.range()), everything.span())
+  all = plan(flattened, everything, deepest_zoom(everything))
+  last = all.find_last_where(zoom => zoom.tiles.size <= budget) else panic("zoom 0 has one tile")
+  planned = plan(flattened, everything, none, budget)
+  expect planned.size == last + 1
+  expect planned == all[..planned.size]
 }
 
 test "the tiles join up to make the whole picture" (samples: List<Sample>) {
