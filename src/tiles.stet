@@ -10,7 +10,7 @@ import ./squares { Square }
 
 const side_bits = 8
 
-// Unless the user chooses a zoom, the set ends before the first that has more tiles than this.
+// Unless the user chooses a zoom, the set ends with the deepest that has at most this many tiles.
 const default_tile_budget = 1024
 
 pub data Tile { x: Int, y: Int }
@@ -73,11 +73,25 @@ pub fn plan(
     }
 
     tiles = parallel.filter(candidates, tile => not is_blank(tile, flattened, scale))
-    if chosen_zoom is none and tiles.size > budget { break }
+    if chosen_zoom is none and outgrows(tiles, budget, flattened, scale) { break }
     zooms.push(Zoom { scale, tiles })
   }
 
+  if chosen_zoom is none {
+    deepest =
+      zooms.find_last_where(zoom => zoom.tiles.size <= budget) else panic("zoom 0 has one tile")
+    zooms.truncate(deepest + 1)
+  }
+
   zooms
+}
+
+// Whether this zoom and all deeper ones are over the budget. A tile that a mark only spreads into
+// may be gone at the next zoom, but one with an address of its own always leaves a quarter.
+fn outgrows(tiles: [Tile], budget: Int, flattened: Layers, scale: Scale) -> Bool {
+  tiles.size > budget
+    and parallel.filter(tiles, tile => not is_blank(tile, flattened, scale, mark_reach: 0)).size
+      > budget
 }
 
 // Whether there's a tile for every pixel that shows an address of either layer.
@@ -120,7 +134,12 @@ fn Tile.quarters(self) -> List<Tile> {
 }
 
 // Borders and labels only lie on ground, but a mark can spread from the next tile.
-fn is_blank(tile: Tile, flattened: Layers, scale: Scale) -> Bool {
+fn is_blank(
+  tile: Tile,
+  flattened: Layers,
+  scale: Scale,
+  mark_reach: Size = palette.ring_reach,
+) -> Bool {
   claim every x: Int {
     every y: Int {
       every address: u32 {
@@ -135,7 +154,7 @@ fn is_blank(tile: Tile, flattened: Layers, scale: Scale) -> Bool {
   }
 
   scale.visible(flattened.access, tile.window()).is_empty()
-    and scale.visible(flattened.alerts, tile.window().grown(palette.ring_reach)).is_empty()
+    and scale.visible(flattened.alerts, tile.window().grown(mark_reach)).is_empty()
 }
 
 // Lists each label under every tile that it touches.
