@@ -366,6 +366,16 @@ def a_crowded_territory_is_searched_quickly():
     assert [names_in("crowded", zoom) for zoom in range(6)] == [[]] * 5 + [["The net"]]
 
 
+def a_territory_full_of_gaps_is_searched_quickly():
+    """Half a million denies leave gaps everywhere but in one /20, which is 32 pixels wide at zoom 3."""
+    denies = [f"deny 10.{b}.{c}.{d}-10.{b}.{c}.{d + 30}\n" for b in range(256) for c in range(256) for d in range(0, 256, 32)]
+    denies.append("deny 10.152.112.0/20\n")
+    usual_seconds, _ = cost_of("zoneless", denies)
+    seconds, _ = cost_of("gaps", ["zone 10.0.0.0/8 The net\n"] + denies)
+    assert seconds < 5 * usual_seconds + 1, (seconds, usual_seconds)
+    assert [names_in("gaps", zoom) for zoom in range(4)] == [[]] * 3 + [["The net"]]
+
+
 def check_rows(folder, allowed, alerts):
     """Checks a sample of the rows, for a map of all of IPv4 whose allowed ranges are in order."""
     starts = [a for a, _ in allowed]
@@ -416,4 +426,5 @@ a_cut_label_moves()
 a_label_hides_no_gap_between_denies()
 labels_that_nothing_cuts_stay()
 a_crowded_territory_is_searched_quickly()
+a_territory_full_of_gaps_is_searched_quickly()
 a_million_ranges_add_up()
