@@ -1,10 +1,5 @@
 # Notes
 
-## Open questions
-- What should happen to a name that has no clear place in its territory, as when alerts cover it all?
-  The owner wants every name kept, but rules 3, 4, 5, 8 and 12 leave nowhere to draw it. So it's left
-  out at that zoom, with no message. The pointer still names it, and a deeper zoom may have room.
-
 ## Rules that must always hold
 1. Every address has one place on the map, and consecutive addresses are side by side.
 2. The per-pixel counts add up exactly to the size of each visible range: no address is lost or
