@@ -126,7 +126,6 @@ fn part_borders_from_openings(drawn: Canvas, window: Rect) -> Canvas {
   canvas.edit_rows(window, (left, y, edit row) => {
     invariant are_parted(canvas, drawn, y)
 
-    proof grid.rows_are_apart(window, y)
     part_borders_in_row(
       edit row,
       drawn.row(left - 1, y - 1, row.size + 2),
