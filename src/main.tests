@@ -2,6 +2,7 @@
 import server/scenarios {
   CommandResult, check_concurrent, read_file, read_file_bytes, run_command, write_file,
 }
+import ./layers { Counts }
 
 fn with_tool(scene: fn()) {
   files: [(Str, [u8])] = [
@@ -16,19 +17,46 @@ fn refusal(exit_code: u8, message: Str) -> CommandResult {
   CommandResult { exit_code, stderr: "territories: {message}\n" }
 }
 
-test "the summary adds up the ranges of all the files" with scenarios {
-  stdout = """
-    view         10.0.0.0/24
-    ranges       6 (0 outside the view)
-    territories  1
-    open         120
-    blocked      12
-    conflict     8
-    no rule      116
-    alerts       3
-    tiles        21 (zoom 0 to 2)
+// The block that a run prints. A test gives just the numbers that aren't 0.
+data Totals {
+  view: Str,
+  ranges: Int,
+  outside: Int = 0,
+  territories: Int = 0,
+  counts: Counts,
+  tiles: Str = "1 (zoom 0 to 0)",
+}
+
+fn Totals.text(self, after_alerts: Str = "") -> Text {
+  """
+    view         {@view}
+    ranges       {@ranges} ({@outside} outside the view)
+    territories  {@territories}
+    open         {@counts.open.with_commas()}
+    blocked      {@counts.blocked.with_commas()}
+    conflict     {@counts.conflict.with_commas()}
+    no rule      {@counts.unruled.with_commas()}
+    alerts       {@counts.alerts}{after_alerts}
+    tiles        {@tiles}
 
     """
+}
+
+fn Totals.with_first_match(self, open_alerts: Int = 0, dead: Int = 0, overruled: Int = 0) -> Text {
+  @text(" ({open_alerts} on open addresses)") + "dead rules   {dead} ({overruled} overruled)\n"
+}
+
+test "the summary adds up the ranges of all the files" with scenarios {
+  counts = Counts { open: 120, blocked: 12, conflict: 8, unruled: 116, alerts: 3 }
+  totals = Totals {
+    view: "10.0.0.0/24",
+    ranges: 6,
+    territories: 1,
+    counts,
+    tiles: "21 (zoom 0 to 2)",
+  }
+
+  stdout = totals.text()
   with_tool(() => {
     expect run_command("-o map rules alerts") == CommandResult { stdout }
   })
@@ -123,18 +151,8 @@ test "brackets, comments and remarks may hold an address" with scenarios {
     deny 10.0.1.0/25 Release 10.0.1
     alert 10.0.0.5/32 10.0.5.5 port 443
     """
-  stdout = """
-    view         10.0.0.0/22
-    ranges       5 (0 outside the view)
-    territories  3
-    open         64
-    blocked      128
-    conflict     0
-    no rule      320
-    alerts       1
-    tiles        1 (zoom 0 to 0)
-
-    """
+  counts = Counts { open: 64, blocked: 128, unruled: 320, alerts: 1 }
+  stdout = Totals { view: "10.0.0.0/22", ranges: 5, territories: 3, counts }.text()
   with_tool(() => {
     expect run_command("-o map --zoom 0", input: input) == CommandResult { stdout }
   })
@@ -182,36 +200,16 @@ test "pasted spaces make no territory of their own" with scenarios {
     allow 10.0.0.0/25 \u{a0}
     deny 10.0.1.0/26 \u{a0}#4711
     """
-  stdout = """
-    view         10.0.0.0/22
-    ranges       5 (0 outside the view)
-    territories  1
-    open         128
-    blocked      64
-    conflict     0
-    no rule      576
-    alerts       0
-    tiles        1 (zoom 0 to 0)
-
-    """
+  counts = Counts { open: 128, blocked: 64, unruled: 576 }
+  stdout = Totals { view: "10.0.0.0/22", ranges: 5, territories: 1, counts }.text()
   with_tool(() => {
     expect run_command("-o map --zoom 0", input: input) == CommandResult { stdout }
   })
 }
 
 test "a name with an em space has the map of one with a plain space" with scenarios {
-  stdout = """
-    view         10.0.0.0/16
-    ranges       1 (0 outside the view)
-    territories  1
-    open         0
-    blocked      0
-    conflict     0
-    no rule      256
-    alerts       0
-    tiles        1 (zoom 0 to 0)
-
-    """
+  counts = Counts { unruled: 256 }
+  stdout = Totals { view: "10.0.0.0/16", ranges: 1, territories: 1, counts }.text()
   with_tool(() => {
     for (folder, space) in [("plain", " "), ("pasted", "\u{2003}")] {
       input = "zone 10.0.0.0/24 Research{space}lab\n"
@@ -312,18 +310,8 @@ const default_deny = """
   """
 
 test "without --first-match, a catch-all deny widens the view and makes conflicts" with scenarios {
-  stdout = """
-    view         0.0.0.0/0
-    ranges       7 (0 outside the view)
-    territories  2
-    open         0
-    blocked      4,294,967,231
-    conflict     65
-    no rule      0
-    alerts       6
-    tiles        1 (zoom 0 to 0)
-
-    """
+  counts = Counts { blocked: 4_294_967_231, conflict: 65, alerts: 6 }
+  stdout = Totals { view: "0.0.0.0/0", ranges: 7, territories: 2, counts }.text()
   with_tool(() => {
     expect run_command("-o map --zoom 0", input: default_deny) == CommandResult { stdout }
   })
@@ -332,19 +320,9 @@ test "without --first-match, a catch-all deny widens the view and makes conflict
 const first_match = "--first-match --out map --zoom 0"
 
 test "with --first-match, a catch-all deny leaves the exceptions open" with scenarios {
-  stdout = """
-    view         10.0.0.0/24
-    ranges       7 (0 outside the view)
-    territories  2
-    open         65
-    blocked      191
-    conflict     0
-    no rule      0
-    alerts       6 (4 on open addresses)
-    tiles        1 (zoom 0 to 0)
-    dead rules   0 (0 overruled)
-
-    """
+  counts = Counts { open: 65, blocked: 191, alerts: 6 }
+  totals = Totals { view: "10.0.0.0/24", ranges: 7, territories: 2, counts }
+  stdout = totals.with_first_match(open_alerts: 4)
   with_tool(() => {
     write_file("rules.txt", default_deny)
     expect run_command("rules.txt {first_match}") == CommandResult { stdout }
@@ -365,21 +343,11 @@ const edge_firewall = """
   """
 
 test "earlier lines can kill a line together, and the lowest address overrules" with scenarios {
-  stdout = """
-    view         10.0.0.0/22
-    ranges       8 (0 outside the view)
-    territories  2
-    open         192
-    blocked      65
-    conflict     0
-    no rule      767
-    alerts       0 (0 on open addresses)
-    tiles        1 (zoom 0 to 0)
-    dead rules   3 (2 overruled)
-    rules.txt:7: deny is overruled by rules.txt:4
-    rules.txt:8: allow is overruled by rules.txt:5
-
-    """
+  counts = Counts { open: 192, blocked: 65, unruled: 767 }
+  totals = Totals { view: "10.0.0.0/22", ranges: 8, territories: 2, counts }
+  stdout = totals.with_first_match(dead: 3, overruled: 2)
+    + "rules.txt:7: deny is overruled by rules.txt:4\n"
+    + "rules.txt:8: allow is overruled by rules.txt:5\n"
   with_tool(() => {
     write_file("rules.txt", edge_firewall)
     expect run_command("rules.txt {first_match}") == CommandResult { stdout }
@@ -387,20 +355,10 @@ test "earlier lines can kill a line together, and the lowest address overrules" 
 }
 
 test "each file numbers its own lines" with scenarios {
-  stdout = """
-    view         10.0.0.0/24
-    ranges       5 (0 outside the view)
-    territories  0
-    open         240
-    blocked      16
-    conflict     0
-    no rule      0
-    alerts       2 (1 on open addresses)
-    tiles        1 (zoom 0 to 0)
-    dead rules   1 (1 overruled)
-    base.txt:2: deny is overruled by base.txt:1
-
-    """
+  counts = Counts { open: 240, blocked: 16, alerts: 2 }
+  totals = Totals { view: "10.0.0.0/24", ranges: 5, counts }
+  stdout = totals.with_first_match(open_alerts: 1, dead: 1, overruled: 1)
+    + "base.txt:2: deny is overruled by base.txt:1\n"
   with_tool(() => {
     write_file("site.txt", "deny 10.0.0.16/28\nalert 10.0.0.17\n")
     write_file("base.txt", "allow 10.0.0.0/24\ndeny 10.0.0.200\nalert 10.0.0.200\n")
@@ -417,20 +375,10 @@ test "a line is judged over its whole range, whatever the view" with scenarios {
     alert 10.0.0.1
     alert 192.168.0.9
     """
-  stdout = """
-    view         10.0.0.0/24
-    ranges       6 (3 outside the view)
-    territories  0
-    open         256
-    blocked      0
-    conflict     0
-    no rule      0
-    alerts       1 (1 on open addresses)
-    tiles        1 (zoom 0 to 0)
-    dead rules   1 (1 overruled)
-    standard input:4: deny is overruled by standard input:3
-
-    """
+  counts = Counts { open: 256, alerts: 1 }
+  totals = Totals { view: "10.0.0.0/24", ranges: 6, outside: 3, counts }
+  stdout = totals.with_first_match(open_alerts: 1, dead: 1, overruled: 1)
+    + "standard input:4: deny is overruled by standard input:3\n"
   with_tool(() => {
     expect run_command("{first_match} --view 10.0.0.0/24", input: input) == CommandResult { stdout }
   })
@@ -442,20 +390,10 @@ test "after one catch-all, the others are dead" with scenarios {
     deny 0.0.0.0/0
     allow 0.0.0.0/0
     """
-  stdout = """
-    view         0.0.0.0/0
-    ranges       3 (0 outside the view)
-    territories  0
-    open         4,294,967,296
-    blocked      0
-    conflict     0
-    no rule      0
-    alerts       0 (0 on open addresses)
-    tiles        1 (zoom 0 to 0)
-    dead rules   2 (1 overruled)
-    standard input:2: deny is overruled by standard input:1
-
-    """
+  counts = Counts { open: 4_294_967_296 }
+  totals = Totals { view: "0.0.0.0/0", ranges: 3, counts }
+  stdout = totals.with_first_match(dead: 2, overruled: 1)
+    + "standard input:2: deny is overruled by standard input:1\n"
   with_tool(() => {
     expect run_command(first_match, input: input) == CommandResult { stdout }
   })
@@ -466,19 +404,9 @@ test "with no rules, the dead ones are still counted" with scenarios {
     zone 10.0.0.0/24 Lab
     alert 10.0.0.9
     """
-  stdout = """
-    view         10.0.0.0/24
-    ranges       2 (0 outside the view)
-    territories  1
-    open         0
-    blocked      0
-    conflict     0
-    no rule      256
-    alerts       1 (0 on open addresses)
-    tiles        1 (zoom 0 to 0)
-    dead rules   0 (0 overruled)
-
-    """
+  counts = Counts { unruled: 256, alerts: 1 }
+  totals = Totals { view: "10.0.0.0/24", ranges: 2, territories: 1, counts }
+  stdout = totals.with_first_match()
   with_tool(() => {
     expect run_command(first_match, input: input) == CommandResult { stdout }
   })
@@ -489,22 +417,11 @@ test "only the first ten overruled lines are printed, in input order" with scena
   input = "deny 10.0.0.0/16\n{allows}deny 10.0.0.7\n"
   listed =
     List.filled_by(10, i => "standard input:{i + 2}: allow is overruled by standard input:1\n")
-  totals = """
-    view         10.0.0.0/16
-    ranges       14 (0 outside the view)
-    territories  0
-    open         0
-    blocked      65,536
-    conflict     0
-    no rule      0
-    alerts       0 (0 on open addresses)
-    tiles        1 (zoom 0 to 0)
-    dead rules   13 (12 overruled)
-
-    """
+  counts = Counts { blocked: 65_536 }
+  totals = Totals { view: "10.0.0.0/16", ranges: 14, counts }
+  stdout = totals.with_first_match(dead: 13, overruled: 12) + listed.join("")
   with_tool(() => {
-    expect run_command(first_match, input: input)
-      == CommandResult { stdout: totals + listed.join("") }
+    expect run_command(first_match, input: input) == CommandResult { stdout }
   })
 }
 
@@ -556,19 +473,9 @@ test "rules.csv comes only with --first-match, even if there are no rules" with 
 
 test "an open gateway is counted" with scenarios {
   input = "zone 10.0.0.0/8 Company\nzone 10.77.0.0/16 Warehouse\nallow 10.77.0.1\ndeny 0.0.0.0/0\n"
-  stdout = """
-    view         10.0.0.0/8
-    ranges       4 (0 outside the view)
-    territories  2
-    open         1
-    blocked      16,777,215
-    conflict     0
-    no rule      0
-    alerts       0 (0 on open addresses)
-    tiles        1 (zoom 0 to 0)
-    dead rules   0 (0 overruled)
-
-    """
+  counts = Counts { open: 1, blocked: 16_777_215 }
+  totals = Totals { view: "10.0.0.0/8", ranges: 4, territories: 2, counts }
+  stdout = totals.with_first_match()
   with_tool(() => {
     expect run_command(first_match, input: input) == CommandResult { stdout }
   })
