@@ -480,3 +480,95 @@ test "an open gateway is counted" with scenarios {
     expect run_command(first_match, input: input) == CommandResult { stdout }
   })
 }
+
+test "counts.csv adds up to the totals of a view that cuts some ranges" with scenarios {
+  input = """
+    zone 10.0.0.0/23 Office
+    zone 10.0.2.0/24 Lab
+    zone 10.0.8.0/24 Depot
+    allow 10.0.1.0/25
+    deny 10.0.1.64-10.0.4.9
+    alert 10.0.3.255-10.0.4.0
+    alert 10.0.8.1
+    """
+  counts = Counts { open: 64, blocked: 640, conflict: 64, unruled: 256, alerts: 1 }
+  tiles = "21 (zoom 0 to 2)"
+  totals = Totals { view: "10.0.0.0/22", ranges: 7, outside: 2, territories: 2, counts, tiles }
+  with_tool(() => {
+    expect run_command("--out map --view 10.0.0.0/23 --counts", input: input)
+      == CommandResult { stdout: totals.text() }
+    expect csv_column("map/counts.csv", 0).size == 1024
+    expect [3, 4, 5, 6, 7].map(at => column_total("map/counts.csv", at)) == [64, 640, 64, 256, 1]
+  })
+}
+
+// Returns one cell of each row after the header.
+fn csv_column(path: Str, at: Int) -> List<Text> {
+  text = read_file(path) else panic("it's written")
+  text.lines()[1..].map(row => "{row.split(',').list()[at]}")
+}
+
+fn column_total(path: Str, at: Int) -> Int {
+  csv_column(path, at).sum(cell => cell.to_int() else panic("it's a number"))
+}
+
+test "the rules of a file that's given twice are dead the second time" with scenarios {
+  counts = Counts { open: 128, blocked: 128, alerts: 2 }
+  totals = Totals { view: "10.0.0.0/24", ranges: 6, counts, tiles: "5 (zoom 0 to 1)" }
+  stdout = totals.with_first_match(open_alerts: 2, dead: 2, overruled: 1)
+    + "rules.txt:2: deny is overruled by rules.txt:1\n"
+  with_tool(() => {
+    write_file("rules.txt", "allow 10.0.0.0/25\r\ndeny 10.0.0.0/24\r\nalert 10.0.0.7\r\n")
+    expect run_command("rules.txt rules.txt --first-match -o map --zoom 1")
+      == CommandResult { stdout }
+    expect csv_column("map/rules.csv", 3) == ["live", "live", "redundant", "overruled"]
+  })
+}
+
+test "a name is counted even if smaller ranges own all of its addresses" with scenarios {
+  input = """
+    zone 10.0.0.0/24 Old
+    zone 10.0.0.0/25 East
+    zone 10.0.0.128/25 West
+    zone 0.0.0.0/0 World
+    allow 10.0.0.0/26
+    """
+  counts = Counts { open: 64, unruled: 4_294_967_232 }
+  stdout = Totals { view: "0.0.0.0/0", ranges: 5, territories: 4, counts }.with_first_match()
+  with_tool(() => {
+    expect run_command(first_match, input: input) == CommandResult { stdout }
+  })
+}
+
+test "the last address is a map by itself" with scenarios {
+  counts = Counts { alerts: 1 }
+  stdout =
+    Totals { view: "255.255.255.255/32", ranges: 1, counts, tiles: "21 (zoom 0 to 2)" }.text()
+  with_tool(() => {
+    expect run_command("--out map", input: "alert 255.255.255.255") == CommandResult { stdout }
+  })
+}
+
+test "a run that's refused changes no file" with scenarios {
+  (arguments, input, exit_code, message) = each(
+    ("--out mine", "zone 10.0.0.0/24 Lab\n", 2, "mine isn't empty"),
+    (
+      "--out map --zoom 5",
+      "zone 10.0.0.0/16 Site\n",
+      2,
+      "--zoom: the deepest zoom for 10.0.0.0/16 is 4",
+    ),
+    ("--out map --view 10.0.0.0/24", "# nothing yet\n\n", 1, "there are no ranges to map"),
+    ("good.txt bad.txt --out map", "", 1, "bad.txt:3: the address has bits set after its prefix"),
+  )
+  with_tool(() => {
+    write_file("mine/notes.txt", "mine\n")
+    write_file("good.txt", "zone 10.0.0.0/24 Lab\n")
+    write_file("bad.txt", "# exported\n\nallow 10.0.0.1/24\n")
+    before = all_files()
+    expect run_command(arguments, input: input) == refusal(u8(exit_code), message)
+    expect all_files() == before
+  })
+}
+
+fn all_files() -> Map<Text, List<u8>> { scenarios.main_host().edit_disk(disk => disk.files) }
