@@ -1,7 +1,6 @@
 import addr
 import ./model { Sample, Scene, view }
 import ./ranges { Range }
-import ./squares { Span }
 
 test "the columns add up to the model's totals" (samples: List<Sample>) {
   all = model.ranges_of(samples)
@@ -24,15 +23,9 @@ fn plain_rows(all: [Range], scale: Scale) -> List<Text> {
   for y in 0..1 << scale.bits by step {
     for x in 0..1 << scale.bits by step {
       shown = model.addresses_at(scale, x, y)
-      var sums = [0; 5]
-      for piece in model.pieces(all, shown) {
-        one = model.counts_in(all, Span { start: piece.start, end: piece.start + 1 })
-        for i, count in [one.open, one.blocked, one.conflict, one.unruled, one.alerts] {
-          sums[i] += count * piece.size()
-        }
-      }
-
-      if sums == [0; 5] { continue }
+      counts = model.counts_by_piece(all, shown)
+      if counts == Counts {} { continue }
+      sums = [counts.open, counts.blocked, counts.conflict, counts.unruled, counts.alerts]
       network = "{addr.Addr.v4(u32(shown.start))}/{32 - u64(shown.size()).trailing_zeros()}"
       rows.push((shown.start, "{x},{y},{network},{sums.map(sum => "{sum}").join(",")}"))
     }

@@ -124,12 +124,17 @@ pub fn counts_in(all: [Range], span: Span, policy: Policy = :all_matches) -> Cou
   counts
 }
 
-// Like `counts_in`, for a span that's too long to count one address at a time.
+// Like `counts_in`, for a span that's too long to count one address at a time. It does its own
+// sums, since `Counts.plus` is part of what it checks.
 pub fn counts_by_piece(all: [Range], span: Span, policy: Policy = :all_matches) -> Counts {
   var counts = Counts {}
   for piece in pieces(all, span) {
-    first = Span { start: piece.start, end: piece.start + 1 }
-    counts = counts.plus(counts_in(all, first, policy), piece.size())
+    first = counts_in(all, Span { start: piece.start, end: piece.start + 1 }, policy)
+    counts.open += first.open * piece.size()
+    counts.blocked += first.blocked * piece.size()
+    counts.conflict += first.conflict * piece.size()
+    counts.unruled += first.unruled * piece.size()
+    counts.alerts += first.alerts * piece.size()
   }
 
   counts
