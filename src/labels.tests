@@ -191,7 +191,15 @@ test "a label is never cut, only moves if it would be, and is kept if it has a c
   })
 }
 
-const lab = Square { start: 0x0a00_0000, level: 7 }
+const lab = Square { start: 0x0a00_0000, level: 7 }  // 10.0.0.0/18
+
+fn in_lab(offset: Int, size: Int) -> Span {
+  Span { start: lab.start + offset, end: lab.start + offset + size }
+}
+
+fn zone(offset: Int, size: Int, name: Str) -> Range {
+  Range { kind: :zone, span: in_lab(offset, size), name }
+}
 
 // Spreads small numbers over the lab's addresses.
 fn spread(at: u16) -> Int { Int(at) * 10_007 % 16_384 }
@@ -201,13 +209,13 @@ fn denied_but_for(gaps: [u16], others: [(Kind, u16)]) -> List<Range> {
   var all: List<Range> = [zone(0, 16_384, "My big lab")], start = 0
   for end in gaps.map(at => spread(at)).sorted() + [16_384] {
     if start < end {
-      all.push(Range { kind: :deny, span: zone(start, end - start, "").span })
+      all.push(Range { kind: :deny, span: in_lab(start, end - start) })
     }
 
     start = end + 1
   }
 
-  all + others.map(((kind, at)) => Range { kind, span: zone(spread(at), 1, "").span })
+  all + others.map(((kind, at)) => Range { kind, span: in_lab(spread(at), 1) })
 }
 
 test "a label avoids the gaps among denies, and is kept if it can" (
@@ -222,11 +230,11 @@ test "a gap counts even where every pixel is open or hatched" {
   kinds: List<Kind> = each([Kind.allow], [Kind.allow, Kind.deny])
   var all: List<Range> = [zone(0, 16_384, "Lab")]
   for pixel in 0..1024 {
-    all.extend(kinds.map(kind => Range { kind, span: zone(16 * pixel, 1, "").span }))
+    all.extend(kinds.map(kind => Range { kind, span: in_lab(16 * pixel, 1) }))
   }
 
   scale = Scale { view: lab, bits: 5 }
-  denied = zone(8200, 1, "").span
+  denied = in_lab(8200, 1)
   (x, y) = model.pixel_of(scale, u32(denied.start))
   expect model.placed(Layers(all, lab.span()), scale).map(label => label.plate.has(x, y)) == [true]
   all.push(Range { kind: :deny, span: denied })
@@ -251,9 +259,9 @@ test "a label that moves isn't steered by gaps that it doesn't end up on" (
   expect moved_label(territory, largest_size, Obstacles(flattened), scale) == label
 }
 
-// Flags every pixel of a picture of 10.0.0.0/18, except in and around the spot.
+// Flags every pixel of a picture of the lab, except in and around the spot.
 fn label_among_alerts(names: [Range], spot: Rect) -> Label? {
-  scale = Scale { view: Square { start: 0x0a00_0000, level: 7 }, bits: 7 }
+  scale = Scale { view: lab, bits: 7 }
   var all = copy names
   for i in 0..128 * 128 {
     if spot.grown(palette.ring_reach).has(i % 128, i / 128) { continue }
@@ -261,14 +269,6 @@ fn label_among_alerts(names: [Range], spot: Rect) -> Label? {
   }
 
   model.placed(Layers(all, scale.view.span()), scale).first().map(label => label)
-}
-
-fn zone(start: Int, size: Int, name: Str) -> Range {
-  Range {
-    kind: :zone,
-    span: Span { start: 0x0a00_0000 + start, end: 0x0a00_0000 + start + size },
-    name,
-  }
 }
 
 test "a label finds the one spot that's clear, or is left out if that's a pixel too small" {
