@@ -1,56 +1,26 @@
 #!/usr/bin/env python3
-"""Reads the built program's pictures with zlib, and checks them against its own Hilbert curve."""
+"""Checks the built program's pictures and counts against a Hilbert curve of its own."""
 import bisect
 import collections
 import csv
-import functools
 import glob
 import ipaddress
 import itertools
-import os
 import random
-import re
-import struct
-import subprocess
 import zlib
+
+from maps import PROJECT, color, ink_in, names_in, read_png, run
 
 OPEN, BLOCKED, STRIPE, STRIPE_GAP, CONFLICT_EDGE = "c77c1e", "1f4e8c", "f2c14e", "4a2d73", "fffb66"
 MARKS = {"ff2d6f", "ff7ab8", "ffc9f0", "ffffff"}
 OPEN_EDGE = "ff9c14"
 NO_RULE = "2e3440"
-INK = "e8ecf2"
 LAST = 2**32 - 1
-PROJECT = os.path.dirname(os.path.dirname(os.path.abspath(__file__)))
 
 
-def run(folder, ranges, *options):
+def lines(ranges):
     dotted = ipaddress.IPv4Address
-    lines = "".join(f"{kind} {dotted(a)}-{dotted(b)} {name}\n" for kind, a, b, name in ranges)
-    command = [os.environ["PROGRAM"], "-o", folder, *options]
-    subprocess.run(command, input=lines.encode(), stdout=subprocess.DEVNULL, check=True)
-
-
-@functools.cache
-def read_png(path):
-    with open(path, "rb") as file:
-        data = file.read()
-    assert data[:8] == b"\x89PNG\r\n\x1a\n"
-    chunks, at = {}, 8
-    while at < len(data):
-        end = at + 8 + int.from_bytes(data[at:at + 4], "big")
-        assert zlib.crc32(data[at + 4:end]) == int.from_bytes(data[end:end + 4], "big")
-        chunks[data[at + 4:at + 8]] = data[at + 8:end]
-        at = end + 4
-    width, height = struct.unpack(">II", chunks[b"IHDR"][:8])
-    rows = zlib.decompress(chunks[b"IDAT"])
-    assert len(rows) == (width + 1) * height and not any(rows[::width + 1])
-    return width, rows, chunks[b"PLTE"]
-
-
-def color(path, x, y):
-    width, rows, palette = read_png(path)
-    index = rows[y * (width + 1) + 1 + x]
-    return palette[3 * index:3 * index + 3].hex()
+    return (f"{kind} {dotted(a)}-{dotted(b)} {name}\n" for kind, a, b, name in ranges)
 
 
 def contrast(one, other):
@@ -87,13 +57,6 @@ def addresses_in(x, y, bits):
     return block
 
 
-def ink_in(path, height):
-    width, rows, palette = read_png(path)
-    ink = palette.index(bytes.fromhex(INK)) // 3
-    found = [i for i, index in enumerate(rows[:height * (width + 1)]) if index == ink]
-    return {(i % (width + 1) - 1, i // (width + 1)) for i in found}
-
-
 def tile_color(folder, zoom, address, level):
     x, y = pixel_of(address, level, 8 + zoom)
     return color(f"{folder}/tiles/{zoom}/{x // 256}/{y // 256}.png", x % 256, y % 256)
@@ -113,21 +76,21 @@ def column_total(folder, column):
 
 def lone_alerts_show_at_every_zoom():
     alerts = [0, LAST, 2**31 - 1, 2**31] + [random.getrandbits(32) for _ in range(20)]
-    run("lone", [("alert", address, address, "") for address in alerts])
+    run("lone", lines([("alert", address, address, "") for address in alerts]))
     check_marks("lone", alerts, 12)
 
 
 def the_default_zoom_passes_crowded_ones():
     """The marks spread into about 1,200 tiles at zooms 6 to 8, but have just 400 at the deeper ones."""
     text = "".join(f"alert {first}.{second}.0.2\n" for first in range(1, 201) for second in [16, 80])
-    totals = run_text("deep", text)
+    totals = run("deep", text).totals
     assert totals == "0.0.0.0/0; 400 (0 outside the view); 0; 0; 0; 0; 0; 400; 6,130 (zoom 0 to 12)", totals
 
 
 def every_address_has_its_color():
     base = 0xC0A80000
     allowed, denied = range(base + 1000, base + 40_001), range(base + 30_003, base + 65_536)
-    run("rules", [("allow", allowed[0], allowed[-1], ""), ("deny", denied[0], denied[-1], "")])
+    run("rules", lines([("allow", allowed[0], allowed[-1], ""), ("deny", denied[0], denied[-1], "")]))
     colors = {(1, 0): {OPEN}, (0, 1): {BLOCKED}, (1, 1): {STRIPE, STRIPE_GAP}}
     conflicts = {tuple(pixel_of(address, 8, 8)) for address in range(denied[0], allowed[-1] + 1)}
     openings = {tuple(pixel_of(address, 8, 8)) for address in range(allowed[0], denied[0])}
@@ -145,7 +108,7 @@ def a_first_match_is_outlined_and_never_hatched():
     base = 0xC0A80000
     allowed, hole = range(base + 1000, base + 40_001), range(base + 30_003, base + 31_000)
     rules = [("deny", hole[0], hole[-1], ""), ("allow", allowed[0], allowed[-1], ""), ("deny", 0, LAST, "")]
-    run("first", rules, "--first-match", "--zoom", "0")
+    run("first", lines(rules), "--first-match", "--zoom", "0")
     openings = {tuple(pixel_of(address, 8, 8)) for address in allowed if address not in hole}
     for x, y in itertools.product(range(256), repeat=2):
         expected = BLOCKED if (x, y) not in openings else OPEN if openings.issuperset(around(x, y)) else OPEN_EDGE
@@ -159,7 +122,7 @@ def a_first_match_is_outlined_and_never_hatched():
 def lone_conflicts_can_be_seen():
     holes = random.sample(range(10 << 24, 11 << 24), 200)
     network = ("deny", 10 << 24, (11 << 24) - 1, "Everything that the company has, all blocked")
-    run("holes", [network] + [("allow", hole, hole, "") for hole in holes], "--zoom", "0")
+    run("holes", lines([network] + [("allow", hole, hole, "") for hole in holes]), "--zoom", "0")
     for path, bits in [("holes/overview.png", 10), ("holes/tiles/0/0/0.png", 8)]:
         conflicts = {tuple(pixel_of(hole, 12, bits)) for hole in holes}
         for x, y in conflicts:
@@ -171,7 +134,7 @@ def lone_conflicts_can_be_seen():
 def a_lone_open_address_can_be_seen():
     host = int(ipaddress.IPv4Address("10.77.3.9"))
     denied = [("deny", 10 << 24, host - 1, ""), ("deny", host + 1, (11 << 24) - 1, "")]
-    run("host", denied + [("allow", host, host, "")])
+    run("host", lines(denied + [("allow", host, host, "")]))
     shown = [color("host/overview.png", *pixel_of(host, 12, 10))]
     shown += [tile_color("host", zoom, host, 12) for zoom in range(6)]
     assert all(contrast(one, BLOCKED) >= 3 for one in shown), shown
@@ -180,7 +143,7 @@ def a_lone_open_address_can_be_seen():
 def a_wrapped_label_is_whole_and_inside_at_every_zoom():
     first, last = 0x6000_0123, 0x9fff_fedc  # This lies across the seams between tiles.
     name = "Research and development laboratories of the northern region"
-    run("label", [("deny", 0, LAST, ""), ("zone", first, last, name)], "--zoom", "3")
+    run("label", lines([("deny", 0, LAST, ""), ("zone", first, last, name)]), "--zoom", "3")
     inks = []
     for zoom in range(4):
         ink = set()
@@ -195,117 +158,6 @@ def a_wrapped_label_is_whole_and_inside_at_every_zoom():
     assert ink_in("label/overview.png", 1024) == inks[2]
 
 
-def cost_of(folder, pieces, *options):
-    """The seconds that a run computes for, which other load hardly changes, and its peak in MB."""
-    with open("input", "w", encoding="utf-8") as file:
-        file.writelines(pieces)
-    command = [os.environ["PROGRAM"], "input", "-o", folder, *options]
-    _, status, usage = os.wait4(subprocess.Popen(command, stdout=subprocess.DEVNULL).pid, 0)
-    assert status == 0
-    return usage.ru_utime, usage.ru_maxrss / 1024
-
-
-def check_cost(folder, line, piece, times, *options):
-    """Compares a long name with a short one. It leaves room for drawing letters on every tile."""
-    usual_seconds, usual_memory = cost_of(f"{folder}-short", [line, " word"], *options)
-    seconds, memory = cost_of(folder, itertools.chain([line, " "], itertools.repeat(piece, times)), *options)
-    assert seconds < 10 * usual_seconds + 1, (folder, seconds, usual_seconds)
-    assert memory < usual_memory + 20 + 10 * len(piece) * times / 2**20, (folder, memory, usual_memory)
-
-
-def ink_at_zoom(folder, zoom):
-    tiles = map(read_png.__wrapped__, glob.glob(f"{folder}/tiles/{zoom}/*/*.png"))
-    return sum(rows.count(palette.index(bytes.fromhex(INK)) // 3) for _, rows, palette in tiles)
-
-
-def a_huge_name_is_cheap_and_whole():
-    check_cost("huge", "zone 10.0.0.0/8", "word ", 180_000)
-    dots = ink_at_zoom("huge-short", 0) // 3**2
-    assert [ink_at_zoom("huge", zoom) for zoom in range(6)] == [0] * 5 + [180_000 * dots]
-
-
-def no_shape_of_name_is_costly():
-    ragged = "zone 10.0.0.1-10.170.170.170"  # This has several rooms to try.
-    for folder, line, piece, times, *options in [
-        ("too-many-words", ragged, "a ", 10_000_000),
-        ("one-word", ragged, "w", 20_000_000),
-        ("mostly-blank", ragged, "a" + " " * 1_000_000, 20),
-        ("numbered", ragged, "B#1 ", 5_000_000),
-        ("boxes", "zone 10.0.0.0/8", "é ", 400_000),
-        ("long-lines", "zone 10.0.0.0/8", "word ", 180_000, "--zoom", "6"),
-    ]:
-        check_cost(folder, line, piece, times, *options)
-
-
-def glyph_table():
-    with open(f"{PROJECT}/src/font.txt") as file:
-        sheet = file.read().splitlines()
-    return {tuple(row[i % 16 * 6:][:5] for row in sheet[i // 16 * 10:][:9]): chr(32 + i) for i in range(95)}
-
-
-def read_plate(rows, size, glyphs):
-    """The words on a plate whose dots are this size, or None unless it's all whole letters."""
-    dots = [row[::size] for row in rows[::size]]
-    enlarged = ["".join(dot * size for dot in row) for row in dots for _ in range(size)]
-    if enlarged != rows or len(dots) % 10 != 1 or len(dots[0]) % 6 != 1:
-        return None
-    words = []
-    for top in range(1, len(dots), 10):
-        for indent in [1, 4]:  # A line is centered, so it may start half a letter in.
-            lefts = range(indent, len(dots[0]) - 5, 6)
-            letters = [glyphs.get(tuple(row[left:left + 5] for row in dots[top:top + 9])) for left in lefts]
-            if None not in letters and "".join(letters).strip():
-                words += "".join(letters).split()
-                break
-        else:
-            return None
-    return " ".join(words) or None
-
-
-def labels_in(folder, zoom=None):
-    """Reads each label of the overview or a zoom, and returns its text, or None if it's cut, and its plate."""
-    def rows_of(path, side):
-        if not os.path.exists(path):
-            return [bytes(side)] * side
-        width, rows, _ = read_png.__wrapped__(path)
-        return [rows[y * (width + 1) + 1:][:side] for y in range(side)]
-
-    picture = rows_of(f"{folder}/overview.png", 1024) if zoom is None else [
-        b"".join(parts) for y in range(1 << zoom)
-        for parts in zip(*(rows_of(f"{folder}/tiles/{zoom}/{x}/{y}.png", 256) for x in range(1 << zoom)))]
-
-    # The last third of the colors before the ink are the plates'.
-    ink = read_png(f"{folder}/legend.png")[2].index(bytes.fromhex(INK)) // 3
-    symbols = (" " * (ink // 3 * 2) + "." * (ink // 3) + "#").ljust(256).encode()
-    plates, above = [], {}
-    for y, row in enumerate(picture):
-        here = {}
-        for run in re.finditer("[.#]+", row.translate(symbols).decode()):
-            if run.span() not in above:
-                plates.append((run.start(), y, []))
-                above[run.span()] = plates[-1][2]
-            here[run.span()] = above[run.span()]
-            here[run.span()].append(run[0])
-        above = here
-
-    glyphs = glyph_table()
-    return [(read_plate(rows, 3, glyphs) or read_plate(rows, 2, glyphs) or read_plate(rows, 1, glyphs),
-             (x, y, len(rows[0]), len(rows))) for x, y, rows in plates]
-
-
-def names_in(folder, zoom=None):
-    found = labels_in(folder, zoom)
-    assert all(name for name, _ in found), (folder, zoom, found)
-    return sorted(name for name, _ in found)
-
-
-def run_text(folder, text, *options):
-    """Returns the printed totals, without their titles."""
-    done = subprocess.run([os.environ["PROGRAM"], "-o", folder, *options], input=text, text=True,
-                          stdout=subprocess.PIPE, check=True)
-    return "; ".join(line[13:] for line in done.stdout.splitlines()[:9])
-
-
 def the_demo_has_all_its_names_whole():
     with open(f"{PROJECT}/demo/company.txt") as file:
         demo = file.read()
@@ -315,7 +167,7 @@ def the_demo_has_all_its_names_whole():
         ("demo", [], "6,657; 42,162; 2,225; 14,492; 93"),
         ("demo-first", ["--first-match"], "7,169; 43,875; 0; 14,492; 93 (68 on open addresses)"),
     ]:
-        assert f"10.20.0.0/16; 59 (0 outside the view); 12; {totals}; " in run_text(folder, demo, *options)
+        assert f"10.20.0.0/16; 59 (0 outside the view); 12; {totals}; " in run(folder, demo, *options).totals
         for zoom in [None, 1, 2, 3, 4]:
             assert names_in(folder, zoom) == names, (folder, zoom)
         # The other five have no clear place in 256 pixels.
@@ -333,7 +185,7 @@ def a_cut_label_moves():
         ("Research lab", "zone 10.1.0.0/16 Research lab\nallow 10.1.0.0/16\ndeny 10.1.64.0-10.1.191.255\n",
          [], "10.1.0.0/16; 3 (0 outside the view); 1; 32,768; 0; 32,768; 0; 0"),
     ]:
-        assert run_text(name, text, "--zoom", "0", *options) == f"{totals}; 1 (zoom 0 to 0)"
+        assert run(name, text, "--zoom", "0", *options).totals == f"{totals}; 1 (zoom 0 to 0)"
         assert names_in(name) == names_in(name, 0) == [name]
 
 
@@ -341,7 +193,7 @@ def a_label_hides_no_gap_between_denies():
     text = "zone 10.0.0.0/12 Payments\ndeny 10.0.0.0-10.3.16.242\ndeny 10.3.16.244-10.15.255.255\n"
     text += "".join(f"alert 10.{host}\n" for host in ["14.169.90", "13.170.86", "8.0.0", "8.255.14", "9.84.16"])
     totals = "10.0.0.0/12; 8 (0 outside the view); 1; 0; 1,048,575; 0; 1; 5; 1 (zoom 0 to 0)"
-    assert run_text("gap", text, "--zoom", "0") == totals
+    assert run("gap", text, "--zoom", "0").totals == totals
     assert names_in("gap") == ["Payments"]
     shown = color("gap/overview.png", *pixel_of(int(ipaddress.IPv4Address("10.3.16.243")), 10, 10))
     assert shown == NO_RULE, shown
@@ -351,29 +203,9 @@ def labels_that_nothing_cuts_stay():
     text = ("zone 10.2.0.0/17 Head office\nzone 10.2.128.0/17 Guest wifi\n"
             "deny 10.2.0.0/17\nallow 10.2.128.0/17\nalert 10.2.0.9\n")
     totals = "10.2.0.0/16; 5 (0 outside the view); 2; 32,768; 32,768; 0; 0; 1; 1 (zoom 0 to 0)"
-    assert run_text("uncut", text, "--zoom", "0") == totals
+    assert run("uncut", text, "--zoom", "0").totals == totals
     _, rows, palette = read_png("uncut/overview.png")
     assert zlib.crc32(rows + palette) == 0xe6efea60  # with each label in its usual place
-
-
-def a_crowded_territory_is_searched_quickly():
-    """A million alerts leave one gap, which the name fits only at the deepest zoom."""
-    gap = range(0x9876_0000, 0x9877_0000)  # This is 32 pixels wide at zoom 5.
-    alerts = [f"alert {ipaddress.IPv4Address(address)}\n" for address in range(0, 2**32, 4096) if address not in gap]
-    usual_seconds, _ = cost_of("nameless", ["deny 0.0.0.0/0\n"] + alerts)
-    seconds, _ = cost_of("crowded", ["deny 0.0.0.0/0 The net\n"] + alerts)
-    assert seconds < 5 * usual_seconds + 1, (seconds, usual_seconds)
-    assert [names_in("crowded", zoom) for zoom in range(6)] == [[]] * 5 + [["The net"]]
-
-
-def a_territory_full_of_gaps_is_searched_quickly():
-    """Half a million denies leave gaps everywhere but in one /20, which is 32 pixels wide at zoom 3."""
-    denies = [f"deny 10.{b}.{c}.{d}-10.{b}.{c}.{d + 30}\n" for b in range(256) for c in range(256) for d in range(0, 256, 32)]
-    denies.append("deny 10.152.112.0/20\n")
-    usual_seconds, _ = cost_of("zoneless", denies)
-    seconds, _ = cost_of("gaps", ["zone 10.0.0.0/8 The net\n"] + denies)
-    assert seconds < 5 * usual_seconds + 1, (seconds, usual_seconds)
-    assert [names_in("gaps", zoom) for zoom in range(4)] == [[]] * 3 + [["The net"]]
 
 
 def check_rows(folder, allowed, alerts):
@@ -403,7 +235,7 @@ def a_million_ranges_add_up():
     ranges = [("allow", a, b, "") for a, b in allowed] + [("alert", a, a, "") for a in alerts]
     ranges += [("zone", n << 16, (n << 16) + 65_535, f"Site {n}") for n in range(50_000)]
     random.shuffle(ranges)
-    run("large", ranges, "--counts")
+    run("large", lines(ranges), "--counts")
     assert column_total("large", "open") == sum(b - a + 1 for a, b in allowed)
     assert column_total("large", "alerts") == len(alerts)
     check_rows("large", allowed, alerts)
@@ -411,9 +243,6 @@ def a_million_ranges_add_up():
 
 
 random.seed(1)
-# These come first, since a child's peak memory includes the script's own.
-a_huge_name_is_cheap_and_whole()
-no_shape_of_name_is_costly()
 lone_alerts_show_at_every_zoom()
 the_default_zoom_passes_crowded_ones()
 every_address_has_its_color()
@@ -425,6 +254,4 @@ the_demo_has_all_its_names_whole()
 a_cut_label_moves()
 a_label_hides_no_gap_between_denies()
 labels_that_nothing_cuts_stay()
-a_crowded_territory_is_searched_quickly()
-a_territory_full_of_gaps_is_searched_quickly()
 a_million_ranges_add_up()

@@ -34,6 +34,10 @@ for prefix in 32 31 30 28; do
   expect_text "tiny$prefix/counts.csv" '255.255.255.255/32,1,0,0,0,0'
 done
 
+# A long input comes through a pipe in many pieces.
+expect_exit 0 sh -c 'yes alert 10.0.0.7 | head -n 1000000 | "$PROGRAM" -o piped --zoom 0'
+expect_text out 'alerts       1,000,000'
+
 expect_exit 3 "$PROGRAM" in -o in/map
 expect_text err "it isn't a folder"
 
