@@ -9,12 +9,13 @@ import itertools
 import random
 import zlib
 
-from maps import PROJECT, color, ink_in, names_in, read_png, run
+from maps import INK, PROJECT, color, ink_in, labels_in, names_in, read_png, run
 
-OPEN, BLOCKED, STRIPE, STRIPE_GAP, CONFLICT_EDGE = "c77c1e", "1f4e8c", "f2c14e", "4a2d73", "fffb66"
-MARKS = {"ff2d6f", "ff7ab8", "ffc9f0", "ffffff"}
-OPEN_EDGE = "ff9c14"
-NO_RULE = "2e3440"
+OPEN, BLOCKED, NO_RULE, STRIPE, STRIPE_GAP = "c77c1e", "1f4e8c", "2e3440", "f2c14e", "4a2d73"
+OPEN_EDGE, CONFLICT_EDGE = "ff9c14", "fffb66"
+BLOCKED_BORDER, BLOCKED_PLATE, OPEN_PLATE = "9aafcb", "112a4d", "6d4410"
+MARK_RING, ONE_ALERT = "000000", "ff2d6f"
+MARKS = {ONE_ALERT, "ff7ab8", "ffc9f0", "ffffff"}
 LAST = 2**32 - 1
 
 
@@ -204,8 +205,38 @@ def labels_that_nothing_cuts_stay():
             "deny 10.2.0.0/17\nallow 10.2.128.0/17\nalert 10.2.0.9\n")
     totals = "10.2.0.0/16; 5 (0 outside the view); 2; 32,768; 32,768; 0; 0; 1; 1 (zoom 0 to 0)"
     assert run("uncut", text, "--zoom", "0").totals == totals
-    _, rows, palette = read_png("uncut/overview.png")
-    assert zlib.crc32(rows + palette) == 0xe6efea60  # with each label in its usual place
+
+    # Each name is on one line, in the largest lettering, in the middle of its half.
+    office, wifi = (411, 239, 201, 33), (420, 751, 183, 33)
+    assert labels_in("uncut") == [("Head office", office), ("Guest wifi", wifi)]
+
+    # Each rectangle is its left, top, width and height, and lies over those before it.
+    expected = [[None] * 1024 for _ in range(1024)]
+    for (left, top, width, height), colors in [
+        ((0, 0, 1024, 511), {BLOCKED_BORDER}),
+        ((1, 1, 1022, 510), {BLOCKED}),
+        ((0, 511, 1024, 1), {BLOCKED}),  # Here the border gives way to the outline below.
+        ((0, 512, 1024, 512), {OPEN_EDGE}),
+        ((1, 513, 1022, 510), {OPEN}),
+        (office, {BLOCKED_PLATE, INK}),
+        (wifi, {OPEN_PLATE, INK}),
+        ((10, 6, 8, 8), {MARK_RING}),
+        ((11, 7, 6, 6), {ONE_ALERT}),
+    ]:
+        for row in expected[top:top + height]:
+            row[left:left + width] = [colors] * width
+    for x, y in itertools.product(range(1024), repeat=2):
+        assert color("uncut/overview.png", x, y) in expected[y][x], (x, y)
+
+
+def the_legend_and_the_palette_change_only_on_purpose():
+    """legend.tests and palette.tests say what these have to show. This only notices any other change.
+    After one that's meant, look at legend.png and put its checksum here."""
+    run("legend", "zone 10.2.0.0/16\n", "--zoom", "0")
+    _, legend, palette = read_png("legend/legend.png")
+    assert zlib.crc32(legend + palette) == 0x9cba3756
+    width, overview, overview_palette = read_png("legend/overview.png")
+    assert (overview[1024 * (width + 1):], overview_palette) == (legend, palette)
 
 
 def check_rows(folder, allowed, alerts):
@@ -254,4 +285,5 @@ the_demo_has_all_its_names_whole()
 a_cut_label_moves()
 a_label_hides_no_gap_between_denies()
 labels_that_nothing_cuts_stay()
+the_legend_and_the_palette_change_only_on_purpose()
 a_million_ranges_add_up()
