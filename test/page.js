@@ -90,6 +90,16 @@ function open(folder) {
   };
 }
 
+let mapCount = 0;
+
+// Maps the lines and opens the page, in which `readoutFor` points at an address's top left pixel.
+function mapped(lines, ...options) {
+  const folder = `map${++mapCount}`, printed = run(folder, lines, ...options), page = open(folder);
+  const cells = 2 ** (16 - printed.match(/^view .*\/(\d+)$/m)[1] / 2);  // across the view
+  const placeOf = address => page.onScreen(...cellOf(parsed(address)).map(n => Math.floor(n % cells * page.side() / cells)));
+  return { ...page, printed, placeOf, readoutFor: address => page.point(placeOf(address)) };
+}
+
 // What the page should say of a network: the owners of its addresses, in order of address, and their
 // counts. It's cut wherever a range starts or ends, so that each piece's addresses are all alike.
 // In a first match, each range has the `place` where it was written.
@@ -225,69 +235,58 @@ function zoomingKeepsTheAddressUnderThePointer() {
 
 function aCrowdedPixelNamesFiveTerritories() {
   const zones = [..."ABCDEF"].map((name, i) => `zone 0.0.0.${i} ${name}`);
-  const named = count => {
-    run(`crowded${count}`, zones.slice(0, count), "--view", "0.0.0.0/0", "--zoom", "2");
-    const page = open(`crowded${count}`);
-    return page.point(page.onScreen(0, 0));
-  };
-  assert.equal(named(5), "0.0.0.0/20 A, B, C, D, E: no rule 5");
-  assert.equal(named(6), "0.0.0.0/20 A, B, C, D, E, …: no rule 6");
+  for (const [count, readout] of [
+    [5, "0.0.0.0/20 A, B, C, D, E: no rule 5"],
+    [6, "0.0.0.0/20 A, B, C, D, E, …: no rule 6"],
+  ]) {
+    assert.equal(mapped(zones.slice(0, count), "--view", "0.0.0.0/0", "--zoom", "2").readoutFor("0.0.0.0"), readout);
+  }
 }
 
 function aFlaggedHostSaysWhetherItIsOpen() {
-  const [x, y] = cellOf(parsed("10.0.0.5"));
-  const named = (folder, lines, level, ...options) => {
-    run(folder, lines, "--zoom", "0", ...options);
-    const page = open(folder);
-    return page.point(page.onScreen(...[x, y].map(n => Math.floor(n % 2 ** level * page.side() / 2 ** level))));
-  };
   const opened = ["deny 10.0.0.0-10.0.0.4", "allow 10.0.0.5", "deny 10.0.0.6-10.0.0.255"];
-  assert.equal(named("blocked", ["deny 10.0.0.0/24", "alert 10.0.0.5"], 4), "10.0.0.5/32: blocked 1, alerts 1");
-  assert.equal(
-    named("opened", ["zone 10.0.0.0/24 Lab", ...opened, "alert 10.0.0.5", "alert 10.0.0.5 again"], 4),
-    "10.0.0.5/32 Lab: open 1, alerts 2",
-  );
-  assert.equal(
-    named("far", [...opened, ...Array(1200).fill("alert 10.0.0.5")], 14, "--view", "0.0.0.0/4"),
-    "10.0.0.0/24: open 1, blocked 255, alerts 1,200",
-  );
-  assert.equal(named("unused", ["deny 10.0.0.128/25"], 4, "--view", "10.0.0.0/24"), "10.0.0.5/32");
+  for (const [lines, options, readout] of [
+    [["deny 10.0.0.0/24", "alert 10.0.0.5"], [], "10.0.0.5/32: blocked 1, alerts 1"],
+    [["zone 10.0.0.0/24 Lab", ...opened, "alert 10.0.0.5", "alert 10.0.0.5 again"], [], "10.0.0.5/32 Lab: open 1, alerts 2"],
+    [[...opened, ...Array(1200).fill("alert 10.0.0.5")], ["--view", "0.0.0.0/4"], "10.0.0.0/24: open 1, blocked 255, alerts 1,200"],
+    [["deny 10.0.0.128/25"], ["--view", "10.0.0.0/24"], "10.0.0.5/32"],
+  ]) {
+    assert.equal(mapped(lines, "--zoom", "0", ...options).readoutFor("10.0.0.5"), readout);
+  }
 }
 
 function oneHostCanBeNamedOnAMapOfAllOfIPv4() {
-  const named = host => {
-    const lines = ["zone 10.0.0.0/8 Company", "zone 192.168.0.0/16 Lab", `allow ${host}`, "deny 0.0.0.0/0", "alert 10.0.0.5"];
-    assert.match(run(host, lines, "--first-match"), /^tiles +1,365 \(zoom 0 to 5\)$/m);
-    const page = open(host);
+  for (const [allowed, readout] of [
+    ["10.0.0.5", "10.0.0.5/32 Company: open 1, alerts 1 (standard input:3)"],
+    ["10.0.0.6", "10.0.0.5/32 Company: blocked 1, alerts 1 (standard input:4)"],
+  ]) {
+    const lines = ["zone 10.0.0.0/8 Company", "zone 192.168.0.0/16 Lab", `allow ${allowed}`, "deny 0.0.0.0/0", "alert 10.0.0.5"];
+    const page = mapped(lines, "--first-match");
+    assert.match(page.printed, /^tiles +1,365 \(zoom 0 to 5\)$/m);
     for (let i = 0; i < 20; i++) page.click("in");
-    page.drag(page.onScreen(...cellOf(parsed("10.0.0.5")).map(n => Math.floor(n * page.side() / 65536))), [600, 450]);
-    return page.point([600, 450]);
-  };
-  assert.equal(named("10.0.0.5"), "10.0.0.5/32 Company: open 1, alerts 1 (standard input:3)");
-  assert.equal(named("10.0.0.6"), "10.0.0.5/32 Company: blocked 1, alerts 1 (standard input:4)");
+    page.drag(page.placeOf("10.0.0.5"), [600, 450]);
+    assert.equal(page.point([600, 450]), readout);
+  }
 }
 
 function thePointerCitesFiveLinesInInputOrder() {
-  const named = (folder, lines) => {
-    fs.writeFileSync("rules.txt", lines.join("\n"));
-    run(folder, [], "rules.txt", "--first-match", "--view", "10.0.0.0/8", "--zoom", "0");
-    const page = open(folder);
-    assert.match(page.legend.alt, /^First match\./);
-    assert.doesNotMatch(page.legend.alt, /hatched|conflict/);
-    return page.point(page.onScreen(0, 0));
-  };
   const lab = ["zone 10.0.0.0/24 Lab", "allow 10.0.0.5", "alert 10.0.0.5", "alert 10.0.0.5", "allow 10.0.0.5", "", "", ""];
-  assert.equal(
-    named("cited", [...lab, "deny 0.0.0.0/0"]),
-    "10.0.0.0/28 Lab: open 1, blocked 15, alerts 2 (rules.txt:2, rules.txt:9)",
-  );
-  assert.equal(named("uncited", ["zone 10.0.0.0/24 Lab", "deny 10.0.0.16"]), "10.0.0.0/28 Lab: no rule 16");
 
   // These are in falling order of address, and their numbers would sort wrongly as text.
   const hosts = count => [...Array(997).fill(""), ...Array.from({ length: count }, (_, i) => `allow 10.0.0.${9 - i}`)];
   const five = "rules.txt:998, rules.txt:999, rules.txt:1000, rules.txt:1001, rules.txt:1002";
-  assert.equal(named("five", hosts(5)), `10.0.0.0/28: open 5 (${five})`);
-  assert.equal(named("six", hosts(6)), `10.0.0.0/28: open 6 (${five}, …)`);
+  for (const [lines, readout] of [
+    [[...lab, "deny 0.0.0.0/0"], "10.0.0.0/28 Lab: open 1, blocked 15, alerts 2 (rules.txt:2, rules.txt:9)"],
+    [["zone 10.0.0.0/24 Lab", "deny 10.0.0.16"], "10.0.0.0/28 Lab: no rule 16"],
+    [hosts(5), `10.0.0.0/28: open 5 (${five})`],
+    [hosts(6), `10.0.0.0/28: open 6 (${five}, …)`],
+  ]) {
+    fs.writeFileSync("rules.txt", lines.join("\n"));
+    const page = mapped([], "rules.txt", "--first-match", "--view", "10.0.0.0/8", "--zoom", "0");
+    assert.match(page.legend.alt, /^First match\./);
+    assert.doesNotMatch(page.legend.alt, /hatched|conflict/);
+    assert.equal(page.readoutFor("10.0.0.0"), readout);
+  }
 }
 
 // The views are of every size, and the curve runs through them in all of its directions.
