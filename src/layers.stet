@@ -136,7 +136,6 @@ spec fn is_owner(all: [Range], line: Int, address: Int) -> Bool {
 // it's a position in `names`. In `deciders`, which only a first match has, it's the position in the
 // input of the rule that decides them.
 pub type Layers {
-  pub readonly policy: Policy,
   pub readonly deciders: List<Run<u32>>,
   pub readonly access: List<Run<Counts>>,
   pub readonly alerts: List<Run<Counts>>,
@@ -147,7 +146,6 @@ pub type Layers {
 
 // Leaves out the addresses that aren't in the view, except from `deciders`.
 pub fn Layers.new(all: [Range], view: Span, policy: Policy = :all_matches) -> Layers {
-  claim result.policy == policy
   claim if policy is :first_match { are_deciders(result.deciders, all) }
 
   // However the ranges overlap, no address is lost or counted twice, and none is made up.
@@ -216,7 +214,6 @@ pub fn Layers.new(all: [Range], view: Span, policy: Policy = :all_matches) -> La
   }
 
   Layers {
-    policy,
     deciders,
     access: flatten(access_edges),
     alerts: flatten(alert_edges),

@@ -2,13 +2,11 @@
 import cli
 import io
 import system { Stdout }
-import ./layers { Layers }
+import ./network_map { NetworkMap }
 import ./output
-import ./ranges { Input, Origin, Policy, Range }
-import ./report { Report }
-import ./rules
-import ./squares { Span, Square }
-import ./tiles { Zoom }
+import ./ranges { Input, Origin, Policy }
+import ./squares { Span }
+import ./tiles
 
 // Paints IPv4 address ranges along a Hilbert curve. Each line of input is `KIND RANGE [NAME]`,
 // where KIND is zone, allow, deny or alert.
@@ -65,44 +63,39 @@ fn parse_view(text: Str) -> Span {
   ranges.parse_span(text) catch problem { fail Failure.bad_option("--view: {problem.message}") }
 }
 
-fn summary(
-  view: Square,
-  found: [Range],
-  flattened: Layers,
-  zooms: [Zoom],
-  judged: Report?,
-) -> Text {
-  totals = flattened.totals().titled().map(((title, n)) => title.pad_end(13) + n.with_commas())
-  hidden = found.count(range => range.span.overlap(view.span()) is none)
-  (open_alerts, dead_rules) = match judged {
+fn summary(map: NetworkMap) -> Text {
+  totals = map.flattened.totals().titled().map(((title, n)) => title.pad_end(13) + n.with_commas())
+  hidden = map.input.ranges.count(range => range.span.overlap(map.view.span()) is none)
+  tile_count = map.zooms.sum(zoom => zoom.tiles.size)
+  (open_alerts, dead_rules) = match map.first_match {
     some(known) =>
       (" ({known.open_alerts().with_commas()} on open addresses)", "\n{known.dead_rules()}")
     none => ("", "")
   }
 
   """
-    view         {view}
-    ranges       {found.size.with_commas()} ({hidden.with_commas()} outside the view)
-    territories  {flattened.names.size.with_commas()}
+    view         {map.view}
+    ranges       {map.input.ranges.size.with_commas()} ({hidden.with_commas()} outside the view)
+    territories  {map.flattened.names.size.with_commas()}
     {totals.join("\n")}{open_alerts}
-    tiles        {zooms.sum(zoom => zoom.tiles.size).with_commas()} (zoom 0 to {zooms.size - 1})
+    tiles        {tile_count.with_commas()} (zoom 0 to {map.zooms.size - 1})
     """
     + dead_rules
 }
 
 fn run(options: Options) {
   // A bad line or an unreadable file stops the run before it has written anything.
-  claim before output.write_map(_, _, _, _, _, _) {
+  claim before output.write_map(_, _, _) {
     ranges.parse_line never failed and add_ranges never failed
   }
 
   // Empty input is never mapped, since it would pass for a network with nothing open.
-  claim before output.write_map(_, _, _, _, _, _) {
+  claim before output.write_map(_, _, _) {
     last read_ranges returned all and not all.ranges.is_empty()
   }
 
   // The totals are only printed, and the run only succeeds, once the whole map is written.
-  claim before summary(_, _, _, _, _) { output.write_map returned _ }
+  claim before summary(_) { output.write_map returned _ }
   claim if succeeds { output.write_map returned _ }
 
   claim never uses files except [read_ranges, output.write_map]
@@ -118,21 +111,15 @@ fn run(options: Options) {
     fail Failure.bad_option("--zoom: the deepest zoom for {view} is {deepest}")
   }
 
-  flattened = Layers(input.ranges, view.span(), policy)
-  judged: Report? = match policy {
-    :first_match => Report { input, rules: rules.judge(input.ranges, flattened, view.span()) }
-    :all_matches => none
-  }
-
-  zooms = tiles.plan(flattened, view, options.zoom)
-  output.write_map(options.out.path(), flattened, view, zooms, options.counts, judged) catch e {
+  map = NetworkMap(input, view, policy, options.zoom)
+  output.write_map(options.out.path(), map, options.counts) catch e {
     fail match e {
       output.NotEmpty(_) => Failure.bad_option("{options.out} isn't empty")
       io.Error(reason) => Failure.write_failed("the map is incomplete: {reason}")
     }
   }
 
-  Console.print(summary(view, input.ranges, flattened, zooms, judged))
+  Console.print(summary(map))
 }
 
 fn report_error(exit_code: u8, message: Str) -> u8 {

@@ -1,6 +1,6 @@
 import system { FakeDisk }
 import ./ranges { Input, Origin, Policy, Range }
-import ./rules
+import ./squares { Square }
 
 with Fs, Disk, FileInfo, FileControl = FakeDisk.new()
 
@@ -13,13 +13,7 @@ fn write_sample(folder: Path, policy: Policy) {
     origins: [Origin { file: 0, line_number: 1 }],
   }
 
-  flattened = Layers(input.ranges, view.span(), policy)
-  judged: Report? = match policy {
-    :first_match => Report { input, rules: rules.judge(input.ranges, flattened, view.span()) }
-    :all_matches => none
-  }
-
-  write_map(folder, flattened, view, tiles.plan(flattened, view, 0), judged: judged)
+  write_map(folder, NetworkMap(input, view, policy, 0))
 }
 
 test "after a power cut, a folder with a page has the whole map" {

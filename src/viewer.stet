@@ -2,10 +2,9 @@
 import json { Json }
 import markup
 import ./layers { Counts, Layers, Run }
+import ./network_map { NetworkMap }
 import ./ranges { Input, Origin }
-import ./report { Report }
-import ./squares { Square }
-import ./tiles { Zoom }
+import ./report
 
 const body: Html = embed "viewer.html"
 
@@ -61,24 +60,24 @@ fn sources(deciders: [Run<u32>], input: Input) -> List<Source> {
   found
 }
 
-pub fn page(flattened: Layers, view: Square, zooms: [Zoom], judged: Report? = none) -> Html {
-  deciders = layers.touching(flattened.deciders, view.span())
+pub fn page(map: NetworkMap) -> Html {
+  deciders = layers.touching(map.flattened.deciders, map.view.span())
   manifest = Manifest {
-    left: view.cells().left,
-    top: view.cells().top,
-    level: view.level,
-    tiles: zooms.map(zoom => zoom.tiles.map(tile => (tile.x, tile.y))),
-    owners: flattened.owners.map(run => (run.span.start, run.span.end, run.value)),
-    names: flattened.names,
-    tallies: tallies(flattened),
-    deciders: if judged is some(known) { sources(deciders, known.input) } else { [] },
+    left: map.view.cells().left,
+    top: map.view.cells().top,
+    level: map.view.level,
+    tiles: map.zooms.map(zoom => zoom.tiles.map(tile => (tile.x, tile.y))),
+    owners: map.flattened.owners.map(run => (run.span.start, run.span.end, run.value)),
+    names: map.flattened.names,
+    tallies: tallies(map.flattened),
+    deciders: if map.first_match is none { [] } else { sources(deciders, map.input) },
   }
 
   """
     <!doctype html>
     <meta charset="utf-8">
     <meta name="viewport" content="width=device-width">
-    <title>{view.text()}</title>
+    <title>{map.view.text()}</title>
     <div id="map" hidden data-json="{markup.attribute_text(json.encode(manifest))}"></div>
     {body}
     """

@@ -1,10 +1,10 @@
 import ./ranges { Range }
-import ./squares { Span }
+import ./squares { Span, Square }
 
 fn page_with_zone(name: Str) -> Text {
   view = Square { start: 256, level: 4 }
-  flattened = Layers([Range { kind: :zone, span: view.span(), name }], view.span())
-  page(flattened, view, tiles.plan(flattened, view, 0)).text()
+  input = Input { ranges: [Range { kind: :zone, span: view.span(), name }] }
+  page(NetworkMap(input, view, :all_matches, 0)).text()
 }
 
 test "the page lists the tiles and the territories" {
