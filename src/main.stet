@@ -6,6 +6,7 @@ import ./network_map { NetworkMap }
 import ./output
 import ./ranges { Input, Origin, Policy }
 import ./squares { Span }
+import ./summary
 import ./tiles
 
 // Paints IPv4 address ranges along a Hilbert curve. Each line of input is `KIND RANGE [NAME]`,
@@ -63,26 +64,6 @@ fn parse_view(text: Str) -> Span {
   ranges.parse_span(text) catch problem { fail Failure.bad_option("--view: {problem.message}") }
 }
 
-fn summary(map: NetworkMap) -> Text {
-  totals = map.flattened.totals().titled().map(((title, n)) => title.pad_end(13) + n.with_commas())
-  hidden = map.input.ranges.count(range => range.span.overlap(map.view.span()) is none)
-  tile_count = map.zooms.sum(zoom => zoom.tiles.size)
-  (open_alerts, dead_rules) = match map.first_match {
-    some(known) =>
-      (" ({known.open_alerts().with_commas()} on open addresses)", "\n{known.dead_rules()}")
-    none => ("", "")
-  }
-
-  """
-    view         {map.view}
-    ranges       {map.input.ranges.size.with_commas()} ({hidden.with_commas()} outside the view)
-    territories  {map.flattened.names.size.with_commas()}
-    {totals.join("\n")}{open_alerts}
-    tiles        {tile_count.with_commas()} (zoom 0 to {map.zooms.size - 1})
-    """
-    + dead_rules
-}
-
 fn run(options: Options) {
   // A bad line or an unreadable file stops the run before it has written anything.
   claim before output.write_map(_, _, _) {
@@ -95,7 +76,7 @@ fn run(options: Options) {
   }
 
   // The totals are only printed, and the run only succeeds, once the whole map is written.
-  claim before summary(_) { output.write_map returned _ }
+  claim before summary.text(_) { output.write_map returned _ }
   claim if succeeds { output.write_map returned _ }
 
   claim never uses files except [read_ranges, output.write_map]
@@ -119,7 +100,7 @@ fn run(options: Options) {
     }
   }
 
-  Console.print(summary(map))
+  Console.print(summary.text(map))
 }
 
 fn report_error(exit_code: u8, message: Str) -> u8 {

@@ -4,28 +4,27 @@ import system
 import ./ranges { Input }
 import ./rules { Rule }
 
-const overruled_lines_printed = 10
-
 pub data Report { input: read Input, rules: List<Rule> }
 
 pub fn Report.open_alerts(self) -> Int {
   @rules.sum(rule => if rule.kind is :allow { rule.share.alerts } else { 0 })
 }
 
-// Counts the dead lines, and lists the first few that are overruled.
-pub fn Report.dead_rules(self) -> Text {
-  dead = @rules.count(rule => rule.status is not :live)
-  var overruled = 0, listed = ""
+pub fn Report.dead_count(self) -> Int { @rules.count(rule => rule.status is not :live) }
+
+pub fn Report.overruled_count(self) -> Int { @rules.count(rule => rule.status is :overruled(_)) }
+
+// Says what overrules each of the first few lines that are overruled.
+pub fn Report.overruled_lines(self, limit: Int) -> List<Text> {
+  var listed = List<Text>()
   for rule in @rules {
+    if listed.size == limit { break }
     :overruled(other) = rule.status else continue
-    overruled += 1
-    if overruled <= overruled_lines_printed {
-      (dead_line, overruler) = (shown(@cite(rule.line)), shown(@cite(other)))
-      listed.add("\n{dead_line}: {rule.kind.name} is overruled by {overruler}")
-    }
+    (dead_line, overruler) = (shown(@cite(rule.line)), shown(@cite(other)))
+    listed.push("{dead_line}: {rule.kind.name} is overruled by {overruler}")
   }
 
-  "dead rules   {dead.with_commas()} ({overruled.with_commas()} overruled){listed}"
+  listed
 }
 
 // Passes rules.csv to `add` a row at a time, since there may be millions.
