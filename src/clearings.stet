@@ -1,29 +1,29 @@
 // Searches the whole of a territory for a place where a label's plate is clear of obstacles.
 import parallel
 import ./grid { Rect }
-import ./layers { Layers, Run, is_layer }
+import ./layers { Addresses, Layers, is_layer }
 import ./obstacles { Obstacles, is_clear, places_near, shows_none }
 import ./scale { Scale }
 
 // One territory at one zoom. `squares` are its whole pixels, with the largest square first.
 pub type Search {
-  pub readonly runs: [Run<Bool>],
+  pub readonly addresses: read Addresses,
   pub readonly scale: Scale,
   pub readonly bounds: Rect,
   squares: List<Rect>,
 }
 
 // Returns none if no pixel is wholly the territory's.
-pub fn Search.of(runs: [Run<Bool>], scale: Scale) -> Search? {
-  claim if result is some(search) { search.runs == runs and search.scale == scale }
+pub fn Search.of(addresses: Addresses, scale: Scale) -> Search? {
+  claim if result is some(search) { search.addresses == addresses and search.scale == scale }
 
-  whole = runs.filter_map(run => run.span.whole_squares(scale.pixel_level()))
+  whole = addresses.filter_map(run => run.span.whole_squares(scale.pixel_level()))
   var squares = whole.flat_map(span => span.squares()).map(square => scale.pixels(square.cells()))
   squares.sort_by_int(square => -square.width())
 
   var bounds = try squares.first()
   for square in squares { bounds = bounds.joined(square) }
-  Search { runs, squares, bounds, scale }
+  Search { addresses, squares, bounds, scale }
 }
 
 // Returns a plate of this size that is clear, and at least `margin` pixels inside the
@@ -39,9 +39,9 @@ pub fn Search.find(
   margin: Int,
   enough_tries: Int? = none,
 ) -> Rect? {
-  claim if result is some(plate) and is_layer(@runs) {
+  claim if result is some(plate) and is_layer(@addresses) {
     @scale.bounds().holds(plate.grown(margin))
-      and shows_none(@runs, :any_gap, plate.grown(margin), @scale)
+      and shows_none(@addresses, :missing_address, plate.grown(margin), @scale)
   }
 
   claim every flattened: Layers {
@@ -62,7 +62,7 @@ pub fn Search.find(
     })
 
     ruled_out = parallel.map(plates, plate => {
-      places_near(@runs, :any_gap, plate, margin, @scale)
+      places_near(@addresses, :missing_address, plate, margin, @scale)
         else obstacles.unclear_places(plate, @scale)
     })
 

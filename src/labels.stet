@@ -4,15 +4,12 @@ import ./clearings { Search }
 import ./curve { Cell }
 import ./font { Lettering, Shape, spells }
 import ./grid { Rect }
-import ./layers { Layers, Run, is_layer, value_at }
-import ./obstacles { Addresses, Obstacles, is_clear, shows_none }
+import ./layers { Addresses, Layers, is_layer }
+import ./obstacles { Obstacles, is_clear, shows_none }
 import ./palette
-import ./rooms
 import ./scale { Scale, has_address }
-import ./squares { Span, Square }
-
-// `rooms` are in cells, so they serve for every zoom.
-pub data Territory { name: Text, addresses: Addresses, rooms: List<Rect> }
+import ./squares { Square }
+import ./territories { Territory, are_territories, is_of_view, is_owned_by, is_room_of }
 
 // All that a label draws is inside `plate`, which is a dot larger than its lettering all round.
 // The tiles that it touches share one copy of the lettering.
@@ -29,35 +26,6 @@ const largest_size = 3
 // Searching all of a vast, crowded territory is slow. It's only worth that at the smallest size,
 // where the name would otherwise be lost.
 const tries_for_large_lettering = 256
-
-pub fn territories(flattened: Layers) -> List<Territory> {
-  claim are_territories(result, flattened)
-
-  var spans = List.filled(flattened.names.size, List<Span>())
-  for done, run in flattened.owners {
-    invariant every found in spans {
-      every j, span in found {
-        done > 0
-          and span.end <= flattened.owners[done - 1].span.end
-          and every i in 0..j { found[i].end <= span.start }
-      }
-    }
-
-    invariant every owner, found in spans {
-      every span in found {
-        every address in span.start..span.end { is_owned_by(flattened, address, owner) }
-      }
-    }
-
-    spans[run.value].push(run.span)
-  }
-
-  parallel.filled_by(spans.size, i => Territory {
-    name: flattened.names[i],
-    addresses: spans[i].map(span => Run { span, value: true }),
-    rooms: rooms.find(spans[i]),
-  })
-}
 
 pub fn place_all(
   all: [Territory],
@@ -247,33 +215,6 @@ fn clearest_plate(choices: [Rect], flattened: Layers, scale: Scale) -> Rect {
   best
 }
 
-spec fn is_owned_by(flattened: Layers, address: Int, owner: Int) -> Bool {
-  value_at(flattened.owners, address) is some(found) and found == owner
-}
-
-pub spec fn is_of_view(flattened: Layers, view: Square) -> Bool {
-  every address: u32 {
-    if value_at(flattened.owners, address) is not none { view.start <= address < view.end() }
-  }
-}
-
-spec fn is_room_of(room: Rect, flattened: Layers, owner: Int) -> Bool {
-  rooms.is_on_the_map(room) and every cell: Cell {
-    if room.has(cell.x, cell.y) { is_owned_by(flattened, curve.address_at(cell), owner) }
-  }
-}
-
-pub spec fn are_territories(all: [Territory], flattened: Layers) -> Bool {
-  all.size == flattened.names.size and every owner, territory in all {
-    territory.name == flattened.names[owner]
-      and (every room in territory.rooms { is_room_of(room, flattened, owner) })
-      and is_layer(territory.addresses)
-      and every run in territory.addresses {
-        every address in run.span.start..run.span.end { is_owned_by(flattened, address, owner) }
-      }
-  }
-}
-
 // Whether the plate is in the picture, and every address under it or beside it is the owner's.
 spec fn fits(plate: Rect, flattened: Layers, scale: Scale, owner: Int) -> Bool {
   opaque
@@ -290,9 +231,10 @@ spec fn fits(plate: Rect, flattened: Layers, scale: Scale, owner: Int) -> Bool {
     }
 }
 
-spec fn is_well_inside(plate: Rect, addresses: [Run<Bool>], scale: Scale) -> Bool {
+spec fn is_well_inside(plate: Rect, addresses: Addresses, scale: Scale) -> Bool {
   opaque
-  scale.bounds().holds(plate.grown(1)) and shows_none(addresses, :any_gap, plate.grown(1), scale)
+  scale.bounds().holds(plate.grown(1))
+    and shows_none(addresses, :missing_address, plate.grown(1), scale)
 }
 
 spec fn is_clear_of_the_walls(plate: Rect, room: Rect, scale: Scale) -> Bool {

@@ -5,7 +5,7 @@ import ./model { Sample, Scene, view }
 import ./picture
 import ./ranges { Kind, Policy, Range }
 import ./scale { Bits }
-import ./squares { Square, everything }
+import ./squares { Span, everything }
 
 // "Lab" is 17 by 9 pixels, and its plate has one more on each side.
 expect fit("Lab", 1, Rect.at(0, 0, 19, 11))?.lines == ["Lab"]
@@ -16,7 +16,7 @@ expect fit("Lab two", 1, Rect.at(0, 0, 19, 21))?.lines == ["Lab", "two"]
 // The label of a territory that fills the view, with some other ranges.
 fn lab_label(others: [Range], bits: Bits) -> Label? {
   flattened = Layers([Range { kind: :zone, span: view.span(), name: "Lab" }] + others, view.span())
-  place(territories(flattened)[0], flattened, Obstacles(flattened), Scale { view, bits })
+  place(territories.gather(flattened)[0], flattened, Obstacles(flattened), Scale { view, bits })
 }
 
 expect [4, 5, 6, 7, 8].map(bits => lab_label([], bits)?.lettering.size) == [none, 1, 2, 3, 3]
@@ -38,7 +38,7 @@ test "a label only changes pixels of its own territory" (samples: List<Sample>, 
   bare = picture.draw(flattened, [], scale, scale.bounds())
   corner = view.cells()
 
-  for territory in territories(flattened) {
+  for territory in territories.gather(flattened) {
     label = place(territory, flattened, Obstacles(flattened), scale) else continue
     labeled = picture.draw(flattened, [label], scale, scale.bounds())
     var changed = Set<Cell>()
@@ -64,7 +64,7 @@ fn checked_labels(all: [Range], scale: Scale) -> Map<Text, List<Text>> {
   empty = Layers([], scale.view.span())
   flattened = Layers(all, scale.view.span())
   var found = Map<Text, List<Text>>()
-  for territory in territories(flattened) {
+  for territory in territories.gather(flattened) {
     label = place(territory, flattened, Obstacles(flattened), scale) else continue
     canvas = picture.draw(empty, [label], scale, scale.bounds())
     for i, pixel in canvas.values {
@@ -106,7 +106,7 @@ test "a label never covers a pixel in which one address is someone else's" {
   scale = Scale { view: Square { start: 0x0a00_0000, level: 12 }, bits: 6 }
   network = Range { kind: :zone, span: scale.view.span(), name: "A b C d E" }
   flattened = Layers([network], network.span)
-  plate = place(territories(flattened)[0], flattened, Obstacles(flattened), scale)?.plate
+  plate = place(territories.gather(flattened)[0], flattened, Obstacles(flattened), scale)?.plate
     else panic("the name fits")
 
   // Try the first and the last address of each of the plate's corners.
@@ -130,7 +130,7 @@ fn check_against_the_picture(all: [Range], policy: Policy, scale: Scale) {
     if names.all(name => name == names[0]) { names[0] } else { none }
   })
 
-  for territory in territories(flattened) {
+  for territory in territories.gather(flattened) {
     placed = place(territory, flattened, Obstacles(flattened), scale)
     usual = usual_label(territory, flattened, scale) else {
       expect placed is none
@@ -249,7 +249,7 @@ test "a label that moves isn't steered by gaps that it doesn't end up on" (
   scale = Scale { view: lab, bits }
   all = denied_but_for(gaps, others)
   flattened = Layers(all, lab.span())
-  [territory, ..] = territories(flattened) else panic("the zone has a name")
+  [territory, ..] = territories.gather(flattened) else panic("the zone has a name")
 
   // Without zones, the marks and outlines are the same, but no address counts as having no rule.
   gapless = Obstacles(Layers(all.filter(range => range.kind is not :zone), lab.span()))

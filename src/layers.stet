@@ -6,6 +6,9 @@ import ./squares { Position, Span, address_count }
 // A stretch of addresses that all have the same value.
 pub data Run<T> { span: Span, value: T }
 
+// A layer that only says which addresses are in it. Its runs never touch.
+pub type Addresses = List<Run<Bool>>
+
 pub spec fn is_layer<T: Plain>(runs: [Run<T>]) -> Bool {
   every j in 0..runs.size {
     every i in 0..j { runs[i].span.end <= runs[j].span.start }

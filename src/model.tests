@@ -10,6 +10,7 @@ import ./png { Color }
 import ./ranges { Kind, Policy, Range }
 import ./scale { Scale }
 import ./squares { Span, Square, address_count, area }
+import ./territories
 
 // The samples fall in and around this square of 256 addresses, 10.0.1.0/24.
 pub const view = Square { start: 0x0a00_0100, level: 4 }
@@ -147,7 +148,7 @@ pub fn owner_of(all: [Range], address: Int) -> Text? {
 
 // All the labels of a picture, from the real code.
 pub fn placed(flattened: Layers, scale: Scale) -> List<Label> {
-  labels.place_all(labels.territories(flattened), flattened, Obstacles(flattened), scale)
+  labels.place_all(territories.gather(flattened), flattened, Obstacles(flattened), scale)
 }
 
 // A label with no letters, whose plate is the whole picture. It shows what would cut any other.

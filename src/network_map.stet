@@ -1,11 +1,11 @@
 // All that's worked out from the input before anything is drawn or printed.
-import ./labels { is_of_view }
 import ./layers { Layers }
 import ./ranges { Input, Policy }
 import ./report { Report }
 import ./rules
 import ./scale { Scale }
 import ./squares { Square }
+import ./territories { is_of_view }
 import ./tiles { Zoom }
 
 const overview_bits = 10

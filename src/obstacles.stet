@@ -3,14 +3,15 @@
 import ./curve { Cell, Level }
 import ./grid { Rect }
 import ./layers {
-  Column, Counts, Layers, Run, append_run, count_at, ends_by, is_layer, touching, value_at,
+  Addresses, Column, Counts, Layers, Run, append_run, count_at, ends_by, is_layer, touching,
+  value_at,
 }
 import ./palette
 import ./scale { Scale, has_address }
 import ./squares { Square, area }
 
-// The addresses that get a mark or an outline, and those on either side of a gap's edge. They serve
-// for every zoom.
+// The addresses that get a mark or an outline, and those that make a gap, which is an address with
+// no rule among blocked ones. They serve for every zoom.
 pub type Obstacles {
   flagged: Addresses,
   open: Addresses,
@@ -18,9 +19,6 @@ pub type Obstacles {
   blocked: Addresses,
   unruled: Addresses,
 }
-
-// A layer that only says which addresses are in it. Its runs never touch.
-pub type Addresses = List<Run<Bool>>
 
 pub fn Obstacles.new(flattened: Layers) -> Obstacles {
   claim result.are_of(flattened)
@@ -98,7 +96,7 @@ fn Obstacles.places_over_a_gap(self, plate: Rect, scale: Scale) -> Rect? {
 fn in_both(a: Rect, b: Rect) -> Rect { a.overlap(b) else panic("both have the plate's own place") }
 
 // The pixels to look for: those that have an address of a layer, that have none, or that lack one.
-pub type Sought = any_address | no_address | any_gap
+pub type Sought = any_address | no_address | missing_address
 
 // Looks for such pixels within `reach` of the plate, and returns the places from which a plate of
 // this size would reach the ones that it found.
@@ -178,7 +176,7 @@ fn Probe.find(self, runs: [Run<Bool>], square: Square) -> Square? {
     is_found = match @sought {
       :any_address => not inside.is_empty()
       :no_address => inside.is_empty()
-      :any_gap => not is_full
+      :missing_address => not is_full
     }
 
     return if is_found { square } else { none }
@@ -252,7 +250,7 @@ pub spec fn Obstacles.are_of(self, flattened: Layers) -> Bool {
     and are_counted(@unruled, flattened.access, :unruled)
 }
 
-spec fn are_counted(addresses: [Run<Bool>], layer: [Run<Counts>], column: Column) -> Bool {
+spec fn are_counted(addresses: Addresses, layer: [Run<Counts>], column: Column) -> Bool {
   is_layer(addresses) and every address: Int {
     (value_at(addresses, address) is not none) == (count_at(layer, address, column) > 0)
   }
@@ -263,7 +261,7 @@ spec fn is_sought(runs: [Run<Bool>], sought: Sought, address: u32, pixel_level: 
   match sought {
     :any_address => value_at(runs, address) is not none
     :no_address => every other in pixel.start..pixel.end() { value_at(runs, other) is none }
-    :any_gap => value_at(runs, address) is none
+    :missing_address => value_at(runs, address) is none
   }
 }
 

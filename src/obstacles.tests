@@ -8,7 +8,9 @@ fn cuts_beside(left_half: [Kind]) -> List<Bool> {
   all = left_half.map(kind => Range { kind, span: Span { start: 0, end: 1 << 31 } })
   obstacles = Obstacles(Layers(all, squares.everything.span()))
   scale = Scale { view: squares.everything, bits: 5 }
-  [-4, -3, 0, 1, 2].map(gap => obstacles.cut_places(Rect.at(16 + gap, 9, 3, 3), scale) is not none)
+  [-4, -3, 0, 1, 2].map(
+    distance => obstacles.cut_places(Rect.at(16 + distance, 9, 3, 3), scale) is not none
+  )
 }
 
 expect cuts_beside([:alert]) == [true, true, true, true, false]

@@ -2,7 +2,7 @@
 import cores
 import io
 import ./counts_table
-import ./labels { Label, Territory, are_territories }
+import ./labels { Label }
 import ./legend
 import ./network_map { NetworkMap }
 import ./obstacles { Obstacles }
@@ -10,6 +10,7 @@ import ./palette
 import ./picture
 import ./png
 import ./scale { Scale }
+import ./territories { Territory, are_territories }
 import ./tiles
 import ./viewer
 
@@ -75,7 +76,7 @@ fn Painter.new(folder: Path, map: NetworkMap) -> Painter {
   Painter {
     folder,
     map,
-    territories: labels.territories(map.flattened),
+    territories: territories.gather(map.flattened),
     obstacles: Obstacles(map.flattened),
   }
 }

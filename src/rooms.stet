@@ -1,18 +1,19 @@
 // Finds rectangles of cells that lie wholly inside a territory, where its label could go.
 import ./curve { Cell, Level }
 import ./grid { Rect }
-import ./squares { Span, Square, everything }
+import ./layers { Addresses }
+import ./squares { Square, everything }
 
 // How many of a territory's largest squares to start from.
 const seed_count = 6
 
-// `territory` is the spans of one territory, in order. Each room starts as one of its largest
-// squares, and grows sideways first, since labels are wide.
-pub fn find(territory: [Span]) -> List<Rect> {
+// Each room starts as one of the territory's largest squares, and grows sideways first, since
+// labels are wide.
+pub fn find(territory: Addresses) -> List<Rect> {
   claim every room in result { is_inside(territory, room) }
   claim every room in result { is_on_the_map(room) }
 
-  var seeds = territory.flat_map(span => span.squares())
+  var seeds = territory.flat_map(run => run.span.squares())
   seeds.sort_by_int(square => -square.level)
 
   var rooms = List<Rect>()
@@ -32,7 +33,7 @@ pub fn find(territory: [Span]) -> List<Rect> {
 type Side = left | right | top | bottom
 
 // Moves one wall outward, by the width of a square of `level` at a time, for as far as it can go.
-fn push_wall(territory: [Span], start: Rect, side: Side, level: Level) -> Rect {
+fn push_wall(territory: Addresses, start: Rect, side: Side, level: Level) -> Rect {
   claim if is_inside(territory, start) { is_inside(territory, result) }
   claim if is_on_the_map(start) { is_on_the_map(result) }
 
@@ -52,7 +53,7 @@ fn push_wall(territory: [Span], start: Rect, side: Side, level: Level) -> Rect {
 }
 
 // Whether the territory has all of every square of `level` that the rectangle touches.
-fn owns(territory: [Span], rect: Rect, level: Level) -> Bool {
+fn owns(territory: Addresses, rect: Rect, level: Level) -> Bool {
   claim if result {
     is_inside(territory, rect) and everything.cells().holds(rect)
   }
@@ -79,7 +80,7 @@ fn owns(territory: [Span], rect: Rect, level: Level) -> Bool {
   true
 }
 
-fn owns_square(territory: [Span], column: Int, row: Int, level: Level) -> Bool {
+fn owns_square(territory: Addresses, column: Int, row: Int, level: Level) -> Bool {
   claim if result {
     every cell: Cell {
       if Int(cell.x) >> level == column and Int(cell.y) >> level == row {
@@ -109,21 +110,21 @@ proof fn neighbors_share_a_square(a: Cell, b: Cell, level: Level) {
   } by bits
 }
 
-fn has_square(territory: [Span], square: Square) -> Bool {
+fn has_square(territory: Addresses, square: Square) -> Bool {
   claim if result {
     every address in square.start..square.end() { has_address(territory, address) }
   }
 
-  span =
-    territory.get(territory.partition_point(span => span.end <= square.start)) else return false
+  at = territory.partition_point(run => run.span.end <= square.start)
+  span = territory.get(at)?.span else return false
   span.start <= square.start and square.end() <= span.end
 }
 
-spec fn has_address(territory: [Span], address: Int) -> Bool {
-  any span in territory { span.start <= address < span.end }
+spec fn has_address(territory: Addresses, address: Int) -> Bool {
+  any run in territory { run.span.has(address) }
 }
 
-spec fn has_cell(territory: [Span], cell: Cell) -> Bool {
+spec fn has_cell(territory: Addresses, cell: Cell) -> Bool {
   has_address(territory, curve.address_at(cell))
 }
 
@@ -132,7 +133,7 @@ pub spec fn is_on_the_map(rect: Rect) -> Bool {
     and 0 <= rect.top < rect.bottom <= 1 << curve.order
 }
 
-spec fn is_inside(territory: [Span], rect: Rect) -> Bool {
+spec fn is_inside(territory: Addresses, rect: Rect) -> Bool {
   every cell: Cell {
     if rect.has(cell.x, cell.y) { has_cell(territory, cell) }
   }

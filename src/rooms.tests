@@ -1,9 +1,16 @@
-fn sizes(territory: [Span]) -> List<(Int, Int)> {
-  find(territory).map(room => (room.width(), room.height()))
+import ./layers { Run }
+import ./squares { Span }
+
+fn rooms_in(territory: [Span]) -> List<Rect> {
+  find(territory.map(span => Run { span, value: true }))
 }
 
-expect find([everything.span()]) == [Rect.at(0, 0, 65_536, 65_536)]
-expect find([Span { start: 0, end: 1 }]) == [Rect.at(0, 0, 1, 1)]
+fn sizes(territory: [Span]) -> List<(Int, Int)> {
+  rooms_in(territory).map(room => (room.width(), room.height()))
+}
+
+expect rooms_in([everything.span()]) == [Rect.at(0, 0, 65_536, 65_536)]
+expect rooms_in([Span { start: 0, end: 1 }]) == [Rect.at(0, 0, 1, 1)]
 
 // The two squares of a network with an odd prefix make one room, whichever way they lie.
 expect sizes([Span { start: 0, end: 512 }]) == [(32, 16)]
@@ -18,7 +25,7 @@ test "every cell of a room is in the territory" (cuts: List<u8>, is_at_the_end: 
   ends.dedup()
   territory = List.filled_by(ends.size / 2, i => Span { start: ends[2 * i], end: ends[2 * i + 1] })
 
-  rooms = find(territory)
+  rooms = rooms_in(territory)
   expect rooms.is_empty() == territory.is_empty()
   for room in rooms {
     for y in room.top..room.bottom {
