@@ -119,11 +119,10 @@ fn moved_label(
   for size in reverse 1..=usual_size {
     enough_tries: Int? = if size == 1 { none } else { tries_for_large_lettering }
     for shape in shapes {
-      (width, height) = ((shape.width + 2) * size, (shape.height + 2) * size)
+      (width, height) = plate_size(shape, size)
       space = search.find(obstacles, width, height, margin(size), enough_tries) else continue
-      lettering =
-        fit(territory.name, size, space) else panic("the name wraps to each of its shapes")
-      return Label { lettering: Frozen.of(lettering), plate: plates(lettering, space)[0] }
+      return centered_label(territory.name, size, space)
+        else panic("the name wraps to each of its shapes")
     }
   }
 
@@ -151,56 +150,59 @@ fn usual_label(territory: Territory, flattened: Layers, scale: Scale) -> Label? 
     for room in territory.rooms {
       space = scale.pixels(room).grown(-margin(size))
       if letters > font.capacity(space, size) { continue }  // This saves wrapping a huge name.
-      lettering = fit(territory.name, size, space) else continue
-      plate = clearest_plate(plates(lettering, space), flattened, scale)
+      centered = centered_label(territory.name, size, space) else continue
+      plate = least_cluttered(down_the_middle(centered.plate, space), flattened, scale)
       prove is_clear_of_the_walls(plate, room, scale)
-      return Label { lettering: Frozen.of(lettering), plate }
+      return Label { ..centered, plate }
     }
   }
 
   none
 }
 
-// Returns the name's lettering, if that fits in the space with its plate.
-fn fit(name: Str, size: Int, space: Rect) -> Lettering? {
-  claim if result is some(lettering) {
-    lettering.size == size
-      and lettering.width() + 2 * size <= space.width()
-      and lettering.height() + 2 * size <= space.height()
+// Returns the name's label in the middle of the space, if it fits there.
+fn centered_label(name: Str, size: Int, space: Rect) -> Label? {
+  claim if result is some(label) {
+    label.lettering.size == size and space.holds(label.plate) and spells(label.lettering, name)
   }
 
-  claim if result is some(lettering) { spells(lettering, name) }
+  claim if result is some(label) and size > 0 { label.holds_its_lettering() }
 
   inside = space.grown(-size)
   if inside.height() < font.glyph_height * size { return none }
   lettering = font.wrap(name, size, inside.width())
-  if lettering.width() > inside.width() or lettering.height() > inside.height() { return none }
-  lettering
+  (width, height) = plate_size(lettering.shape(), size)
+  if width > space.width() or height > space.height() { return none }
+  left = space.left + (space.width() - width) / 2
+  top = space.top + (space.height() - height) / 2
+  Label { lettering: Frozen.of(lettering), plate: Rect.at(left, top, width, height) }
 }
 
-// Returns the places to try, from the middle of the space to its top and bottom.
-fn plates(lettering: Lettering, space: Rect) -> List<Rect> {
-  claim every plate in result {
-    plate.width() == lettering.width() + 2 * lettering.size
-      and plate.height() == lettering.height() + 2 * lettering.size
+// The width and height in pixels of the plate for some lettering.
+fn plate_size(shape: Shape, size: Int) -> (Int, Int) {
+  ((shape.width + 2) * size, (shape.height + 2) * size)
+}
+
+// Slides a plate to the places to try, from the middle of the space to its top and bottom.
+fn down_the_middle(plate: Rect, space: Rect) -> List<Rect> {
+  claim every slid in result {
+    slid.width() == plate.width() and slid.height() == plate.height()
   }
 
-  claim if lettering.width() + 2 * lettering.size <= space.width()
-      and lettering.height() + 2 * lettering.size <= space.height() {
-    every plate in result { space.holds(plate) }
+  claim if space.holds(plate) {
+    every slid in result { space.holds(slid) }
   }
 
-  width = lettering.width() + 2 * lettering.size
-  height = lettering.height() + 2 * lettering.size
-  left = space.left + (space.width() - width) / 2
+  spare = space.height() - plate.height()
   [2, 1, 3, 0, 4].map(quarters => {
-    Rect.at(left, space.top + (space.height() - height) * quarters / 4, width, height)
+    Rect.at(plate.left, space.top + spare * quarters / 4, plate.width(), plate.height())
   })
 }
 
-// Marks and the edges of open areas would cut into a label's letters. So this prefers a place with
-// no alerts, and then one where the ground is all the same.
-fn clearest_plate(choices: [Rect], flattened: Layers, scale: Scale) -> Rect {
+// Returns the first plate with no alerts near it, and with ground that's all the same. Failing
+// that, avoiding alerts counts for more. This is only a preference, and `place` still tests the
+// answer.
+fn least_cluttered(choices: [Rect], flattened: Layers, scale: Scale) -> Rect {
   claim choices.has(result)
 
   var best = choices[0], least_clutter = Int.max_value()

@@ -8,10 +8,10 @@ import ./scale { Bits }
 import ./squares { Span, everything }
 
 // "Lab" is 17 by 9 pixels, and its plate has one more on each side.
-expect fit("Lab", 1, Rect.at(0, 0, 19, 11))?.lines == ["Lab"]
-expect fit("Lab", 1, Rect.at(0, 0, 18, 11)) is none
-expect fit("Lab", 1, Rect.at(0, 0, 19, 10)) is none
-expect fit("Lab two", 1, Rect.at(0, 0, 19, 21))?.lines == ["Lab", "two"]
+expect centered_label("Lab", 1, Rect.at(0, 0, 19, 11))?.lettering.lines == ["Lab"]
+expect centered_label("Lab", 1, Rect.at(0, 0, 18, 11)) is none
+expect centered_label("Lab", 1, Rect.at(0, 0, 19, 10)) is none
+expect centered_label("Lab two", 1, Rect.at(0, 0, 19, 21))?.lettering.lines == ["Lab", "two"]
 
 // The label of a territory that fills the view, with some other ranges.
 fn lab_label(others: [Range], bits: Bits) -> Label? {
