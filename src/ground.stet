@@ -65,19 +65,19 @@ pub fn fill_ground(edit canvas: Canvas, rect: Rect, color: u8) {
 // A small opening is faint, a small conflict can fall between the hatch's stripes, and either can
 // be under a letter or a border. So each gets a bright outline. A conflict's comes first, and has a
 // pixel of bare ground around it. `ground` has to reach a pixel beyond the canvas.
-pub fn outline_ground(edit canvas: Canvas, ground: Canvas) {
+pub fn draw_outlines(edit canvas: Canvas, ground: Canvas) {
   claim canvas.window == (old canvas).window
   claim if is_below(old canvas, palette.mark_ring) { is_below(canvas, palette.mark_ring) }
 
-  claim are_edges_drawn(canvas, ground, canvas.window.bottom)
-  claim are_open_edges_drawn(canvas, ground, canvas.window.bottom)
+  claim are_conflict_outlines_drawn(canvas, ground, canvas.window.bottom)
+  claim are_opening_outlines_drawn(canvas, ground, canvas.window.bottom)
 
   canvas.edit_rows(canvas.window, (left, y, edit row) => {
-    invariant are_edges_drawn(canvas, ground, y)
-    invariant are_open_edges_drawn(canvas, ground, y)
+    invariant are_conflict_outlines_drawn(canvas, ground, y)
+    invariant are_opening_outlines_drawn(canvas, ground, y)
 
     proof grid.rows_are_apart(canvas.window, y)
-    outline_ground_in_row(
+    draw_outlines_in_row(
       edit row,
       ground.row(left - 1, y - 1, row.size + 2),
       ground.row(left - 1, y, row.size + 2),
@@ -88,14 +88,14 @@ pub fn outline_ground(edit canvas: Canvas, ground: Canvas) {
 
 // The hatch's two colors are the highest of the ground's, and the open shades come just before
 // them.
-simd fn outline_ground_in_row(edit row: [u8], above: [u8], ground: [u8], below: [u8]) {
+simd fn draw_outlines_in_row(edit row: [u8], above: [u8], ground: [u8], below: [u8]) {
   require above.size == row.size + 2, ground.size == row.size + 2, below.size == row.size + 2
-  claim every x, color in row { color == (old row)[x] or color <= palette.conflict_edge }
+  claim every x, color in row { color == (old row)[x] or color <= palette.conflict_outline }
   claim every x, color in row {
     every near in x..x + 3 {
       if ground[x + 1] >= palette.stripe
           and min(ground[near], min(above[near], below[near])) < palette.stripe {
-        color == palette.conflict_edge
+        color == palette.conflict_outline
       }
     }
   }
@@ -108,7 +108,7 @@ simd fn outline_ground_in_row(edit row: [u8], above: [u8], ground: [u8], below: 
         and [above, ground, below].all(
           line => max(line[x], max(line[x + 1], line[x + 2])) < palette.stripe
         ) {
-      palette.opening_edge <= color < palette.conflict_edge
+      palette.opening_outline <= color < palette.conflict_outline
     }
   }
 
@@ -120,26 +120,26 @@ simd fn outline_ground_in_row(edit row: [u8], above: [u8], ground: [u8], below: 
     }
 
     here = ground[x + 1]
-    is_openings_edge = (lowest < palette.first_open) & (here >= palette.first_open)
-    color = if is_openings_edge { palette.edge_of(here) } else { row[x] }
+    outlines_an_opening = (lowest < palette.first_open) & (here >= palette.first_open)
+    color = if outlines_an_opening { palette.outline_of(here) } else { row[x] }
 
-    is_by_conflicts_edge = (lowest < palette.stripe) & (highest >= palette.stripe)
-    edge = if here >= palette.stripe { palette.conflict_edge } else { here }
-    row[x] = if is_by_conflicts_edge { edge } else { color }
+    is_by_a_conflict_outline = (lowest < palette.stripe) & (highest >= palette.stripe)
+    outline_or_bare = if here >= palette.stripe { palette.conflict_outline } else { here }
+    row[x] = if is_by_a_conflict_outline { outline_or_bare } else { color }
   }
 }
 
-spec fn are_outlined(canvas: Canvas, access: [Run<Counts>], scale: Scale) -> Bool {
+spec fn are_conflicts_outlined(canvas: Canvas, access: [Run<Counts>], scale: Scale) -> Bool {
   every x in canvas.window.left..canvas.window.right {
     every y in canvas.window.top..canvas.window.bottom {
-      if is_at_a_conflicts_edge(access, scale, x, y) {
-        canvas.value(x, y) is some(color) and color >= palette.conflict_edge
+      if needs_conflict_outline(access, scale, x, y) {
+        canvas.value(x, y) is some(color) and color >= palette.conflict_outline
       }
     }
   }
 }
 
-spec fn is_at_a_conflicts_edge(access: [Run<Counts>], scale: Scale, x: Int, y: Int) -> Bool {
+spec fn needs_conflict_outline(access: [Run<Counts>], scale: Scale, x: Int, y: Int) -> Bool {
   (any address: u32 {
     scale.shows(x, y, address) and has_conflict(access, scale, address)
   })
@@ -161,16 +161,17 @@ spec fn has_conflict(access: [Run<Counts>], scale: Scale, address: u32) -> Bool 
 spec fn are_openings_outlined(canvas: Canvas, access: [Run<Counts>], scale: Scale) -> Bool {
   every x in canvas.window.left..canvas.window.right {
     every y in canvas.window.top..canvas.window.bottom {
-      if is_at_an_openings_edge(access, scale, x, y) {
+      if needs_opening_outline(access, scale, x, y) {
         canvas.value(x, y) is some(color)
-          and (palette.opening_edge <= color < palette.conflict_edge or color >= palette.mark_ring)
+          and (palette.opening_outline <= color < palette.conflict_outline
+            or color >= palette.mark_ring)
       }
     }
   }
 }
 
 // This leaves out the picture's outermost pixels, since some of those around them show no address.
-spec fn is_at_an_openings_edge(access: [Run<Counts>], scale: Scale, x: Int, y: Int) -> Bool {
+spec fn needs_opening_outline(access: [Run<Counts>], scale: Scale, x: Int, y: Int) -> Bool {
   opaque
   should_look(access, scale, x, y, :open)
     and (any near_x in x - 1..x + 2 {
@@ -265,13 +266,13 @@ spec fn is_filled(canvas: Canvas, before: Canvas, rect: Rect, color: u8) -> Bool
 }
 
 // Whether, above `bottom`, each hatched pixel that touches other ground has the outline's color.
-spec fn are_edges_drawn(canvas: Canvas, ground: Canvas, bottom: Int) -> Bool {
+spec fn are_conflict_outlines_drawn(canvas: Canvas, ground: Canvas, bottom: Int) -> Bool {
   every x in canvas.window.left..canvas.window.right {
     every y in canvas.window.top..bottom {
       every near_x in x - 1..x + 2 {
         every near_y in y - 1..y + 2 {
           if look_at(ground, x, y) == :hatched and look_at(ground, near_x, near_y) != :hatched {
-            canvas.value(x, y) == palette.conflict_edge
+            canvas.value(x, y) == palette.conflict_outline
           }
         }
       }
@@ -280,13 +281,14 @@ spec fn are_edges_drawn(canvas: Canvas, ground: Canvas, bottom: Int) -> Bool {
 }
 
 // The same for each open pixel that touches shut ground, and no hatched ground.
-spec fn are_open_edges_drawn(canvas: Canvas, ground: Canvas, bottom: Int) -> Bool {
+spec fn are_opening_outlines_drawn(canvas: Canvas, ground: Canvas, bottom: Int) -> Bool {
   every x in canvas.window.left..canvas.window.right {
     every y in canvas.window.top..bottom {
       if look_at(ground, x, y) == :open
           and touches(ground, x, y, :shut)
           and not touches(ground, x, y, :hatched) {
-        canvas.value(x, y) is some(color) and palette.opening_edge <= color < palette.conflict_edge
+        canvas.value(x, y) is some(color)
+          and palette.opening_outline <= color < palette.conflict_outline
       }
     }
   }
@@ -298,9 +300,14 @@ spec fn touches(ground: Canvas, x: Int, y: Int, look: Look) -> Bool {
   )
 }
 
-proof fn drawn_edges_are_true(canvas: Canvas, ground: Canvas, access: [Run<Counts>], scale: Scale) {
+proof fn drawn_outlines_are_true(
+  canvas: Canvas,
+  ground: Canvas,
+  access: [Run<Counts>],
+  scale: Scale,
+) {
   require ground.window == canvas.window.grown(1)
-  require are_open_edges_drawn(canvas, ground, canvas.window.bottom)
+  require are_opening_outlines_drawn(canvas, ground, canvas.window.bottom)
   require every x in ground.window.left..ground.window.right {
     every y in ground.window.top..ground.window.bottom {
       every address: u32 {
@@ -313,7 +320,7 @@ proof fn drawn_edges_are_true(canvas: Canvas, ground: Canvas, access: [Run<Count
 
   prove every x in canvas.window.left..canvas.window.right {
     every y in canvas.window.top..canvas.window.bottom {
-      if is_at_an_openings_edge(access, scale, x, y) {
+      if needs_opening_outline(access, scale, x, y) {
         look_at(ground, x, y) == :open
           and touches(ground, x, y, :shut)
           and not touches(ground, x, y, :hatched)

@@ -65,7 +65,7 @@ fn draw_swatch(edit canvas: Canvas, swatch: Rect, around: u8, middle: u8) {
     picture.fill_ground(edit canvas, rect, color)
   }
 
-  picture.outline_ground(edit canvas, ground)
+  picture.draw_outlines(edit canvas, ground)
 }
 
 // Returns where the next item starts.

@@ -2,13 +2,15 @@ test "the legend shows every kind of ground and mark" {
   shown = Set.of(draw(Square { start: 0, level: 4 }, 1024).values)
   grounds = [Counts { open: 1 }, Counts { blocked: 1 }, Counts { unruled: 1 }]
   expect grounds.all(counts => shown.has(palette.ground(counts, 1)))
-  expect [palette.stripe, palette.stripe_gap, palette.conflict_edge].all(color => shown.has(color))
+  expect [palette.stripe, palette.stripe_gap, palette.conflict_outline].all(
+    color => shown.has(color)
+  )
   expect Heat.all.all(heat => shown.has(palette.mark(heat.least)))
 }
 
 test "the legend shows a tiny opening and a tiny conflict, on blocked ground" {
   canvas = draw(Square { start: 0, level: 4 }, 1024)
-  color = each(palette.opening_edge, palette.conflict_edge)
+  color = each(palette.opening_outline, palette.conflict_outline)
   blocked = palette.ground(Counts { blocked: 1 }, 1)
   expect canvas.values.chunks(1024).any(row => row.contains([blocked, color, color, blocked]))
 }
@@ -32,7 +34,7 @@ test "the legend says first match in place of its two conflict entries" {
   expect says(canvas, "first match", margin) == not has_conflicts
   expect says(canvas, "both allowed and denied", margin) == has_conflicts
   expect says(canvas, "tiny conflict", second_row) == has_conflicts
-  expect [palette.stripe, palette.conflict_edge].any(color => canvas.values.has(color))
+  expect [palette.stripe, palette.conflict_outline].any(color => canvas.values.has(color))
     == has_conflicts
   expect says(canvas, "no rule", margin) and says(canvas, "tiny opening", second_row)
 }

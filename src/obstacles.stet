@@ -74,7 +74,7 @@ fn Obstacles.cut_places(self, plate: Rect, scale: Scale) -> Rect? {
     return marked
   }
 
-  // A conflict's outline and the bare ground around it lie on both sides of the conflict's edge.
+  // A conflict's outline lies on the hatched side, and its bare ground on the other.
   if places_near(@conflicts, :any_address, plate, 1, scale) is some(hatched) {
     return in_both(hatched, try places_near(@conflicts, :no_address, plate, 1, scale))
   }

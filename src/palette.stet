@@ -27,16 +27,16 @@ pub const ink: u8 = 3 * ground_count
 
 // The outline of an open area has a shade for each open share, from the least to the whole pixel.
 // Even the weakest is orange enough, and bright enough, to show one address on any other ground.
-pub const opening_edge: u8 = ink + 1
-const edge_strengths = [0, 20, 40, 100]
+pub const opening_outline: u8 = ink + 1
+const outline_strengths = [0, 20, 40, 100]
 
 // The outline of a conflict. It's far brighter than any ground, since it's all that a conflict of
 // one pixel has.
-pub const conflict_edge: u8 = opening_edge + edge_strengths.size
+pub const conflict_outline: u8 = opening_outline + outline_strengths.size
 
 // The marks come last, from the weakest to the strongest. So where several meet, or one meets
 // anything else, the highest number wins.
-pub const mark_ring: u8 = conflict_edge + 1
+pub const mark_ring: u8 = conflict_outline + 1
 
 // How far a mark's dot, and the dark ring around that, spread beyond the flagged pixels.
 pub const dot_reach = 1
@@ -72,10 +72,12 @@ pub fn ground(counts: Counts, capacity: Int) -> u8 {
   u8(share(counts.open, capacity) * first_open + in_zone * shares + share(counts.blocked, capacity))
 }
 
-// The color that open ground has at the edge of its area.
-pub fn edge_of(open: u8) -> u8 { opening_edge - 1 + open / first_open }
+// The color that open ground has in its area's outline.
+pub fn outline_of(open: u8) -> u8 { opening_outline - 1 + open / first_open }
 
-pub fn is_opening_edge(color: u8) -> Bool { (opening_edge <= color) & (color < conflict_edge) }
+pub fn is_opening_outline(color: u8) -> Bool {
+  (opening_outline <= color) & (color < conflict_outline)
+}
 
 // Whether it's a border's color, on ground that has nothing open and no conflict.
 pub fn is_shut_border(color: u8) -> Bool {
@@ -105,10 +107,10 @@ fn all_colors() -> List<Color> {
   grounds = ground_colors()
   borders = grounds.map(color => mix(color, rgb(0xffffff), 55))
   plates = grounds.map(color => mix(color, rgb(0x000000), 45))
-  edges = edge_strengths.map(strength => mix(rgb(0xe6842c), rgb(0xff9c14), strength))
+  outlines = outline_strengths.map(strength => mix(rgb(0xe6842c), rgb(0xff9c14), strength))
 
-  // These are ink, the edges of openings, conflict_edge and mark_ring.
-  lines = [rgb(0xe8ecf2)] + edges + [rgb(0xfffb66), rgb(0x000000)]
+  // These are ink, the openings' outlines, conflict_outline and mark_ring.
+  lines = [rgb(0xe8ecf2)] + outlines + [rgb(0xfffb66), rgb(0x000000)]
   grounds + borders + plates + lines + Heat.all.map(heat => rgb(heat.hex))
 }
 

@@ -53,8 +53,11 @@ test "nothing else has a mark's color" {
 }
 
 test "a conflict's outline can be seen on any other ground, and only it has that color" {
-  for color in colors[..stripe] { expect model.contrast(colors[conflict_edge], color) >= 3.0 }
-  expect colors.count(color => color == colors[conflict_edge]) == 1
+  for color in colors[..stripe] {
+    expect model.contrast(colors[conflict_outline], color) >= 3.0
+  }
+
+  expect colors.count(color => color == colors[conflict_outline]) == 1
 }
 
 test "the hatch's stripes can be seen, even on a label's plate" {

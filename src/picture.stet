@@ -25,7 +25,7 @@ pub fn draw(flattened: Layers, labels: [Label], scale: Scale, window: Rect) -> C
   claim result.window == window and are_marked(result, flattened.alerts, scale)
 
   // Where a pixel with a conflict touches one without, it has the outline's color or a mark's.
-  claim are_outlined(result, flattened.access, scale)
+  claim are_conflicts_outlined(result, flattened.access, scale)
 
   // Where an open pixel touches one with nothing open, and none with a conflict, it has the color
   // of an opening's outline or a mark's.
@@ -34,12 +34,12 @@ pub fn draw(flattened: Layers, labels: [Label], scale: Scale, window: Rect) -> C
   // No border on ground with nothing open touches an opening's outline.
   claim are_borders_apart(result)
 
-  part_borders_from_openings(draw_layers(flattened, labels, scale, window.grown(1)), window)
+  with_borders_giving_way(draw_layers(flattened, labels, scale, window.grown(1)), window)
 }
 
 fn draw_layers(flattened: Layers, labels: [Label], scale: Scale, window: Rect) -> Canvas {
   claim result.window == window and are_marked(result, flattened.alerts, scale)
-  claim are_outlined(result, flattened.access, scale)
+  claim are_conflicts_outlined(result, flattened.access, scale)
   claim are_openings_outlined(result, flattened.access, scale)
 
   patches = coverage.in_window(flattened.access, scale, window.grown(margin))
@@ -58,11 +58,11 @@ fn draw_layers(flattened: Layers, labels: [Label], scale: Scale, window: Rect) -
   }
 
   var canvas = ground.cropped(window)
-  outline_territories(edit canvas, flattened, scale)
+  draw_borders(edit canvas, flattened, scale)
   for label in labels { draw_label(edit canvas, label) }
-  outline_ground(edit canvas, ground)
-  prove are_outlined(canvas, flattened.access, scale)
-  proof drawn_edges_are_true(canvas, ground, flattened.access, scale)
+  draw_outlines(edit canvas, ground)
+  prove are_conflicts_outlined(canvas, flattened.access, scale)
+  proof drawn_outlines_are_true(canvas, ground, flattened.access, scale)
   mark_alerts(edit canvas, flattened, scale)  // This comes last, so that nothing covers a mark.
   canvas
 }
@@ -72,7 +72,7 @@ pub fn encode(canvas: Canvas) -> List<u8> {
 }
 
 // A pixel is on a border if it's wholly in one territory, and a pixel beside it isn't.
-fn outline_territories(edit canvas: Canvas, flattened: Layers, scale: Scale) {
+fn draw_borders(edit canvas: Canvas, flattened: Layers, scale: Scale) {
   claim canvas.window == (old canvas).window
   claim if is_below(old canvas, palette.border_offset) { is_below(canvas, palette.plate_offset) }
 
@@ -92,7 +92,7 @@ fn outline_territories(edit canvas: Canvas, flattened: Layers, scale: Scale) {
           + if i < canvas.offset(left, y) { palette.border_offset } else { 0 }
     }
 
-    outline_row(
+    draw_borders_in_row(
       edit row,
       owners.row(left - 1, y - 1, row.size + 2),
       owners.row(left - 1, y, row.size + 2),
@@ -102,7 +102,7 @@ fn outline_territories(edit canvas: Canvas, flattened: Layers, scale: Scale) {
 }
 
 // The rows of owners have one more pixel at each end.
-simd fn outline_row(edit row: [u8], above: [u32], owners: [u32], below: [u32]) {
+simd fn draw_borders_in_row(edit row: [u8], above: [u32], owners: [u32], below: [u32]) {
   require above.size == row.size + 2, owners.size == row.size + 2, below.size == row.size + 2
   claim every x, color in row { color <= (old row)[x] + palette.border_offset }
 
@@ -119,14 +119,14 @@ simd fn outline_row(edit row: [u8], above: [u32], owners: [u32], below: [u32]) {
 // A border is about as bright as an opening's outline, and would hide a small one. So where a pixel
 // with nothing open touches that outline, it goes back to bare ground. This follows the marks,
 // since an outline that they cover needs no room. `drawn` has to reach a pixel beyond the window.
-fn part_borders_from_openings(drawn: Canvas, window: Rect) -> Canvas {
-  claim result.window == window and are_parted(result, drawn, window.bottom)
+fn with_borders_giving_way(drawn: Canvas, window: Rect) -> Canvas {
+  claim result.window == window and have_given_way(result, drawn, window.bottom)
 
   var canvas = Grid(window, palette.nothing)
   canvas.edit_rows(window, (left, y, edit row) => {
-    invariant are_parted(canvas, drawn, y)
+    invariant have_given_way(canvas, drawn, y)
 
-    part_borders_in_row(
+    give_way_in_row(
       edit row,
       drawn.row(left - 1, y - 1, row.size + 2),
       drawn.row(left - 1, y, row.size + 2),
@@ -137,7 +137,7 @@ fn part_borders_from_openings(drawn: Canvas, window: Rect) -> Canvas {
   canvas
 }
 
-simd fn part_borders_in_row(edit row: [u8], above: [u8], drawn: [u8], below: [u8]) {
+simd fn give_way_in_row(edit row: [u8], above: [u8], drawn: [u8], below: [u8]) {
   require above.size == row.size + 2, drawn.size == row.size + 2, below.size == row.size + 2
 
   // Most rows have no border, and are only copied.
@@ -151,9 +151,9 @@ simd fn part_borders_in_row(edit row: [u8], above: [u8], drawn: [u8], below: [u8
   for x in 0..row.size {
     var touches_outline = false
     for near in 0..3 {
-      touches_outline |= palette.is_opening_edge(above[x + near])
-        | palette.is_opening_edge(drawn[x + near])
-        | palette.is_opening_edge(below[x + near])
+      touches_outline |= palette.is_opening_outline(above[x + near])
+        | palette.is_opening_outline(drawn[x + near])
+        | palette.is_opening_outline(below[x + near])
     }
 
     here = drawn[x + 1]
@@ -197,10 +197,10 @@ spec fn is_border_on_shut_ground(color: u8) -> Bool {
   color >= palette.border_offset and look_of(color - palette.border_offset) == :shut
 }
 
-spec fn touches_an_outline(canvas: Canvas, x: Int, y: Int) -> Bool {
+spec fn touches_an_opening_outline(canvas: Canvas, x: Int, y: Int) -> Bool {
   [y - 1, y, y + 1].any(near_y => [x - 1, x, x + 1].any(near_x => {
     canvas.value(near_x, near_y) is some(color)
-      and palette.opening_edge <= color < palette.conflict_edge
+      and palette.opening_outline <= color < palette.conflict_outline
   }))
 }
 
@@ -208,20 +208,20 @@ spec fn are_borders_apart(canvas: Canvas) -> Bool {
   every x in canvas.window.left..canvas.window.right {
     every y in canvas.window.top..canvas.window.bottom {
       if canvas.value(x, y) is some(color) and is_border_on_shut_ground(color) {
-        not touches_an_outline(canvas, x, y)
+        not touches_an_opening_outline(canvas, x, y)
       }
     }
   }
 }
 
 // Whether, above `bottom`, the canvas is what was drawn, but for the borders that give way.
-spec fn are_parted(canvas: Canvas, drawn: Canvas, bottom: Int) -> Bool {
+spec fn have_given_way(canvas: Canvas, drawn: Canvas, bottom: Int) -> Bool {
   every x in canvas.window.left..canvas.window.right {
     every y in canvas.window.top..bottom {
       drawn.value(x, y) is some(before)
         and canvas.value(x, y) is some(color)
         and color
-          == if is_border_on_shut_ground(before) and touches_an_outline(drawn, x, y) {
+          == if is_border_on_shut_ground(before) and touches_an_opening_outline(drawn, x, y) {
             before - palette.border_offset
           } else {
             before

@@ -43,7 +43,7 @@ fn count_near<T: Plain>(pixels: [T], side: Int, x: Int, y: Int, passes: fn(T) ->
   found
 }
 
-fn is_orange(color: u8) -> Bool { palette.opening_edge <= color < palette.conflict_edge }
+fn is_orange(color: u8) -> Bool { palette.opening_outline <= color < palette.conflict_outline }
 
 // Works out each pixel by itself, from the ranges.
 fn plain_picture(samples: [Sample], scale: Scale) -> List<u8> {
@@ -69,12 +69,12 @@ fn plain_picture(samples: [Sample], scale: Scale) -> List<u8> {
     }
 
     if 0 < count_near(counts, side, x, y, near => near.conflict > 0) < 9 {
-      return if counts[i].conflict > 0 { palette.conflict_edge } else { ground }
+      return if counts[i].conflict > 0 { palette.conflict_outline } else { ground }
     }
 
     is_open = counts[i].open > 0 and counts[i].conflict == 0
     if is_open and count_near(counts, side, x, y, near => near.open > 0) < 9 {
-      return palette.opening_edge + u8(3 * counts[i].open / spans[i].size())
+      return palette.opening_outline + u8(3 * counts[i].open / spans[i].size())
     }
 
     if owners[i] is none or is_inland { ground } else { ground + palette.border_offset }
@@ -230,7 +230,7 @@ fn wide_label() -> Label {
   Label { lettering, plate: Rect.at(3, 5, 25, 21) }
 }
 
-test "a label gives way to the edge of every open area, and to no other plain ground" (
+test "a label gives way to the outline of every open area, and to no other plain ground" (
   scene: Scene,
 ) {
   scale = Scale { view: scene.view(), bits: 5 }
@@ -265,12 +265,12 @@ fn is_plain_to_see(color: Color) -> Bool {
     }
   }
 
-  others = [palette.conflict_edge, palette.stripe, palette.mark_ring]
+  others = [palette.conflict_outline, palette.stripe, palette.mark_ring]
     + palette.Heat.all.map(heat => palette.mark(heat.least))
   others.all(other => model.difference(color, palette.colors[other]) >= 48)
 }
 
-test "the edge of any open area is plain to see, unless a mark or a conflict is near" (
+test "the outline of any open area is plain to see, unless a mark or a conflict is near" (
   scene: Scene,
 ) {
   scale = Scale { view: scene.view(), bits: 5 }

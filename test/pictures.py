@@ -12,7 +12,7 @@ import zlib
 from maps import INK, PROJECT, color, ink_in, labels_in, names_in, read_png, run
 
 OPEN, BLOCKED, NO_RULE, STRIPE, STRIPE_GAP = "c77c1e", "1f4e8c", "2e3440", "f2c14e", "4a2d73"
-OPEN_EDGE, CONFLICT_EDGE = "ff9c14", "fffb66"
+OPENING_OUTLINE, CONFLICT_OUTLINE = "ff9c14", "fffb66"
 BLOCKED_BORDER, BLOCKED_PLATE, OPEN_PLATE = "9aafcb", "112a4d", "6d4410"
 MARK_RING, ONE_ALERT = "000000", "ff2d6f"
 MARKS = {ONE_ALERT, "ff7ab8", "ffc9f0", "ffffff"}
@@ -99,9 +99,9 @@ def every_address_has_its_color():
         expected = colors[address in allowed, address in denied]
         x, y = pixel_of(address, 8, 8)
         if (x, y) in conflicts and not conflicts.issuperset(around(x, y)):
-            expected = {CONFLICT_EDGE}
+            expected = {CONFLICT_OUTLINE}
         if (x, y) in openings and not openings.issuperset(around(x, y)) and conflicts.isdisjoint(around(x, y)):
-            expected = {OPEN_EDGE}
+            expected = {OPENING_OUTLINE}
         assert tile_color("rules", 0, address, 8) in expected
 
 
@@ -112,12 +112,12 @@ def a_first_match_is_outlined_and_never_hatched():
     run("first", lines(rules), "--first-match", "--zoom", "0")
     openings = {tuple(pixel_of(address, 8, 8)) for address in allowed if address not in hole}
     for x, y in itertools.product(range(256), repeat=2):
-        expected = BLOCKED if (x, y) not in openings else OPEN if openings.issuperset(around(x, y)) else OPEN_EDGE
+        expected = BLOCKED if (x, y) not in openings else OPEN if openings.issuperset(around(x, y)) else OPENING_OUTLINE
         assert color("first/tiles/0/0/0.png", x, y) == expected, (x, y)
     for path in ["first/overview.png", "first/legend.png"]:
         _, rows, palette = read_png(path)
         shown = {palette[3 * index:3 * index + 3].hex() for index in set(rows)}
-        assert OPEN_EDGE in shown and shown.isdisjoint({STRIPE, STRIPE_GAP, CONFLICT_EDGE}), path
+        assert OPENING_OUTLINE in shown and shown.isdisjoint({STRIPE, STRIPE_GAP, CONFLICT_OUTLINE}), path
 
 
 def lone_conflicts_can_be_seen():
@@ -216,7 +216,7 @@ def labels_that_nothing_cuts_stay():
         ((0, 0, 1024, 511), {BLOCKED_BORDER}),
         ((1, 1, 1022, 510), {BLOCKED}),
         ((0, 511, 1024, 1), {BLOCKED}),  # Here the border gives way to the outline below.
-        ((0, 512, 1024, 512), {OPEN_EDGE}),
+        ((0, 512, 1024, 512), {OPENING_OUTLINE}),
         ((1, 513, 1022, 510), {OPEN}),
         (office, {BLOCKED_PLATE, INK}),
         (wifi, {OPEN_PLATE, INK}),
