@@ -1,8 +1,9 @@
 // Searches the whole of a territory for a place where a label's plate is clear of obstacles.
 import parallel
 import ./grid { Rect }
-import ./layers { Addresses, Layers, is_layer }
+import ./layers { Layers }
 import ./obstacles { Obstacles, is_clear, places_near, shows_none }
+import ./runs { Addresses, is_layer }
 import ./scale { Scale }
 
 // One territory at one zoom. `squares` are its whole pixels, with the largest square first.

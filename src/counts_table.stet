@@ -1,7 +1,8 @@
 // The numbers behind the overview, as CSV.
+import ./counts { Column, Counts, number }
 import ./coverage { Patch, are_whole_pixels, count_in, counted }
 import ./curve { Level }
-import ./layers { Column, Counts, Layers, number }
+import ./layers { Layers }
 import ./scale { Scale }
 import ./squares { Square, area, is_aligned }
 

@@ -3,9 +3,10 @@
 // pixels, and the start of another.
 part proofs/coverage
 
+import ./counts { Column, Counts, count_at, number }
 import ./curve { Level }
 import ./grid { Rect }
-import ./layers { Column, Counts, Run, count_at, ends_by, is_layer, number, value_at }
+import ./runs { Run, ends_by, is_layer, value_at }
 import ./scale { Scale, a_pixel_shows_a_square }
 import ./squares { Span, Square, address_count, area, is_aligned }
 

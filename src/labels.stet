@@ -6,9 +6,10 @@ import ./clearings { Search }
 import ./curve { Cell }
 import ./font { Lettering, Shape, spells }
 import ./grid { Rect }
-import ./layers { Addresses, Layers, is_layer }
+import ./layers { Layers }
 import ./obstacles { Obstacles, is_clear, shows_none }
 import ./palette
+import ./runs { Addresses, is_layer }
 import ./scale { Scale, has_address }
 import ./squares { Square }
 import ./territories { Territory, are_territories, is_of_view, is_owned_by, is_room_of }

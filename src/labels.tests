@@ -1,6 +1,6 @@
+import ./counts { Counts }
 import ./curve { Cell }
 import ./grid { Grid }
-import ./layers { Counts }
 import ./model { Sample, Scene, view }
 import ./picture
 import ./ranges { Kind, Policy, Range }

@@ -1,80 +1,8 @@
-// Flattens ranges that overlap into layers. A layer is a sorted list of runs that don't overlap,
-// so the part that a picture needs can be found by binary search.
+// Flattens ranges that overlap into layers.
+import ./counts { Column, Counts, count_at }
 import ./ranges { Kind, Policy, Range }
+import ./runs { Run, append_run, ends_by, is_layer, value_at }
 import ./squares { Position, Span, address_count }
-
-// A stretch of addresses that all have the same value.
-pub data Run<T> { span: Span, value: T }
-
-// A layer that only says which addresses are in it. Its runs never touch.
-pub type Addresses = List<Run<Bool>>
-
-pub spec fn is_layer<T: Plain>(runs: [Run<T>]) -> Bool {
-  every j in 0..runs.size {
-    every i in 0..j { runs[i].span.end <= runs[j].span.start }
-  }
-}
-
-pub spec fn ends_by<T: Plain>(runs: [Run<T>], position: Int) -> Bool {
-  every run in runs { run.span.end <= position }
-}
-
-// The value that a layer gives an address.
-pub spec fn value_at<T: Plain>(runs: [Run<T>], address: Int) -> T? {
-  claim (result is none) == every run in runs { not run.span.has(address) }
-  claim if result is some(value) {
-    any run in runs { run.span.has(address) and identical(run.value, value) }
-  }
-
-  last = runs.last() else return none
-  if last.span.has(address) { last.value } else { value_at(runs[..runs.size - 1], address) }
-}
-
-// Numbers of addresses, by what the firewall does with them, and the alerts against them.
-pub data Counts {
-  open: Int = 0,
-  blocked: Int = 0,
-  conflict: Int = 0,  // both allowed and denied
-  unruled: Int = 0,   // in a zone, but neither allowed nor denied
-  alerts: Int = 0,    // An address counts once for each alert that names it.
-}
-
-pub fn Counts.plus(self, each: Counts, addresses: Int) -> Counts {
-  Counts {
-    open: @open + each.open * addresses,
-    blocked: @blocked + each.blocked * addresses,
-    conflict: @conflict + each.conflict * addresses,
-    unruled: @unruled + each.unruled * addresses,
-    alerts: @alerts + each.alerts * addresses,
-  }
-}
-
-// Each number with the word that the user knows it by, in the order that they're reported.
-pub fn Counts.titled(self) -> [(Str, Int); 5] {
-  [
-    ("open", @open),
-    ("blocked", @blocked),
-    ("conflict", @conflict),
-    ("no rule", @unruled),
-    ("alerts", @alerts),
-  ]
-}
-
-pub type Column = open | blocked | conflict | unruled | alerts
-
-pub spec fn number(counts: Counts, column: Column) -> Int {
-  match column {
-    :open => counts.open
-    :blocked => counts.blocked
-    :conflict => counts.conflict
-    :unruled => counts.unruled
-    :alerts => counts.alerts
-  }
-}
-
-pub spec fn count_at(runs: [Run<Counts>], address: Int, column: Column) -> Int {
-  if value_at(runs, address) is some(counts) { number(counts, column) } else { 0 }
-}
 
 // What an address counts for, straight from the lines of input.
 pub spec fn true_count(all: [Range], policy: Policy, address: Int, column: Column) -> Int {
@@ -288,19 +216,6 @@ pub fn Layers.totals(self) -> Counts {
   totals
 }
 
-// Returns the runs that have an address in the span. The first and last may reach beyond it.
-pub fn touching<T: Plain>(runs: [Run<T>], span: Span) -> [Run<T>] {
-  claim if is_layer(runs) {
-    is_layer(result) and every address in span.start..span.end {
-      identical(value_at(result, address), value_at(runs, address))
-    }
-  }
-
-  // Both searches are of the whole list, so the second mostly reads what the first has cached.
-  first = runs.partition_point(run => run.span.end <= span.start)
-  runs[first..runs.partition_point(run => run.span.start < span.end)]
-}
-
 // Where a range begins, with a step of 1, or ends, with a step of -1.
 data Edge { at: Position, kind: Kind, step: i8 }
 
@@ -494,21 +409,4 @@ fn settle_bids(take bids: List<Bid>) -> List<Run<u32>> {
   }
 
   runs
-}
-
-// Joins the run to the one before it if they touch and have the same value.
-pub fn append_run<T: Equal + Plain>(edit runs: List<Run<T>>, span: Span, value: T) {
-  claim every address: Int {
-    value_at(runs, address) == if span.has(address) { value } else { value_at(old runs, address) }
-  }
-
-  claim if is_layer(old runs) and ends_by(old runs, span.start) {
-    is_layer(runs) and ends_by(runs, span.end)
-  }
-
-  if edit runs.last() is some(last) and last.span.end == span.start and last.value == value {
-    last.span = Span { start: last.span.start, end: span.end }
-  } else {
-    runs.push(Run { span, value })
-  }
 }

@@ -1,4 +1,5 @@
 import ./model { Sample, view }
+import ./runs { touching }
 
 fn is_tidy<T: Equal>(runs: [Run<T>]) -> Bool {
   for i in 1..runs.size {

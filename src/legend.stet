@@ -1,7 +1,7 @@
 // The strip that explains the colors.
+import ./counts { Counts }
 import ./font { Lettering }
 import ./grid { Grid, Rect }
-import ./layers { Counts }
 import ./palette { Heat }
 import ./picture { Canvas }
 import ./ranges { Policy }

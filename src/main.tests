@@ -2,7 +2,7 @@
 import server/scenarios {
   CommandResult, check_concurrent, read_file, read_file_bytes, run_command, write_file,
 }
-import ./layers { Counts }
+import ./counts { Counts }
 
 fn with_tool(scene: fn()) {
   files: [(Str, [u8])] = [

@@ -1,9 +1,10 @@
 // Generated ranges for the tests, and a slow model that looks at one address at a time.
+import ./counts { Counts }
 import ./curve { Cell }
 import ./font { Lettering }
 import ./grid { Grid, Rect }
 import ./labels { Label }
-import ./layers { Counts, Layers }
+import ./layers { Layers }
 import ./obstacles { Obstacles }
 import ./palette
 import ./png { Color }

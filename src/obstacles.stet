@@ -1,12 +1,11 @@
 // Finds what would cut into a label's plate or be hidden by it, without drawing anything. An answer
 // rules out many places at once, so a search needn't try every pixel.
+import ./counts { Column, Counts, count_at }
 import ./curve { Cell, Level }
 import ./grid { Rect }
-import ./layers {
-  Addresses, Column, Counts, Layers, Run, append_run, count_at, ends_by, is_layer, touching,
-  value_at,
-}
+import ./layers { Layers }
 import ./palette
+import ./runs { Addresses, Run, append_run, ends_by, is_layer, touching, value_at }
 import ./scale { Scale, has_address }
 import ./squares { Square, area }
 

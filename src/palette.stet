@@ -1,5 +1,5 @@
 // The map's colors. A pixel holds a position in `colors`.
-import ./layers { Counts }
+import ./counts { Counts }
 import ./png { Color }
 
 // The ground comes first. It has a shade for each share of a pixel that's open, for each share

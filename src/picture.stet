@@ -2,13 +2,15 @@
 // tiles join without a seam.
 part ground, borders, outlines, marks
 
+import ./counts { Counts, count_at }
 import ./coverage { Patch, are_apart, are_whole_pixels, count_in, counted }
 import ./font { Lettering }
 import ./grid { Grid, Rect }
 import ./labels { Label }
-import ./layers { Counts, Layers, Run, count_at }
+import ./layers { Layers }
 import ./palette
 import ./png
+import ./runs { Run }
 import ./scale { Scale }
 import ./squares { Span, Square, area, is_aligned }
 

@@ -1,6 +1,6 @@
+import ./counts { Counts }
 import ./curve { Cell }
 import ./labels
-import ./layers { Counts }
 import ./model { Sample, Scene, view }
 import ./png { Color }
 import ./ranges { Kind, Policy, Range }

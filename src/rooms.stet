@@ -1,7 +1,7 @@
 // Finds rectangles of cells that lie wholly inside a territory, where its label could go.
 import ./curve { Cell, Level }
 import ./grid { Rect }
-import ./layers { Addresses }
+import ./runs { Addresses }
 import ./squares { Square, everything }
 
 // How many of a territory's largest squares to start from.

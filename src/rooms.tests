@@ -1,4 +1,4 @@
-import ./layers { Run }
+import ./runs { Run }
 import ./squares { Span }
 
 fn rooms_in(territory: [Span]) -> List<Rect> {

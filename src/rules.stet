@@ -2,12 +2,11 @@
 // input.
 part proofs/rules
 
+import ./counts { Counts, count_at }
 import ./coverage { count_in }
-import ./layers {
-  Counts, Layers, Run, are_deciders, count_at, decision, first_rule, is_layer, touching, true_count,
-  value_at,
-}
+import ./layers { Layers, are_deciders, decision, first_rule, true_count }
 import ./ranges { Kind, Range }
+import ./runs { Run, is_layer, touching, value_at }
 import ./squares { Span }
 
 // A line that isn't live is dead. One that's overruled holds the line that overrules it.

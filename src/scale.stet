@@ -3,7 +3,7 @@ part proofs/scale
 
 import ./curve { Level }
 import ./grid { Rect }
-import ./layers { Run, append_run, ends_by, is_layer, touching, value_at }
+import ./runs { Run, append_run, ends_by, is_layer, touching, value_at }
 import ./squares { Square, area }
 
 // The picture is 2^bits pixels wide. The widest gives each IPv4 address 16 by 16 pixels.

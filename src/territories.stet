@@ -2,8 +2,9 @@
 import parallel
 import ./curve { Cell }
 import ./grid { Rect }
-import ./layers { Addresses, Layers, Run, is_layer, value_at }
+import ./layers { Layers }
 import ./rooms
+import ./runs { Addresses, Run, is_layer, value_at }
 import ./squares { Square }
 
 // `rooms` are in cells, so they serve for every zoom.

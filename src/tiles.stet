@@ -3,8 +3,9 @@
 import parallel
 import ./grid { Rect }
 import ./labels { Label }
-import ./layers { Layers, value_at }
+import ./layers { Layers }
 import ./palette
+import ./runs { value_at }
 import ./scale { Scale, every_address_is_shown, zooming_out_halves_a_pixel }
 import ./squares { Square }
 

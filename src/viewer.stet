@@ -1,10 +1,12 @@
 // The page that pans and zooms over the tiles. It needs no server and no network.
 import json { Json }
 import markup
-import ./layers { Counts, Layers, Run }
+import ./counts { Counts }
+import ./layers { Layers }
 import ./network_map { NetworkMap }
 import ./ranges { Input, Origin }
 import ./report
+import ./runs { Run, touching }
 
 const body: Html = embed "viewer.html"
 
@@ -61,7 +63,7 @@ fn sources(deciders: [Run<u32>], input: Input) -> List<Source> {
 }
 
 pub fn page(map: NetworkMap) -> Html {
-  deciders = layers.touching(map.flattened.deciders, map.view.span())
+  deciders = touching(map.flattened.deciders, map.view.span())
   manifest = Manifest {
     left: map.view.cells().left,
     top: map.view.cells().top,
