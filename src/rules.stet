@@ -4,7 +4,8 @@ part proofs/rules
 
 import ./counts { Counts, count_at }
 import ./coverage { count_in }
-import ./layers { Layers, are_deciders, decision, first_rule, true_count }
+import ./layers { Layers }
+import ./meaning { are_deciders, decision, first_rule, true_count }
 import ./ranges { Kind, Range }
 import ./runs { Run, is_layer, touching, value_at }
 import ./squares { Span }
