@@ -8,7 +8,7 @@ import ./squares { Span }
 import ./sweep { Edge, add_edges, depth, flatten }
 
 // In `access` and `alerts`, a run's value is what each of its addresses counts for. In `owners`,
-// it's a position in `names`. In `deciders`, which only a first match has, it's the position in the
+// it's an index in `names`. In `deciders`, which only a first match has, it's the index in the
 // input of the rule that decides them.
 pub type Layers {
   pub readonly deciders: List<Run<u32>>,
@@ -36,10 +36,10 @@ pub fn Layers.new(all: [Range], view: Span, policy: Policy = :all_matches) -> La
   // An address belongs to the territory that the input gives it, if there is one.
   claim every address in view.start..view.end {
     if value_at(result.owners, address) is some(owner) {
-      any line, range in all {
+      any index, range in all {
         range.name is some(name)
           and result.names.get(owner) == name
-          and is_owner(all, line, address)
+          and is_owner(all, index, address)
       }
     } else {
       every range in all { range.name is none or not range.span.has(address) }
@@ -52,11 +52,11 @@ pub fn Layers.new(all: [Range], view: Span, policy: Policy = :all_matches) -> La
 
   var access_edges = List<Edge>(), alert_edges = List<Edge>()
   var bids = List<Bid>(), ids = Map<Text, u32>()
-  for position, range in all {
+  for index, range in all {
     invariant every address: Int {
       every kind: Kind {
         is_counted = view.has(address) and (policy is :all_matches or kind is :zone | :alert)
-        expected = if is_counted { covering(all[..position], kind, address) } else { 0 }
+        expected = if is_counted { covering(all[..index], kind, address) } else { 0 }
         depth(access_edges, kind, address) == (if kind is :alert { 0 } else { expected })
           and depth(alert_edges, kind, address) == (if kind is :alert { expected } else { 0 })
       }
@@ -64,9 +64,9 @@ pub fn Layers.new(all: [Range], view: Span, policy: Policy = :all_matches) -> La
 
     invariant every name, id in ids { ids.keys().get(id) == name }
     invariant every bid in bids { is_bid_for(bid, all, view, ids.keys()) }
-    invariant every line in 0..position {
-      if all[line].name is not none and all[line].span.overlap(view) is not none {
-        any bid in bids { bid.rank.1 == line }
+    invariant every earlier in 0..index {
+      if all[earlier].name is not none and all[earlier].span.overlap(view) is not none {
+        any bid in bids { bid.rank.1 == earlier }
       }
     }
 
@@ -78,7 +78,7 @@ pub fn Layers.new(all: [Range], view: Span, policy: Policy = :all_matches) -> La
       owner = ids.get_or_insert(name, u32(ids.size))
 
       // The rank uses the whole range, so that the view doesn't change who owns an address.
-      bids.push(Bid { span, rank: (range.span.size(), position), owner })
+      bids.push(Bid { span, rank: (range.span.size(), index), owner })
     }
   }
 
@@ -101,23 +101,23 @@ fn find_deciders(all: [Range]) -> List<Run<u32>> {
   claim are_deciders(result, all)
 
   var bids = List<Bid>()
-  for position, range in all {
+  for index, range in all {
     invariant every bid in bids {
-      line = Int(bid.owner)
-      line < position
-        and all[line].is_rule()
-        and bid.span == all[line].span
-        and bid.rank == (0, line)
+      earlier = Int(bid.owner)
+      earlier < index
+        and all[earlier].is_rule()
+        and bid.span == all[earlier].span
+        and bid.rank == (0, earlier)
     }
 
-    invariant every line in 0..position {
-      if all[line].is_rule() {
-        any bid in bids { bid.owner == line }
+    invariant every earlier in 0..index {
+      if all[earlier].is_rule() {
+        any bid in bids { bid.owner == earlier }
       }
     }
 
     if range.is_rule() {
-      bids.push(Bid { span: range.span, rank: (0, position), owner: u32(position) })
+      bids.push(Bid { span: range.span, rank: (0, index), owner: u32(index) })
     }
   }
 

@@ -29,36 +29,36 @@ pub spec fn covering(all: [Range], kind: Kind, address: Int) -> Int {
   all.count(range => range.kind == kind and range.span.has(address))
 }
 
-// The position of the first allow or deny line that covers an address.
+// The index of the first allow or deny line that covers an address.
 pub spec fn first_rule(all: [Range], address: Int) -> Int? {
   all.find_where(range => (range.kind is :allow | :deny) and range.span.has(address))
 }
 
 // What a firewall that reads its rules in order does with an address.
 pub spec fn decision(all: [Range], address: Int) -> Kind? {
-  line = try first_rule(all, address)
-  all[line].kind
+  index = try first_rule(all, address)
+  all[index].kind
 }
 
 // Whether a layer gives every address of IPv4 to the first rule that covers it, or else to none.
 pub spec fn are_deciders(runs: [Run<u32>], all: [Range]) -> Bool {
   is_layer(runs) and every address: Int {
-    if value_at(runs, address) is some(line) {
-      first_rule(all, address) == Int(line)
+    if value_at(runs, address) is some(index) {
+      first_rule(all, address) == Int(index)
     } else {
       first_rule(all, address) is none
     }
   }
 }
 
-// Whether this line is the smallest of the named ranges that cover the address, and then the first.
-pub spec fn is_owner(all: [Range], line: Int, address: Int) -> Bool {
-  require 0 <= line < all.size
+// Whether this is the smallest of the named ranges that cover the address, and then the first.
+pub spec fn is_owner(all: [Range], index: Int, address: Int) -> Bool {
+  require 0 <= index < all.size
 
-  all[line].span.has(address) and every other_line, other in all {
+  all[index].span.has(address) and every other_index, other in all {
     if other.name is not none and other.span.has(address) {
-      all[line].span.size() < other.span.size()
-        or (all[line].span.size() == other.span.size() and line <= other_line)
+      all[index].span.size() < other.span.size()
+        or (all[index].span.size() == other.span.size() and index <= other_index)
     }
   }
 }

@@ -94,11 +94,11 @@ fn covering(all: [Range], address: Int) -> List<Range> {
   all.filter(range => range.span.start <= address < range.span.end)
 }
 
-// Reads the lines in order until an allow or a deny covers the address, and returns its position.
+// Reads the lines in order until an allow or a deny covers the address, and returns its index.
 pub fn decider_of(all: [Range], address: Int) -> Int? {
-  for position, range in all {
+  for index, range in all {
     if range.kind is :zone | :alert { continue }
-    if range.span.start <= address < range.span.end { return position }
+    if range.span.start <= address < range.span.end { return index }
   }
 
   none
@@ -109,7 +109,7 @@ pub fn counts_in(all: [Range], span: Span, policy: Policy = :all_matches) -> Cou
   for address in span.start..span.end {
     kinds = covering(all, address).map(range => range.kind)
     counts.alerts += kinds.count(kind => kind is :alert)
-    first = decider_of(all, address).map(position => all[position].kind)
+    first = decider_of(all, address).map(index => all[index].kind)
     verdicts = match policy {
       :all_matches => (kinds.has(:allow), kinds.has(:deny))
       :first_match => (first == Kind.allow, first == Kind.deny)

@@ -7,10 +7,10 @@ pub type Kind = zone | allow | deny | alert
 // `name` is the territory that the range belongs to, if it has one.
 pub data Range { kind: Kind, span: Span, name: Text? = none }
 
-// Where a range was written. `file` is a position in the input's `files`.
+// Where a range was written. `file` is an index in the input's `files`.
 pub data Origin { file: Int, line_number: Int }
 
-// All that was read, in order. Each range has its origin at the same position.
+// All that was read, in order. Each range has its origin at the same index.
 pub data Input { files: List<Text> = [], ranges: List<Range> = [], origins: List<Origin> = [] }
 
 pub fn Range.is_rule(self) -> Bool { @kind is :allow | :deny }

@@ -20,7 +20,7 @@ pub fn Report.overruled_lines(self, limit: Int) -> List<Text> {
   for rule in @rules {
     if listed.size == limit { break }
     :overruled(other) = rule.status else continue
-    (dead_line, overruler) = (shown(@cite(rule.line)), shown(@cite(other)))
+    (dead_line, overruler) = (shown(@cite(rule.index)), shown(@cite(other)))
     listed.push("{dead_line}: {rule.kind.name} is overruled by {overruler}")
   }
 
@@ -31,7 +31,7 @@ pub fn Report.overruled_lines(self, limit: Int) -> List<Text> {
 pub fn Report.write_csv<E>(self, add: fn([u8]) fails E) {
   add("file,line,kind,status,addresses,alerts,overruled_by\n")
   for rule in @rules {
-    origin = @input.origins[rule.line]
+    origin = @input.origins[rule.index]
     (status, overruler): (Text, Text) = match rule.status {
       :live => ("live", "")
       :redundant => ("redundant", "")
@@ -53,8 +53,8 @@ pub fn Report.write_csv<E>(self, add: fn([u8]) fails E) {
   }
 }
 
-fn Report.cite(self, line: Int) -> Text {
-  origin = @input.origins[line]
+fn Report.cite(self, index: Int) -> Text {
+  origin = @input.origins[index]
   "{@input.files[origin.file]}:{origin.line_number}"
 }
 

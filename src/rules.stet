@@ -1,5 +1,5 @@
-// What each allow and deny line does in a first match. A line is known by its position in the
-// input.
+// What each allow and deny line does in a first match. A line is known by its index among
+// the input's ranges. Only the report turns that into a file and a line number.
 part proofs/rules
 
 import ./counts { Counts, count_at }
@@ -10,20 +10,20 @@ import ./ranges { Kind, Range }
 import ./runs { Run, is_layer, touching, value_at }
 import ./squares { Span }
 
-// A line that isn't live is dead. One that's overruled holds the line that overrules it.
+// A line that isn't live is dead. One that's overruled holds the index of its overruler.
 pub type Status = live | redundant | overruled(u32)
 
 // The addresses in the view that a line decides, and the alerts on them.
 pub data Share { addresses: Int = 0, alerts: Int = 0 }
 
-pub data Rule { line: Int, kind: Kind, status: Status, share: Share }
+pub data Rule { index: Int, kind: Kind, status: Status, share: Share }
 
 // Lists every allow and deny line, in input order.
 pub fn judge(all: [Range], flattened: Layers, view: Span) -> List<Rule> {
   proved require are_deciders(flattened.deciders, all) and has_true_alerts(flattened, all, view)
   claim are_the_rules(result, all)
   claim every rule in result {
-    has_true_status(rule, all) and is_true_share(rule.share, all, rule.line, view)
+    has_true_status(rule, all) and is_true_share(rule.share, all, rule.index, view)
   }
 
   // The allow lines add up to the view's open addresses, and the deny lines to its blocked ones.
@@ -40,24 +40,24 @@ pub fn judge(all: [Range], flattened: Layers, view: Span) -> List<Rule> {
   blocked = decided_as(:deny, flattened.deciders, all)
 
   var rules = List<Rule>()
-  for line, range in all {
-    invariant every rule in rules { rule.line < line and has_true_status(rule, all) }
-    invariant every rule in rules { is_true_share(rule.share, all, rule.line, view) }
+  for index, range in all {
+    invariant every rule in rules { rule.index < index and has_true_status(rule, all) }
+    invariant every rule in rules { is_true_share(rule.share, all, rule.index, view) }
     invariant is_in_order(rules)
-    invariant every earlier in 0..line {
+    invariant every earlier in 0..index {
       if all[earlier].kind is :allow | :deny {
-        any rule in rules { rule.line == earlier }
+        any rule in rules { rule.index == earlier }
       }
     }
 
     if not range.is_rule() { continue }
-    status: Status = if is_live[line] {
+    status: Status = if is_live[index] {
       :live
     } else {
       dead_status(range.span, if range.kind is :allow { blocked } else { opened })
     }
 
-    rules.push(Rule { line, kind: range.kind, status, share: shares[line] })
+    rules.push(Rule { index, kind: range.kind, status, share: shares[index] })
   }
 
   rules
@@ -67,33 +67,33 @@ pub fn judge(all: [Range], flattened: Layers, view: Span) -> List<Rule> {
 spec fn are_the_rules(rules: [Rule], all: [Range]) -> Bool {
   is_in_order(rules)
     and (every rule in rules {
-      (rule.kind is :allow | :deny) and all.get(rule.line)?.kind == rule.kind
+      (rule.kind is :allow | :deny) and all.get(rule.index)?.kind == rule.kind
     })
-    and every line, range in all {
+    and every index, range in all {
       if range.kind is :allow | :deny {
-        any rule in rules { rule.line == line }
+        any rule in rules { rule.index == index }
       }
     }
 }
 
 spec fn is_in_order(rules: [Rule]) -> Bool {
   every j in 0..rules.size {
-    every i in 0..j { rules[i].line < rules[j].line }
+    every i in 0..j { rules[i].index < rules[j].index }
   }
 }
 
 // Whether a line decides any address, in the view or not.
-spec fn decides_any(all: [Range], line: Int) -> Bool {
-  any address: Int { first_rule(all, address) == line }
+spec fn decides_any(all: [Range], index: Int) -> Bool {
+  any address: Int { first_rule(all, address) == index }
 }
 
 // Whether the rule is an allow or deny line, and is dead exactly if it decides no address anywhere.
 // A dead one is overruled by the line that decides the lowest of its addresses to go the other way.
 spec fn has_true_status(rule: Rule, all: [Range]) -> Bool {
-  range = all.get(rule.line) else return false
+  range = all.get(rule.index) else return false
   (rule.kind is :allow | :deny)
     and rule.kind == range.kind
-    and (rule.status is :live) == decides_any(all, rule.line)
+    and (rule.status is :live) == decides_any(all, rule.index)
     and match rule.status {
       :live => true
       :redundant => every address in range.span.start..range.span.end {
@@ -110,7 +110,7 @@ spec fn has_true_status(rule: Rule, all: [Range]) -> Bool {
 fn find_live(deciders: [Run<u32>], all: [Range]) -> List<Bool> {
   proved require are_deciders(deciders, all)
   claim result.size == all.size
-  claim every line in 0..all.size { result[line] == decides_any(all, line) }
+  claim every index in 0..all.size { result[index] == decides_any(all, index) }
 
   prove every run in deciders { first_rule(all, run.span.start) == Int(run.value) }
   var is_live = List.filled(all.size, false)
@@ -154,11 +154,11 @@ fn dead_status(span: Span, opposed: [Run<u32>]) -> Status {
 }
 
 // Whether the share is what the input says, when it's added up one address at a time.
-spec fn is_true_share(share: Share, all: [Range], line: Int, view: Span) -> Bool {
+spec fn is_true_share(share: Share, all: [Range], index: Int, view: Span) -> Bool {
   addresses = range_list(view.start, view.end)
-  share.addresses == addresses.sum(address => Int(first_rule(all, address) == line))
+  share.addresses == addresses.sum(address => Int(first_rule(all, address) == index))
     and share.alerts == addresses.sum(address => {
-      if first_rule(all, address) == line {
+      if first_rule(all, address) == index {
         true_count(all, :first_match, address, :alerts)
       } else {
         0
@@ -175,16 +175,16 @@ spec fn has_true_alerts(flattened: Layers, all: [Range], view: Span) -> Bool {
 fn find_shares(all: [Range], flattened: Layers, view: Span) -> List<Share> {
   proved require are_deciders(flattened.deciders, all) and has_true_alerts(flattened, all, view)
   claim result.size == all.size
-  claim every line, share in result { is_true_share(share, all, line, view) } by {
-    shares_follow_the_input(all, flattened, line, view)
+  claim every index, share in result { is_true_share(share, all, index, view) } by {
+    shares_follow_the_input(all, flattened, index, view)
   }
 
   var shares = List.filled(all.size, Share {})
   for done, run in flattened.deciders {
-    invariant every line, share in shares {
-      share.addresses == addresses_of(flattened.deciders[..done], line, view.start, view.end)
+    invariant every index, share in shares {
+      share.addresses == addresses_of(flattened.deciders[..done], index, view.start, view.end)
         and share.alerts
-          == alerts_of(flattened.deciders[..done], flattened.alerts, line, view.start, view.end)
+          == alerts_of(flattened.deciders[..done], flattened.alerts, index, view.start, view.end)
     }
 
     proof one_more_decider(flattened.deciders, flattened.alerts, done, view.start, view.end)
@@ -214,8 +214,8 @@ fn alerts_on(flattened: Layers, span: Span) -> Int {
 // Deleting dead lines, one or all of them, changes nothing that the firewall does.
 pub proof fn dead_lines_can_go(all: [Range], is_kept: [Bool], address: Int) {
   require is_kept.size == all.size
-  require every line in 0..all.size {
-    if decides_any(all, line) { is_kept[line] }
+  require every index in 0..all.size {
+    if decides_any(all, index) { is_kept[index] }
   }
 
   claim decision(kept(all, is_kept), address) == decision(all, address)

@@ -6,9 +6,9 @@ fn judged(all: [Range], shown: Span) -> List<Rule> {
 }
 
 // Works out one line from the input alone. The addresses of a piece are all alike.
-fn plain_rule(all: [Range], line: Int, shown: Span) -> Rule {
-  range = all[line]
-  earlier = model.pieces(all, range.span).map(piece => model.decider_of(all[..line], piece.start))
+fn plain_rule(all: [Range], index: Int, shown: Span) -> Rule {
+  range = all[index]
+  earlier = model.pieces(all, range.span).map(piece => model.decider_of(all[..index], piece.start))
   opposed = earlier.filter_map(other => other).filter(other => all[other].kind != range.kind)
   status: Status = if earlier.any(other => other is none) {
     :live
@@ -18,18 +18,19 @@ fn plain_rule(all: [Range], line: Int, shown: Span) -> Rule {
     :redundant
   }
 
-  decided = model.pieces(all, shown).filter(piece => model.decider_of(all, piece.start) == line)
+  decided = model.pieces(all, shown).filter(piece => model.decider_of(all, piece.start) == index)
   share = Share {
     addresses: decided.sum(piece => piece.size()),
     alerts: decided.sum(piece => model.counts_by_piece(all, piece).alerts),
   }
 
-  Rule { line, kind: range.kind, status, share }
+  Rule { index, kind: range.kind, status, share }
 }
 
 fn plain_rules(all: [Range], shown: Span) -> List<Rule> {
-  lines = List.filled_by(all.size, line => line).filter(line => all[line].kind is :allow | :deny)
-  lines.map(line => plain_rule(all, line, shown))
+  indexes =
+    List.filled_by(all.size, index => index).filter(index => all[index].kind is :allow | :deny)
+  indexes.map(index => plain_rule(all, index, shown))
 }
 
 test "each line has the model's status and share" (samples: List<Sample>) {
@@ -56,7 +57,7 @@ test "the allow lines add up to open, and the deny lines to blocked" (scene: Sce
 test "deleting every dead line changes no address, in the view or not" (scene: Scene) {
   all = scene.ranges()
   live = judged(all, scene.view().span()).filter(rule => rule.status is :live)
-  kept = live.map(rule => all[rule.line]) + all.filter(range => range.kind is :zone)
+  kept = live.map(rule => all[rule.index]) + all.filter(range => range.kind is :zone)
   expect Layers(kept, everything.span(), :first_match).access
     == Layers(all, everything.span(), :first_match).access
 }

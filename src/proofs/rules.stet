@@ -8,7 +8,7 @@ spec fn kept(all: [Range], is_kept: [Bool]) -> [Range] {
 }
 
 proof fn keeping_the_first_rule(all: [Range], is_kept: [Bool], address: Int) {
-  require if first_rule(all, address) is some(line) { is_kept.get(line) == true }
+  require if first_rule(all, address) is some(index) { is_kept.get(index) == true }
   claim decision(kept(all, is_kept), address) == decision(all, address)
   decreases all.size
 
@@ -17,24 +17,24 @@ proof fn keeping_the_first_rule(all: [Range], is_kept: [Bool], address: Int) {
   }
 }
 
-spec fn is_decided_by(deciders: [Run<u32>], address: Int, line: Int) -> Bool {
-  value_at(deciders, address) is some(decider) and decider == line
+spec fn is_decided_by(deciders: [Run<u32>], address: Int, index: Int) -> Bool {
+  value_at(deciders, address) is some(decider) and decider == index
 }
 
 // How many addresses from `start` to `end` a line has in these runs.
-spec fn addresses_of(deciders: [Run<u32>], line: Int, start: Int, end: Int) -> Int {
-  range_list(start, end).sum(address => Int(is_decided_by(deciders, address, line)))
+spec fn addresses_of(deciders: [Run<u32>], index: Int, start: Int, end: Int) -> Int {
+  range_list(start, end).sum(address => Int(is_decided_by(deciders, address, index)))
 }
 
 spec fn alerts_of(
   deciders: [Run<u32>],
   alerts: [Run<Counts>],
-  line: Int,
+  index: Int,
   start: Int,
   end: Int,
 ) -> Int {
   range_list(start, end).sum(address => {
-    if is_decided_by(deciders, address, line) { count_at(alerts, address, :alerts) } else { 0 }
+    if is_decided_by(deciders, address, index) { count_at(alerts, address, :alerts) } else { 0 }
   })
 }
 
@@ -50,16 +50,16 @@ proof fn one_more_decider(
   spec run = deciders[at]
   spec low = max(run.span.start, start)
   spec high = min(run.span.end, end)
-  claim every line: Int {
-    addresses_of(deciders[..at + 1], line, start, end)
-      == addresses_of(deciders[..at], line, start, end)
-        + if run.value == line { max(high - low, 0) } else { 0 }
+  claim every index: Int {
+    addresses_of(deciders[..at + 1], index, start, end)
+      == addresses_of(deciders[..at], index, start, end)
+        + if run.value == index { max(high - low, 0) } else { 0 }
   }
 
-  claim every line: Int {
-    alerts_of(deciders[..at + 1], alerts, line, start, end)
-      == alerts_of(deciders[..at], alerts, line, start, end)
-        + if run.value == line { count_in(alerts, low, high, :alerts) } else { 0 }
+  claim every index: Int {
+    alerts_of(deciders[..at + 1], alerts, index, start, end)
+      == alerts_of(deciders[..at], alerts, index, start, end)
+        + if run.value == index { count_in(alerts, low, high, :alerts) } else { 0 }
   }
 
   decreases end - start
@@ -67,13 +67,13 @@ proof fn one_more_decider(
   if start < end { one_more_decider(deciders, alerts, at, start, end - 1) }
 }
 
-proof fn shares_follow_the_input(all: [Range], flattened: Layers, line: Int, view: Span) {
+proof fn shares_follow_the_input(all: [Range], flattened: Layers, index: Int, view: Span) {
   require are_deciders(flattened.deciders, all) and has_true_alerts(flattened, all, view)
   claim every share: Share {
-    if share.addresses == addresses_of(flattened.deciders, line, view.start, view.end)
+    if share.addresses == addresses_of(flattened.deciders, index, view.start, view.end)
         and share.alerts
-          == alerts_of(flattened.deciders, flattened.alerts, line, view.start, view.end) {
-      is_true_share(share, all, line, view)
+          == alerts_of(flattened.deciders, flattened.alerts, index, view.start, view.end) {
+      is_true_share(share, all, index, view)
     }
   }
 }
@@ -82,7 +82,7 @@ proof fn shares_follow_the_input(all: [Range], flattened: Layers, line: Int, vie
 spec fn decided_by_kind(rules: [Rule], all: [Range], kind: Kind, start: Int, end: Int) -> Int {
   rules.sum(rule => {
     if rule.kind == kind {
-      range_list(start, end).sum(address => Int(first_rule(all, address) == rule.line))
+      range_list(start, end).sum(address => Int(first_rule(all, address) == rule.index))
     } else {
       0
     }
@@ -106,7 +106,7 @@ proof fn one_more_address(rules: [Rule], all: [Range], kind: Kind, start: Int, a
   require is_in_order(rules) and start <= address
   claim decided_by_kind(rules, all, kind, start, address + 1)
     == decided_by_kind(rules, all, kind, start, address)
-      + Int(any rule in rules { rule.kind == kind and first_rule(all, address) == rule.line })
+      + Int(any rule in rules { rule.kind == kind and first_rule(all, address) == rule.index })
   decreases rules.size
 
   if rules.size > 0 {
