@@ -51,7 +51,7 @@ pub fn Layers.new(all: [Range], view: Span, policy: Policy = :all_matches) -> La
   }
 
   var access_edges = List<Edge>(), alert_edges = List<Edge>()
-  var bids = List<Bid>(), ids = Map<Text, u32>()
+  var bids = List<Bid<NameRank>>(), ids = Map<Text, u32>()
   for index, range in all {
     invariant every address: Int {
       every kind: Kind {
@@ -66,7 +66,7 @@ pub fn Layers.new(all: [Range], view: Span, policy: Policy = :all_matches) -> La
     invariant every bid in bids { is_bid_for(bid, all, view, ids.keys()) }
     invariant every earlier in 0..index {
       if all[earlier].name is not none and all[earlier].span.overlap(view) is not none {
-        any bid in bids { bid.rank.1 == earlier }
+        any bid in bids { bid.rank.index == earlier }
       }
     }
 
@@ -76,9 +76,7 @@ pub fn Layers.new(all: [Range], view: Span, policy: Policy = :all_matches) -> La
 
     if range.name is some(name) {
       owner = ids.get_or_insert(name, u32(ids.size))
-
-      // The rank uses the whole range, so that the view doesn't change who owns an address.
-      bids.push(Bid { span, rank: (range.span.size(), index), owner })
+      bids.push(Bid { span, rank: NameRank { size: range.span.size(), index }, value: owner })
     }
   }
 
@@ -97,27 +95,41 @@ pub fn Layers.new(all: [Range], view: Span, policy: Policy = :all_matches) -> La
   }
 }
 
+// The smallest named range owns an address, and then the earliest. `size` is the whole range's, so
+// that the view doesn't change the owner.
+data NameRank { size: Int, index: Int }
+
+NameRank is Ordered
+
+spec fn is_bid_for(bid: Bid<NameRank>, all: [Range], view: Span, names: [Text]) -> Bool {
+  range = all.get(bid.rank.index) else return false
+  bid.rank.size == range.span.size()
+    and range.span.overlap(view) == bid.span
+    and range.name is some(name)
+    and names.get(bid.value) == name
+}
+
+// The earliest rule decides an address, so a rule's rank is just its index.
 fn find_deciders(all: [Range]) -> List<Run<u32>> {
   claim are_deciders(result, all)
 
-  var bids = List<Bid>()
+  var bids = List<Bid<u32>>()
   for index, range in all {
     invariant every bid in bids {
-      earlier = Int(bid.owner)
-      earlier < index
-        and all[earlier].is_rule()
-        and bid.span == all[earlier].span
-        and bid.rank == (0, earlier)
+      bid.rank == bid.value
+        and bid.value < index
+        and all[bid.value].is_rule()
+        and bid.span == all[bid.value].span
     }
 
     invariant every earlier in 0..index {
       if all[earlier].is_rule() {
-        any bid in bids { bid.owner == earlier }
+        any bid in bids { bid.value == earlier }
       }
     }
 
     if range.is_rule() {
-      bids.push(Bid { span: range.span, rank: (0, index), owner: u32(index) })
+      bids.push(Bid { span: range.span, rank: u32(index), value: u32(index) })
     }
   }
 
@@ -158,12 +170,4 @@ pub fn Layers.totals(self) -> Counts {
   for run in @access { totals = totals.plus(run.value, run.span.size()) }
   for run in @alerts { totals = totals.plus(run.value, run.span.size()) }
   totals
-}
-
-spec fn is_bid_for(bid: Bid, all: [Range], view: Span, names: [Text]) -> Bool {
-  range = all.get(bid.rank.1) else return false
-  bid.rank.0 == range.span.size()
-    and range.span.overlap(view) == bid.span
-    and range.name is some(name)
-    and names.get(bid.owner) == name
 }
