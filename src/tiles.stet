@@ -45,54 +45,99 @@ pub fn plan(
 
   claim if chosen_zoom is some(last) { result.size > last } else { result.size > 0 }
 
-  var zooms = List<Zoom>(), candidates: List<Tile> = [Tile { x: 0, y: 0 }]
-  for zoom in 0..=(chosen_zoom else deepest_zoom(view)) {
-    invariant zooms.size == zoom
-    invariant if zoom == 0 { candidates == [Tile { x: 0, y: 0 }] }
-    invariant every number, done in zooms {
-      done.scale.view == view
-        and done.scale.bits == side_bits + number
-        and are_enough(done.tiles, flattened, done.scale)
-    }
+  first = Zoom.first(view, flattened)
+  deeper = match chosen_zoom {
+    some(last) => first.next_zooms(last, flattened)
+    none => first.next_zooms_within(budget, flattened)
+  }
 
-    scale = Scale { view, bits: side_bits + zoom }
-    if zooms.last() is some(above) { candidates = above.quarters() }
-    prove every x: Int {
-      every y: Int {
-        every address: u32 {
-          if scale.shows(x, y, address) and is_used(flattened, address) {
-            has_pixel(candidates, x, y)
-          }
+  [first] + deeper
+}
+
+// Keeps the candidates that have anything on them.
+fn Zoom.new(scale: Scale, candidates: [Tile], flattened: Layers) -> Zoom {
+  proved require are_enough(candidates, flattened, scale)
+  claim result.scale == scale and are_enough(result.tiles, flattened, scale)
+
+  Zoom { scale, tiles: parallel.filter(candidates, tile => not is_blank(tile, flattened, scale)) }
+}
+
+fn Zoom.first(view: Square, flattened: Layers) -> Zoom {
+  claim result.scale == Scale { view, bits: side_bits }
+  claim are_enough(result.tiles, flattened, result.scale)
+
+  scale = Scale { view, bits: side_bits }
+  prove every x: Int {
+    every y: Int {
+      every address: u32 {
+        if scale.shows(x, y, address) { scale.bounds().has(x, y) }
+      }
+    }
+  } by {
+    every_address_is_shown(scale, address)
+  }
+
+  Zoom(scale, [Tile { x: 0, y: 0 }], flattened)
+}
+
+fn Zoom.next(self, flattened: Layers) -> Zoom {
+  proved require are_enough(@tiles, flattened, @scale)
+  claim result.is_below(self, 1, flattened)
+
+  scale = Scale { ..@scale, bits: @scale.bits + 1 }
+  candidates = @quarters()
+  prove every x: Int {
+    every y: Int {
+      every address: u32 {
+        if scale.shows(x, y, address) and is_used(flattened, address) {
+          has_pixel(candidates, x, y)
         }
       }
-    } by {
-      every_address_is_shown(scale, address)
-      if zoom > 0 {
-        zooming_out_halves_a_pixel(scale, zooms[zoom - 1].scale, x, y, address)
-        prove has_pixel(zooms[zoom - 1].tiles, x >> 1, y >> 1)
-      }
     }
-
-    tiles = parallel.filter(candidates, tile => not is_blank(tile, flattened, scale))
-    if chosen_zoom is none and outgrows(tiles, budget, flattened, scale) { break }
-    zooms.push(Zoom { scale, tiles })
+  } by {
+    zooming_out_halves_a_pixel(scale, @scale, x, y, address)
+    prove has_pixel(@tiles, x >> 1, y >> 1)
   }
 
-  if chosen_zoom is none {
-    deepest =
-      zooms.find_last_where(zoom => zoom.tiles.size <= budget) else panic("zoom 0 has one tile")
-    zooms.truncate(deepest + 1)
-  }
+  Zoom(scale, candidates, flattened)
+}
 
-  zooms
+fn Zoom.next_zooms(self, count: Int, flattened: Layers) -> List<Zoom> {
+  proved require are_enough(@tiles, flattened, @scale)
+  claim result.size >= count and every i, zoom in result { zoom.is_below(self, i + 1, flattened) }
+
+  if count <= 0 { return [] }
+  next = @next(flattened)
+  rest = next.next_zooms(count - 1, flattened)
+  [next] + rest
+}
+
+// Chooses the default zoom, by returning the next ones down to the deepest that's within the
+// budget. One that's over it is only listed on the way to a deeper one that isn't.
+fn Zoom.next_zooms_within(self, budget: Int, flattened: Layers) -> List<Zoom> {
+  proved require are_enough(@tiles, flattened, @scale)
+  claim every i, zoom in result { zoom.is_below(self, i + 1, flattened) }
+
+  if @scale.bits == side_bits + deepest_zoom(@scale.view) { return [] }
+  next = @next(flattened)
+  if next.outgrows(budget, flattened) { return [] }
+  rest = next.next_zooms_within(budget, flattened)
+  if rest.is_empty() and next.tiles.size > budget { [] } else { [next] + rest }
 }
 
 // Whether this zoom and all deeper ones are over the budget. A tile that a mark only spreads into
 // may be gone at the next zoom, but one with an address of its own always leaves a quarter.
-fn outgrows(tiles: [Tile], budget: Int, flattened: Layers, scale: Scale) -> Bool {
-  tiles.size > budget
-    and parallel.filter(tiles, tile => not is_blank(tile, flattened, scale, mark_reach: 0)).size
+fn Zoom.outgrows(self, budget: Int, flattened: Layers) -> Bool {
+  @tiles.size > budget
+    and parallel.filter(@tiles, tile => not is_blank(tile, flattened, @scale, mark_reach: 0)).size
       > budget
+}
+
+// Whether this zoom is so many steps deeper than another, and leaves out no tile.
+spec fn Zoom.is_below(self, above: Zoom, steps: Int, flattened: Layers) -> Bool {
+  @scale.view == above.scale.view
+    and @scale.bits == above.scale.bits + steps
+    and are_enough(@tiles, flattened, @scale)
 }
 
 // Whether there's a tile for every pixel that shows an address of either layer.
