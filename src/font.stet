@@ -39,20 +39,12 @@ pub fn Lettering.width(self) -> Int {
     every line in @lines { line_width(line) * @size <= result }
   }
 
-  @shape().width * @size
-}
-
-pub fn Lettering.height(self) -> Int { height_of(@lines.size) * @size }
-
-pub fn Lettering.shape(self) -> Shape {
-  claim every line in @lines { line_width(line) <= result.width }
-
   var widest = 0
   for line in @lines { widest = max(widest, line_width(line)) }
-  Shape { width: widest, height: height_of(@lines.size) }
+  widest * @size
 }
 
-fn height_of(line_count: Int) -> Int { line_count * line_height - 1 }
+pub fn Lettering.height(self) -> Int { (@lines.size * line_height - 1) * @size }
 
 fn line_width(line: Str) -> Int { line.char_count() * advance - 1 }
 
@@ -152,7 +144,7 @@ fn wrapped_shape(starts: [Int], width: Int) -> Shape? {
     first += words
   }
 
-  Shape { width: widest, height: height_of(lines) }
+  Shape { width: widest, height: lines * line_height - 1 }
 }
 
 // Whether the lines have all of the text's words, in order, and nothing else.

@@ -104,16 +104,16 @@ fn centered_label(name: Str, size: Int, space: Rect) -> Label? {
   inside = space.grown(-size)
   if inside.height() < font.glyph_height * size { return none }
   lettering = font.wrap(name, size, inside.width())
-  (width, height) = plate_size(lettering.shape(), size)
+  (width, height) = plate_size(lettering.width(), lettering.height(), size)
   if width > space.width() or height > space.height() { return none }
   left = space.left + (space.width() - width) / 2
   top = space.top + (space.height() - height) / 2
   Label { lettering: Frozen.of(lettering), plate: Rect.at(left, top, width, height) }
 }
 
-// The width and height in pixels of the plate for some lettering.
-fn plate_size(shape: Shape, size: Int) -> (Int, Int) {
-  ((shape.width + 2) * size, (shape.height + 2) * size)
+// The width and height of the plate for lettering of this width and height, all in pixels.
+fn plate_size(width: Int, height: Int, size: Int) -> (Int, Int) {
+  (width + 2 * size, height + 2 * size)
 }
 
 // Whether the plate is in the picture, and every address under it or beside it is the owner's.

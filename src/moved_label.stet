@@ -34,7 +34,7 @@ fn moved_label(
   for size in reverse 1..=usual_size {
     enough_tries: Int? = if size == 1 { none } else { tries_for_large_lettering }
     for shape in shapes {
-      (width, height) = plate_size(shape, size)
+      (width, height) = plate_size(shape.width * size, shape.height * size, size)
       space = search.find(obstacles, width, height, margin(size), enough_tries) else continue
       return centered_label(territory.name, size, space)
         else panic("the name wraps to each of its shapes")
