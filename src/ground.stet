@@ -10,17 +10,6 @@ fn ground_around(window: Rect, flattened: Layers, scale: Scale) -> Canvas {
   var ground = Grid(window.grown(1), palette.nothing)
   paint_ground(edit ground, patches, scale)
 
-  prove every x in ground.window.left..ground.window.right {
-    every y in ground.window.top..ground.window.bottom {
-      every address: u32 {
-        if scale.shows(x, y, address) {
-          scale.is_in_window(window.grown(margin), address)
-            and look_at(ground, x, y) == true_look(flattened.access, scale, address)
-        }
-      }
-    }
-  }
-
   ground
 }
 

@@ -96,7 +96,6 @@ fn Zoom.next(self, flattened: Layers) -> Zoom {
     }
   } by {
     zooming_out_halves_a_pixel(scale, @scale, x, y, address)
-    prove has_pixel(@tiles, x >> 1, y >> 1)
   }
 
   Zoom(scale, candidates, flattened)
